@@ -1,0 +1,193 @@
+// The messages of the Debug Adapter Protocol, cut down to what a report needs.
+import json
+
+// A `variablesReference`. The debugger may give the same number another meaning after a resume.
+pub type Handle = Int where it > 0
+
+const max_count = 4_294_967_295  // The protocol's positions and counts have 32 bits.
+pub type Count = Int where 0 <= it <= max_count
+
+// Each side numbers its own requests, so it takes the command as well to tell two apart.
+pub data CallId { seq: Int, command: Text }
+
+pub type Message =
+  | request(CallId, Request)
+  | reply(CallId, Reply)
+  | stopped(Stop)
+  | resumed
+  | damaged(Damage)
+  | other
+
+pub data Stop { reason: Text, thread: Int? = none, detail: Text? = none }
+pub data Damage { reason: Text, may_hide_resume: Bool }
+
+pub type Request = inspect(Query) | resume | other
+
+pub type Query =
+  | stack(thread: Int, window: Window)
+  | scopes(frame_id: Int)
+  | variables(handle: Handle, filter: Filter, window: Window)
+  | set_variable(handle: Handle, name: Text)
+  | evaluate(expression: Text, frame_id: Int?, may_edit: Bool)
+
+// A table can be listed in three ways, and each counts its positions from 0.
+pub type Filter = unfiltered | named | indexed
+
+// The positions that a request asks for. With no count, it asks for all from `start` on.
+pub data Window { start: Count = 0, count: Count? = none }
+
+pub type Reply =
+  | frames(List<StackFrame>, total: Count?)
+  | variables(List<Variable>)
+  | value(Reading)
+  | refused(Text)
+  | done
+
+pub data StackFrame { id: Int, function: Function, line: Int }
+pub data Function { name: Text, source: Text? }
+pub data Variable { name: Text, reading: Reading }
+
+// A value as the debugger sent it.
+pub data Reading { text: Text, type_name: Text?, handle: Handle?, sizes: Sizes }
+
+// How many entries the debugger says that a table has.
+pub data Sizes { named: Count? = none, indexed: Count? = none }
+
+const resume_commands: List<Text> = [
+  "continue", "next", "stepIn", "stepOut", "stepBack", "reverseContinue", "goto", "restartFrame",
+  "restart", "terminate", "disconnect", "initialize",
+]
+
+pub fn parse(source: [u8]) -> Message {
+  document = json.parse(source) catch e {
+    return :damaged(Damage { reason: "{e}", may_hide_resume: true })
+  }
+
+  message = document.root()
+  read_message(message) catch e {
+    is_harmless = message.at("command").as_text() is some(command) and not is_resume(command)
+    :damaged(Damage { reason: "{e}", may_hide_resume: not is_harmless })
+  }
+}
+
+fn is_resume(command: Str) -> Bool { resume_commands.has(command) }
+
+fn read_message(message: json.Node) -> Message {
+  match message.at("type").text() {
+    "request" => {
+      id = CallId { seq: message.at("seq").int(), command: message.at("command").text() }
+      :request(id, read_request(id.command, message.at("arguments")))
+    }
+    "response" => {
+      id = CallId { seq: message.at("request_seq").int(), command: message.at("command").text() }
+      :reply(id, read_reply(id.command, message))
+    }
+    "event" => read_event(message.at("event").text(), message.at("body"))
+    else => fail message.at("type").error("must be request, response or event")
+  }
+}
+
+fn read_event(event: Str, body: json.Node) -> Message {
+  match event {
+    "stopped" => :stopped(Stop {
+      reason: body.at("reason").text(),
+      thread: body.at("threadId").opt_int(),
+      detail: body.at("text").opt_text(),
+    })
+    "continued" | "terminated" | "exited" => :resumed
+    else => :other
+  }
+}
+
+fn read_request(command: Str, arguments: json.Node) -> Request {
+  query: Query = match command {
+    "stackTrace" => :stack(
+      arguments.at("threadId").int(),
+      read_window(arguments.at("startFrame"), arguments.at("levels")),
+    )
+    "scopes" => :scopes(arguments.at("frameId").int())
+    "variables" => :variables(
+      arguments.at("variablesReference").int(min: 1),
+      read_filter(arguments.at("filter")),
+      read_window(arguments.at("start"), arguments.at("count")),
+    )
+    "setVariable" =>
+      :set_variable(arguments.at("variablesReference").int(min: 1), arguments.at("name").text())
+    "evaluate" | "setExpression" => :evaluate(
+      arguments.at("expression").text(),
+      arguments.at("frameId").opt_int(),
+      not only_looks(arguments.at("context").opt_text()),
+    )
+    else => return if is_resume(command) { :resume } else { :other }
+  }
+
+  :inspect(query)
+}
+
+// An expression from anywhere else, such as the console, may be a statement that changes a table.
+fn only_looks(context: Text?) -> Bool {
+  context is some("watch" | "hover" | "clipboard" | "variables")
+}
+
+fn read_filter(filter: json.Node) -> Filter {
+  match filter.opt_text() {
+    none => :unfiltered
+    some("named") => :named
+    some("indexed") => :indexed
+    else => fail filter.error("must be named or indexed")
+  }
+}
+
+// In the protocol, a count of 0 asks for everything.
+fn read_window(start: json.Node, count: json.Node) -> Window {
+  asked = count.opt_int(0, max_count) else 0
+  Window { start: start.opt_int(0, max_count) else 0, count: if asked > 0 { asked } else { none } }
+}
+
+fn read_reply(command: Str, message: json.Node) -> Reply {
+  if not message.at("success").bool() {
+    return :refused(message.at("message").opt_text() else "no reason given")
+  }
+
+  body = message.at("body")
+  match command {
+    "stackTrace" => :frames(
+      body.at("stackFrames").list(frame => read_frame(frame)),
+      read_size(body.at("totalFrames")),
+    )
+    "scopes" => :variables(body.at("scopes").list(scope => read_variable(scope, "")))
+    "variables" => :variables(body.at("variables")
+      .list(variable => { read_variable(variable, variable.at("value").text()) }))
+    "evaluate" => :value(read_value(body, body.at("result").text()))
+    "setVariable" | "setExpression" => :value(read_value(body, body.at("value").text()))
+    else => :done
+  }
+}
+
+fn read_frame(frame: json.Node) -> StackFrame {
+  source = frame.at("source").at("path").opt_text() else frame.at("source").at("name").opt_text()
+  StackFrame {
+    id: frame.at("id").int(),
+    function: Function { name: frame.at("name").text(), source },
+    line: frame.at("line").opt_int() else 0,  // The protocol's own value for "no line" is 0.
+  }
+}
+
+fn read_variable(variable: json.Node, text: Str) -> Variable {
+  Variable { name: variable.at("name").text(), reading: read_value(variable, text) }
+}
+
+fn read_value(value: json.Node, text: Str) -> Reading {
+  Reading {
+    text,
+    type_name: value.at("type").opt_text(),
+    handle: Handle.of(value.at("variablesReference").opt_int() else 0),
+    sizes: Sizes {
+      named: read_size(value.at("namedVariables")),
+      indexed: read_size(value.at("indexedVariables")),
+    },
+  }
+}
+
+// A negative size is a debugger's way to say that it doesn't know.
+fn read_size(size: json.Node) -> Count? { Count.of(try size.opt_int(max: max_count)) }

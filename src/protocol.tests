@@ -1,0 +1,59 @@
+fn request(command: Str, arguments: Str) -> Request? {
+  source = `{"type":"request","seq":1,"command":"` + command + `","arguments":` + arguments + "}"
+  if parse(source) is :request(_, parsed) { parsed } else { none }
+}
+
+fn reply(command: Str, rest: Str) -> Reply? {
+  source = `{"type":"response","request_seq":1,"command":"` + command + `",` + rest + "}"
+  if parse(source) is :reply(_, parsed) { parsed } else { none }
+}
+
+test "a request for a page has its handle, filter and window" {
+  expect request("variables", `{"variablesReference":7,"filter":"indexed","start":5,"count":2}`)
+    == :inspect(:variables(7, :indexed, Window { start: 5, count: 2 }))
+  expect request("variables", `{"variablesReference":7,"count":0}`)
+    == :inspect(:variables(7, :unfiltered, Window {}))
+}
+
+test "every way to run the script is a resume" {
+  command = each("continue", "next", "stepIn", "stepOut", "stepBack", "goto", "restart")
+  expect request(command, `{}`) == :resume
+  expect request("threads", `{}`) == :other
+  expect parse(`{"type":"event","event":"continued"}`) == :resumed
+}
+
+test "a console command may edit, and a watch doesn't" {
+  expect request("evaluate", `{"expression":"hp","context":"watch","frameId":0}`)
+    == :inspect(:evaluate("hp", 0, false))
+  expect request("evaluate", `{"expression":"heal()","context":"repl"}`)
+    == :inspect(:evaluate("heal()", none, true))
+}
+
+test "a reference of 0 is no handle, and a negative size is no size" {
+  body = `"success":true,"body":{"result":"3","variablesReference":0,"namedVariables":-1}`
+  expect reply("evaluate", body)
+    == :value(Reading { text: "3", type_name: none, handle: none, sizes: Sizes {} })
+}
+
+test "a frame needs no source" {
+  body = `"success":true,"body":{"stackFrames":[{"id":0,"name":"pcall","line":0}]}`
+  frame = StackFrame { id: 0, function: Function { name: "pcall", source: none }, line: 0 }
+  expect reply("stackTrace", body) == :frames([frame], none)
+}
+
+test "a refusal, or a reply with no list, is never an empty table" {
+  expect reply("variables", `"success":false,"message":"busy"`) == :refused("busy")
+  expect reply("variables", `"success":true,"body":{}`) is none
+}
+
+test "a position outside the protocol's range is damage" {
+  start = each("-1", "4294967296", "9223372036854775807", "1.5")
+  expect request("variables", `{"variablesReference":7,"start":` + start + "}") is none
+}
+
+test "damage may hide a resume, unless its command shows otherwise" {
+  source = each(`{"type":"requ`, `[]`, `{"type":"request","command":"next"}`)
+  expect parse(source) is :damaged(Damage { may_hide_resume: true, .. })
+  expect parse(`{"type":"request","command":"scopes"}`)
+    is :damaged(Damage { may_hide_resume: false, .. })
+}
