@@ -1,0 +1,180 @@
+// What one pause saw of one table, merged from its pages. A frame's scopes and its evaluated
+// expressions are kept as tables too.
+import ./coverage { Coverage }
+import ./protocol { Count, Filter, Sizes, Window }
+
+// A table's position in its pause.
+pub type TableId = Size
+
+// An entry is known by its name. Where the debugger repeats a name within a page, as for a
+// shadowed local, `namesake` counts the entries of that name that come before this one.
+pub data Key { name: Text, namesake: Int = 0 }
+
+pub data Value { text: Text, type_name: Text? = none, contents: TableId? = none }
+
+// `earlier` has the values that `value` replaced during the pause, oldest first.
+pub data Entry { value: Value, earlier: List<Value> = [] }
+
+pub data Page { filter: Filter, window: Window, names: List<Text> }
+
+// The pages that were fetched with one filter.
+type Listing { coverage: Coverage = Coverage.new(), positions: Map<Key, Int> = Map() }
+
+pub type Table {
+  pub readonly entries: Map<Key, Entry>,
+  listings: Map<Filter, Listing>,
+  announced: Sizes,
+}
+
+// The part of a table that wasn't fetched.
+pub type Unfetched = nothing | everything | at_least(Int) | perhaps_more
+
+// A debugger may leave the type out of some replies, so a missing type is no difference.
+pub fn Value.looks_like(self, other: Value) -> Bool {
+  @text == other.text
+    and (@type_name is none or other.type_name is none or @type_name == other.type_name)
+}
+
+pub fn Table.new() -> Table {
+  claim result.is_unopened()
+
+  Table { entries: Map(), listings: Map(), announced: Sizes {} }
+}
+
+// Of two sizes, the larger is kept, since it's the one that leaves more unknown.
+pub fn Table.announce(edit self, sizes: Sizes) {
+  @announced = Sizes {
+    named: larger(@announced.named, sizes.named),
+    indexed: larger(@announced.indexed, sizes.indexed),
+  }
+}
+
+fn larger(a: Count?, b: Count?) -> Count? {
+  if a is some(first) and b is some(second) { max(first, second) } else { a else b }
+}
+
+spec fn all_differ(names: [Text]) -> Bool {
+  every i in 0..names.size {
+    every j in 0..i { names[j] != names[i] }
+  }
+}
+
+// Keys that have the same name and the same number are one key.
+spec fn Table.has_each_name_once(self) -> Bool {
+  every key, _ in @entries { key.namesake == 0 }
+}
+
+// Returns the entry that each of the page's names stands for.
+pub fn Table.keys_of(self, page: Page) -> List<Key> {
+  claim result.size == page.names.size
+  claim every i in 0..result.size { result[i].name == page.names[i] }
+  claim if @has_each_name_once() and all_differ(page.names) {
+    every key in result { key.namesake == 0 }
+  }
+
+  var keys = List<Key>(), next_namesake = Map<Text, Int>()
+  for offset, name in page.names {
+    invariant if @has_each_name_once() and all_differ(page.names) {
+      keys.all(key => key.namesake == 0)
+        and every later in offset..page.names.size { not next_namesake.has(page.names[later]) }
+    }
+
+    namesake = next_namesake.get(name) else @first_namesake(page, offset)
+    keys.push(Key { name, namesake })
+    next_namesake[name] = namesake + 1
+  }
+
+  keys
+}
+
+// A page may begin after the first entry of some name. Its position then says which one it has.
+fn Table.first_namesake(self, page: Page, offset: Int) -> Int {
+  claim if @has_each_name_once() { result == 0 }
+
+  if page.window.start == 0 { return 0 }
+  listing = @listings.get(page.filter) else return 0
+  var key = Key { name: page.names[offset], namesake: 1 }
+  while @entries.has(key) {
+    if listing.positions.get(key) == page.window.start + offset { return key.namesake }
+    key.namesake += 1
+  }
+
+  0
+}
+
+pub fn Table.add_page(edit self, page: Page, values: [Value]) {
+  require values.size == page.names.size
+
+  // However pages overlap, a name is only listed twice if a single page had it twice.
+  claim if (old self).has_each_name_once() and all_differ(page.names) { @has_each_name_once() }
+
+  // No entry is lost, whether it's from this page or an earlier one.
+  claim every key, _ in old @entries { @entries.has(key) }
+  claim every key in (old self).keys_of(page) { @entries.has(key) }
+
+  keys = @keys_of(page)
+  for offset, key in keys { @put(key, values[offset]) }
+
+  edit listing = @listings.get_or_insert(page.filter, Listing {})
+  listing.coverage.add(page.window, keys.size)
+  for offset, key in keys { listing.positions[key] = page.window.start + offset }
+}
+
+pub fn Table.put(edit self, key: Key, value: Value) {
+  claim @entries.get(key)?.value == value
+  claim every other: Key {
+    other == key or @entries.get(other) == (old @entries).get(other)
+  }
+
+  edit entry = @entries.get_or_insert(key, Entry { value })
+  if entry.value != value { entry.earlier.push(replace(edit entry.value, value)) }
+}
+
+// Returns the keys in the debugger's order, whichever page was fetched first.
+pub fn Table.ordered_keys(self) -> List<Key> {
+  var keys = Set<Key>()
+  for filter in Filter.all {
+    listing = @listings.get(filter) else continue
+    for placed in listing.positions.entry_list().sorted_by(each => each.value) {
+      keys.add(placed.key)
+    }
+  }
+
+  for key, _ in @entries { keys.add(key) }
+  keys.keys()
+}
+
+pub fn Table.is_unopened(self) -> Bool { @entries.is_empty() and @listings.is_empty() }
+
+pub fn Table.unfetched(self) -> Unfetched {
+  if @is_complete() { return :nothing }
+  if @is_unopened() { return :everything }
+  missing = @announced_size() - @entries.size
+  if missing > 0 { :at_least(missing) } else { :perhaps_more }
+}
+
+// Only a complete table shows that an entry doesn't exist.
+pub fn Table.is_complete(self) -> Bool {
+  claim if @is_unopened() { not result }
+  claim if @entries.size < (@announced.named else 0) + Int(@announced.indexed else 0) { not result }
+
+  if @listings.is_empty() or @entries.size < @announced_size() { return false }
+  if @has_all(:unfiltered, none) { return true }
+  if @announced is Sizes { named: some(_), indexed: some(_) }
+      and @entries.size == @announced_size() {
+    return true
+  }
+
+  @has_all(:named, @announced.named) and @has_all(:indexed, @announced.indexed)
+}
+
+// This is a lower bound, since a size that wasn't announced counts as 0.
+fn Table.announced_size(self) -> Int { (@announced.named else 0) + (@announced.indexed else 0) }
+
+fn Table.has_all(self, filter: Filter, announced: Count?) -> Bool {
+  listing = @listings.get(filter) else return announced == 0
+
+  // If one entry came at two positions, the table moved between pages, and another may be missed.
+  if listing.positions.size < listing.coverage.fetched.size { return false }
+  listing.coverage.is_whole() or (announced is some(size) and listing.coverage.is_exactly(size))
+}

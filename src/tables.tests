@@ -1,0 +1,108 @@
+// Adds a page that's written as in "a=1 b=2".
+fn Table.page(
+  edit self,
+  written: Str,
+  start: Count = 0,
+  count: Count? = none,
+  filter: Filter = :unfiltered,
+) {
+  var names = List<Text>(), values = List<Value>()
+  for word in written.words() {
+    (name, text) = word.cut('=')
+    names.push(name)
+    values.push(Value { text: text else "" })
+  }
+
+  @add_page(Page { filter, window: Window { start, count }, names }, values)
+}
+
+fn Table.written(self) -> Text {
+  @ordered_keys().map(key => "{key.name}={@entries[key].value.text}").join(" ")
+}
+
+test "overlapping pages merge in the table's order" {
+  var seen = Table.new()
+  seen.page("c=3 d=4", start: 2, count: 3)
+  expect seen.unfetched() == :perhaps_more
+  seen.page("a=1 b=2 c=3", count: 3)
+  expect seen.written() == "a=1 b=2 c=3 d=4" and seen.unfetched() == :nothing
+}
+
+test "a table that was never opened is unknown, even if it's said to be empty" {
+  var seen = Table.new()
+  seen.announce(Sizes { named: 0, indexed: 0 })
+  expect seen.unfetched() == :everything
+  seen.page("")
+  expect seen.unfetched() == :nothing
+}
+
+test "a reply that the debugger cut short leaves the rest unknown" {
+  var seen = Table.new()
+  seen.announce(Sizes { indexed: 1000 })
+  seen.page("1=a 2=b")
+  expect seen.unfetched() == :at_least(998)
+}
+
+test "all the indexed entries say nothing about the named ones" {
+  var seen = Table.new()
+  seen.announce(Sizes { indexed: 2 })
+  seen.page("1=a 2=b", count: 2, filter: :indexed)
+  expect seen.unfetched() == :perhaps_more
+  seen.page("n=2", filter: :named)
+  expect seen.written() == "n=2 1=a 2=b" and seen.unfetched() == :nothing
+}
+
+test "a debugger that ignores paging and filters duplicates nothing" {
+  var seen = Table.new()
+  seen.page("a=1 b=2 c=3", count: 2, filter: each(Filter.all))
+  seen.page("a=1 b=2 c=3", start: 2, count: 2, filter: each(Filter.all))
+  expect seen.written() == "a=1 b=2 c=3"
+}
+
+test "an entry that moves between pages is listed once, and another may have been missed" {
+  var seen = Table.new()
+  seen.page("a=1 b=2", count: 2)
+  seen.page("b=2", start: 2, count: 2)
+  expect seen.written() == "a=1 b=2" and seen.unfetched() == :perhaps_more
+}
+
+test "shadowed locals stay apart, even in a page that has only the second" {
+  var seen = Table.new()
+  seen.page("i=1 i=2", count: 2)
+  seen.page("i=2 j=3", start: 1)
+  expect seen.written() == "i=1 i=2 j=3"
+  seen.page("i=1 i=2 j=3")
+  expect seen.written() == "i=1 i=2 j=3" and seen.is_complete()
+}
+
+test "a value that's replaced during the pause is remembered" {
+  var seen = Table.new()
+  for written in ["hp=1", "hp=1", "hp=9"] { seen.page(written) }
+  expect seen.entries.values()
+    == [Entry { value: Value { text: "9" }, earlier: [Value { text: "1" }] }]
+}
+
+type Small = Int where 0 <= it <= 4
+
+test "any pages give each fetched entry once, and never pass for more than they are" (
+  named: Small,
+  indexed: Small,
+  announces: (Bool, Bool),
+  pages: List<(Filter, Small, Small)>,
+) {
+  whole = List.filled_by(named, i => "n{i}={i}") + List.filled_by(indexed, i => "{i}={i}")
+  var seen = Table.new(), fetched = Set<Text>()
+  if announces.0 { seen.announce(Sizes { named }) }
+  if announces.1 { seen.announce(Sizes { indexed }) }
+  for (filter, start, count) in pages {
+    listed =
+      whole.filter(entry => filter == :unfiltered or entry.starts_with("n") == (filter == :named))
+    sent = listed[min(start, listed.size)..].first_items(if count == 0 { 99 } else { count })
+    seen.page(sent.join(" "), start, if count == 0 { none } else { count }, filter)
+    fetched.extend(sent)
+
+    expect seen.written().words().list().sorted().join(" ") == fetched.keys().sorted().join(" ")
+    if fetched.size < whole.size { expect not seen.is_complete() }
+    if fetched.size == whole.size and announces == (true, true) { expect seen.is_complete() }
+  }
+}
