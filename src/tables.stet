@@ -102,6 +102,13 @@ fn Table.first_namesake(self, page: Page, offset: Int) -> Int {
   0
 }
 
+// Returns the entry that a bare name means. Of shadowed locals, that's the last.
+pub fn Table.innermost(self, name: Str) -> Key {
+  var namesake = 0
+  while @entries.has(Key { name, namesake: namesake + 1 }) { namesake += 1 }
+  Key { name, namesake }
+}
+
 pub fn Table.add_page(edit self, page: Page, values: [Value]) {
   require values.size == page.names.size
 

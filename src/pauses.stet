@@ -1,0 +1,200 @@
+// Everything that was inspected at one pause. Handles are private to it, so no other code can look
+// one up in the wrong pause.
+import ./coverage { Coverage }
+import ./protocol { Count, Function, Handle, Query, Reading, StackFrame, Stop, Variable, Window }
+import ./tables { Key, Page, Table, TableId, Value }
+import ./timeline { Answer }
+
+pub data Frame { function: Function, line: Int, scopes: TableId, evaluated: TableId }
+
+// Frames are kept by their level, which is 0 for the innermost.
+pub type Stack {
+  pub readonly frames: Map<Int, Frame> = Map(),
+  coverage: Coverage = Coverage.new(),
+  total: Count? = none,
+}
+
+// What a handle or a frame's id stands for, and the line of the log at which that was first known.
+type Issued<T> { target: T, line: Int }
+
+pub type Pause {
+  pub readonly line: Int,
+  pub readonly stops: List<Stop>,
+  pub readonly stacks: Map<Int, Stack>,  // by thread
+  pub readonly tables: List<Table>,
+  handles: Map<Handle, Issued<TableId>>,
+  frame_ids: Map<Int, Issued<Frame>>,
+  first_since_edit: TableId,  // the tables before this one were seen before the latest edit
+}
+
+// The table of the expressions that were evaluated in no frame.
+pub const evaluated_globally: TableId = 0
+
+pub data NotIssued {}
+
+pub fn Stack.is_complete(self) -> Bool {
+  match @total {
+    some(total) if @frames.size == total => @coverage.is_exactly(total)
+    else => @coverage.is_whole()  // A debugger may overstate the total, so that editors page on.
+  }
+}
+
+pub fn Stack.levels(self) -> List<Int> { @frames.keys().sorted() }
+
+pub fn Pause.new(line: Int, take stop: Stop) -> Pause {
+  // A pause starts with no handles.
+  claim every query: Query {
+    every asked_at: Int { not result.has_issued(query, asked_at) }
+  }
+
+  Pause {
+    line,
+    stops: [stop],
+    stacks: Map(),
+    tables: [Table.new()],
+    handles: Map(),
+    frame_ids: Map(),
+    first_since_edit: 0,
+  }
+}
+
+// Another thread can stop during a pause. If the same one stops again, it must have run.
+pub fn Pause.can_include(self, stop: Stop) -> Bool {
+  stop.thread is not none
+    and @stops.all(earlier => earlier.thread is not none and earlier.thread != stop.thread)
+}
+
+pub fn Pause.include(edit self, take stop: Stop) { @stops.push(stop) }
+
+// Whether this pause had issued the query's handle or frame id, before the line `asked_at`.
+pub spec fn Pause.has_issued(self, query: Query, asked_at: Int) -> Bool {
+  match query {
+    :variables(handle, _, _) | :set_variable(handle, _) =>
+      @handles.has(handle) and @handles[handle].line < asked_at
+    :scopes(id) | :evaluate(_, some(id), _) => @frame_ids.has(id) and @frame_ids[id].line < asked_at
+    :stack(_, _) | :evaluate(_, none, _) => false
+  }
+}
+
+pub fn Pause.record(edit self, query: Query, asked_at: Int, answer: Answer) {
+  // A reply is refused exactly when its request used a handle from elsewhere, and leaves no trace.
+  claim succeeds
+    == (query is :stack(_, _) | :evaluate(_, none, _) or (old self).has_issued(query, asked_at))
+  claim if fails { identical(self, old self) }
+
+  match (query, answer.reply) {
+    (:stack(thread, window), :frames(frames, total)) =>
+      @add_frames(thread, window, frames, total, answer.line)
+    (:scopes(frame_id), :variables(scopes)) => {
+      id = resolve(@frame_ids.get(frame_id), asked_at).scopes
+      @add_page(id, :unfiltered, Window {}, scopes, answer.line)
+    }
+    (:variables(handle, filter, window), :variables(variables)) => {
+      id = resolve(@handles.get(handle), asked_at)
+      @add_page(id, filter, window, variables, answer.line)
+    }
+    (:set_variable(handle, name), :value(reading)) => {
+      id = resolve(@handles.get(handle), asked_at)
+      @first_since_edit = @tables.size
+      @put(id, name, reading, answer.line)
+    }
+    (:evaluate(expression, frame_id, may_edit), :value(reading)) => {
+      id = match frame_id {
+        some(frame) => resolve(@frame_ids.get(frame), asked_at).evaluated
+        none => evaluated_globally
+      }
+
+      if may_edit { @first_since_edit = @tables.size }
+      @put(id, expression, reading, answer.line)
+    }
+    else => panic("a reply has the same command as its request")
+  }
+}
+
+// A request that was sent before the number was issued here can only have had it from another
+// pause.
+fn resolve<T: Copy>(issued: read Issued<T>?, asked_at: Int) -> T {
+  if issued is some(found) and found.line < asked_at { return found.target }
+  fail NotIssued {}
+}
+
+fn Pause.add_frames(
+  edit self,
+  thread: Int,
+  window: Window,
+  frames: [StackFrame],
+  total: Count?,
+  line: Int,
+) {
+  edit stack = @stacks.get_or_insert(thread, Stack {})
+  stack.coverage.add(window, frames.size)
+  stack.total = total else stack.total
+  for offset, sent in frames {
+    level = window.start + offset
+    if not stack.frames.has(level) {
+      stack.frames[level] = Frame {
+        function: sent.function,
+        line: sent.line,
+        scopes: add_table(edit @tables),
+        evaluated: add_table(edit @tables),
+      }
+    }
+
+    frame = stack.frames[level]
+    is_known =
+      @frame_ids.get(sent.id) is some(known) and known.target == frame and known.line < line
+    if not is_known { @frame_ids[sent.id] = Issued { target: frame, line } }
+  }
+}
+
+fn add_table(edit tables: List<Table>) -> TableId {
+  tables.push(Table.new())
+  tables.size - 1
+}
+
+fn Pause.add_page(
+  edit self,
+  id: TableId,
+  filter: protocol.Filter,
+  window: Window,
+  variables: [Variable],
+  line: Int,
+) {
+  page = Page { filter, window, names: variables.map(variable => variable.name) }
+  var values = List<Value>()
+  for offset, key in @tables[id].keys_of(page) {
+    values.push(@value_of(id, key, variables[offset].reading, line))
+  }
+
+  @tables[id].add_page(page, values)
+}
+
+fn Pause.put(edit self, id: TableId, name: Str, reading: Reading, line: Int) {
+  key = @tables[id].innermost(name)
+  value = @value_of(id, key, reading, line)
+  @tables[id].put(key, value)
+}
+
+// Issues the reading's handle, if it has one, for the entry `key` of the table `parent`.
+fn Pause.value_of(edit self, parent: TableId, key: Key, reading: Reading, line: Int) -> Value {
+  var value = Value { text: reading.text, type_name: reading.type_name }
+  handle = reading.handle else return value
+  if not @handles.has(handle) {
+    target = @listed_before(parent, key, value) else add_table(edit @tables)
+    @handles[handle] = Issued { target, line }
+  }
+
+  edit issued = @handles[handle]
+  issued.line = min(issued.line, line)
+  @tables[issued.target].announce(reading.sizes)
+  value.contents = issued.target
+  value
+}
+
+// Many debuggers issue a new handle each time they list an entry, as in overlapping pages. It's
+// still the same table, unless it looks different or an edit may have put another in its place.
+fn Pause.listed_before(self, parent: TableId, key: Key, value: Value) -> TableId? {
+  previous = (try @tables[parent].entries.get(key)).value
+  contents = try previous.contents
+  if contents >= @first_since_edit and previous.looks_like(value) { contents } else { none }
+}
