@@ -1,0 +1,91 @@
+// Writes logs for tests, as an editor and a debugger would.
+import json
+
+pub data Recorder { lines: List<Text> = [] }
+pub data Call { seq: Int, command: Text }
+
+pub fn Recorder.text(self) -> Text { @lines.join("\n") }
+
+pub fn Recorder.event(edit self, name: Str, body: Str = "") {
+  @lines.push(`{"type":"event","event":"` + name + `","body":{` + body + "}}")
+}
+
+pub fn Recorder.ask(edit self, command: Str, arguments: Str = "") -> Call {
+  seq = @lines.size + 1
+  head = `{"type":"request","seq":` + "{seq}" + `,"command":"` + command
+  @lines.push(head + `","arguments":{` + arguments + "}}")
+  Call { seq, command }
+}
+
+fn Recorder.respond(edit self, call: Call, rest: Str) {
+  head = `{"type":"response","request_seq":` + "{call.seq}" + `,"command":"` + call.command
+  @lines.push(head + `",` + rest + "}")
+}
+
+pub fn Recorder.answer(edit self, call: Call, body: Str = "") {
+  @respond(call, `"success":true,"body":{` + body + "}")
+}
+
+pub fn Recorder.refuse(edit self, call: Call) { @respond(call, `"success":false,"message":"busy"`) }
+
+pub fn Recorder.exchange(edit self, command: Str, arguments: Str = "", body: Str = "") {
+  call = @ask(command, arguments)
+  @answer(call, body)
+}
+
+pub fn Recorder.stop(edit self, thread: Int = 1) {
+  @event("stopped", `"reason":"step","threadId":` + "{thread}")
+}
+
+// Fetches a stack, innermost first. A function is written "update" or "update@enemy.lua", and its
+// frame's id is 100 times its thread, plus its level.
+pub fn Recorder.stack(edit self, functions: Str, thread: Int = 1, levels: Int = 0) {
+  var frames = List<Text>()
+  for level, function in functions.words().list() {
+    (name, source) = function.cut('@')
+    frame = json.object().put("id", 100 * thread + level).put("name", name).put("line", 7)
+    frames.push(frame.object("source", json.object().put("path", source else "a.lua")).finish())
+  }
+
+  arguments = `"threadId":` + "{thread}" + `,"levels":` + "{levels}"
+  @exchange("stackTrace", arguments, `"stackFrames":[` + frames.join(",") + "]")
+}
+
+// Entries are written as in "hp=3 bag=table@7", where 7 is a handle.
+fn listed(written: Str) -> Text {
+  entries = written.words().map(word => {
+    (entry, handle) = word.cut('@')
+    (name, value) = entry.cut('=')
+    reference = (handle else "0").to_int() else panic("a handle is a number")
+    variable = json.object().put("name", name).put("value", value else "")
+    variable.put("variablesReference", reference).finish()
+  })
+
+  "[{entries.join(",")}]"
+}
+
+pub fn Recorder.scopes(edit self, frame_id: Int, written: Str) {
+  @exchange("scopes", `"frameId":` + "{frame_id}", `"scopes":` + listed(written))
+}
+
+pub fn Recorder.ask_page(edit self, handle: Int, start: Int = 0, count: Int = 0) -> Call {
+  @ask("variables", "\"variablesReference\":{handle},\"start\":{start},\"count\":{count}")
+}
+
+pub fn Recorder.send_page(edit self, call: Call, written: Str) {
+  @answer(call, `"variables":` + listed(written))
+}
+
+pub fn Recorder.open(edit self, handle: Int, written: Str, start: Int = 0, count: Int = 0) {
+  call = @ask_page(handle, start, count)
+  @send_page(call, written)
+}
+
+// Resumes, stops in `update`, and fetches its locals, whose handle is 1.
+pub fn Recorder.pause(edit self, locals: Str) {
+  @exchange("continue")
+  @stop()
+  @stack("update")
+  @scopes(100, "Locals@1")
+  @open(1, locals)
+}
