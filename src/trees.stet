@@ -1,0 +1,179 @@
+// Prints what one pause saw. It doesn't recurse, since a log can nest tables to any depth.
+import ./labels { PathId, Paths }
+import ./pauses { Frame, Pause, evaluated_globally }
+import ./protocol { Stop }
+import ./tables { Entry, Key, TableId, Unfetched, Value }
+
+// The one entry under which a table's contents are printed.
+data Home { parent: TableId, key: Key, path: PathId, depth: Int }
+data Layout { homes: Map<TableId, Home> = Map(), paths: Paths = Paths.new() }
+
+data Row { parent: TableId, key: Key, value: Value, is_earlier: Bool }
+type Work = row(Row) | close(TableId)
+
+pub fn print<E>(number: Int, pause: Pause, emit: fn(Int, Str) fails E) {
+  stops = pause.stops.map(stop => describe(stop)).join("; ")
+  emit(0, "Pause {number} (log line {pause.line}): {stops}")
+
+  layout = lay_out(pause)
+  for thread, stack in pause.stacks {
+    emit(1, "Thread {thread}")
+    for level in stack.levels() {
+      frame = stack.frames[level]
+      is_unopened = pause.tables[frame.scopes].is_unopened()
+      emit(2, heading(level, frame) + if is_unopened { " {not_fetched}" } else { "" })
+      print_entries(pause, layout, frame.scopes, 3, emit)
+      print_evaluated(pause, layout, frame.evaluated, 3, emit)
+    }
+
+    if not stack.is_complete() { emit(2, "<unknown: any other frames>") }
+  }
+
+  if pause.stacks.is_empty() { emit(1, "<unknown: no stack was fetched>") }
+  print_evaluated(pause, layout, evaluated_globally, 1, emit)
+}
+
+const not_fetched: Str = "<unknown: not fetched>"
+
+fn describe(stop: Stop) -> Text {
+  var text = stop.reason
+  if stop.thread is some(thread) { text.add(" in thread {thread}") }
+  if stop.detail is some(detail) { text.add(" ({detail})") }
+  text
+}
+
+fn heading(level: Int, frame: Frame) -> Text {
+  var text = "#{level} {frame.function.name}"
+  if frame.function.source is some(source) { text.add(" at {source}:{frame.line}") }
+  text
+}
+
+// The search is breadth first, so each table is printed at the shortest path that leads to it.
+fn lay_out(pause: Pause) -> Layout {
+  var layout = Layout {}, queue = Deque<(TableId, PathId, Int)>()
+  for thread, stack in pause.stacks {
+    for level in stack.levels() {
+      path = layout.paths.add(none, labels.of_frame(pause, thread, level))
+      queue.push_back((stack.frames[level].scopes, path, 0))
+    }
+  }
+
+  layout.search(pause, edit queue)
+
+  // These come second, so that hovering over a local doesn't move its table out of its scope.
+  for thread, stack in pause.stacks {
+    for level in stack.levels() {
+      path = layout.paths.add(none, labels.of_frame(pause, thread, level))
+      queue.push_back((stack.frames[level].evaluated, layout.paths.add(path, labels.evaluated), 0))
+    }
+  }
+
+  queue.push_back((evaluated_globally, layout.paths.add(none, labels.evaluated), 0))
+  layout.search(pause, edit queue)
+  layout
+}
+
+fn Layout.search(edit self, pause: Pause, edit queue: Deque<(TableId, PathId, Int)>) {
+  while queue.pop_front() is some((parent, parent_path, depth)) {
+    for row in rows(pause, parent) {
+      id = row.value.contents else continue
+      if @homes.has(id) { continue }
+      path = @paths.add(parent_path, row.name())
+      @homes[id] = Home { parent, key: row.key, path, depth }
+      queue.push_back((id, path, depth + 1))
+    }
+  }
+}
+
+fn rows(pause: Pause, parent: TableId) -> List<Row> {
+  var found = List<Row>()
+  for key in pause.tables[parent].ordered_keys() {
+    entry = pause.tables[parent].entries[key]
+    found.push(Row { parent, key, value: entry.value, is_earlier: false })
+    for at, value in reverse entry.earlier {
+      if tells_more(pause, entry, at) { found.push(Row { parent, key, value, is_earlier: true }) }
+    }
+  }
+
+  found
+}
+
+// An earlier value is left out if only its handle was different, and nobody opened it.
+fn tells_more(pause: Pause, entry: Entry, at: Int) -> Bool {
+  value = entry.earlier[at]
+  next = entry.earlier.get(at + 1) else entry.value
+  not value.looks_like(next)
+    or (value.contents is some(id) and id != next.contents and not pause.tables[id].is_unopened())
+}
+
+fn Row.name(self) -> Text {
+  labels.of_key(@key) + if @is_earlier { " (earlier)" } else { "" }
+}
+
+fn Row.text(self) -> Text {
+  value = labels.of_value(@value)
+  if value.is_empty() and @value.contents is not none { @name() } else { "{@name()} = {value}" }
+}
+
+fn print_evaluated<E>(
+  pause: Pause,
+  layout: Layout,
+  root: TableId,
+  indent: Int,
+  emit: fn(Int, Str) fails E,
+) {
+  if pause.tables[root].is_unopened() { return }
+  emit(indent, labels.evaluated)
+  print_entries(pause, layout, root, indent + 1, emit)
+}
+
+fn print_entries<E>(
+  pause: Pause,
+  layout: Layout,
+  root: TableId,
+  indent: Int,
+  emit: fn(Int, Str) fails E,
+) {
+  var work = List<Work>(), open = List<TableId>(), printed = Set<TableId>()
+  for row in reverse rows(pause, root) { work.push(:row(row)) }
+  while work.pop() is some(next) {
+    depth = indent + open.size
+    match next {
+      :close(id) => {
+        if remark(pause.tables[id].unfetched()) is some(text) { emit(depth, text) }
+        _ = open.pop()
+      }
+      :row(row) => {
+        id = row.value.contents else {
+          emit(depth, row.text())
+          continue
+        }
+
+        contents = pause.tables[id]
+        home = layout.homes[id]
+        if contents.is_unopened() {
+          emit(depth, "{row.text()} {not_fetched}")
+        } else if printed.has(id) or home.parent != row.parent or home.key != row.key {
+          relation = if open.get(home.depth) == id { "cycle back to" } else { "same table as" }
+          emit(depth, "{row.text()} [{relation} {layout.paths.text(home.path)}]")
+        } else {
+          is_empty = contents.entries.is_empty() and contents.is_complete()
+          emit(depth, row.text() + if is_empty { " <empty>" } else { "" })
+          printed.add(id)
+          open.push(id)
+          work.push(:close(id))
+          for inner in reverse rows(pause, id) { work.push(:row(inner)) }
+        }
+      }
+    }
+  }
+}
+
+fn remark(unfetched: Unfetched) -> Text? {
+  match unfetched {
+    :nothing => none
+    :everything => not_fetched
+    :at_least(count) => "<unknown: {count} more not fetched>"
+    :perhaps_more => "<unknown: any other entries>"
+  }
+}

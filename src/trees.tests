@@ -1,0 +1,103 @@
+import ./recorder { Recorder }
+import ./session
+
+// Returns the lines of the first pause that are indented by at least `from`.
+fn tree(log: Recorder, from: Int = 4) -> Text {
+  var lines = List<Text>()
+  print(1, session.rebuild(log.text()).pauses[0], (depth, text) => {
+    if depth >= from { lines.push("  ".repeat(depth - from) + text) }
+  })
+
+  lines.join("\n")
+}
+
+test "frames, scopes and tables that weren't fetched are unknown" {
+  var log = Recorder {}
+  log.stop()
+  log.stack("hit update", levels: 2)
+  log.scopes(100, "Locals@1 Globals@2")
+  log.open(1, "bag=table@3 buffs=table@4 path=table@5")
+  log.open(4, "")
+  log.open(5, "1=a", count: 1)
+  expect tree(log, from: 0) == """
+    Pause 1 (log line 1): step in thread 1
+      Thread 1
+        #0 hit at a.lua:7
+          Locals
+            bag = table <unknown: not fetched>
+            buffs = table <empty>
+            path = table
+              1 = a
+              <unknown: any other entries>
+          Globals <unknown: not fetched>
+        #1 update at a.lua:7 <unknown: not fetched>
+        <unknown: any other frames>
+    """
+}
+
+test "a table is printed once, at its shortest path" {
+  var log = Recorder {}
+  log.pause("hero=table@2 orc=table@3")
+  log.open(2, "me=table@2 target=table@3 bag=table@4")
+  log.open(3, "target=table@2")
+  log.open(4, "owner=table@2")
+  expect tree(log) == """
+    hero = table
+      me = table [cycle back to #0 update > Locals > hero]
+      target = table [same table as #0 update > Locals > orc]
+      bag = table
+        owner = table [cycle back to #0 update > Locals > hero]
+    orc = table
+      target = table [same table as #0 update > Locals > hero]
+    """
+}
+
+test "an entry that overlapping pages give two handles keeps what was fetched by each" {
+  var log = Recorder {}
+  log.pause("bag=table@2")
+  log.open(2, "1=a 2=table@3", count: 2)
+  log.open(3, "x=1", count: 1)
+  log.open(2, "2=table@4 3=c", start: 1)
+  log.open(4, "y=2", start: 1)
+  expect tree(log, from: 5) == "1 = a\n2 = table\n  x = 1\n  y = 2\n3 = c"
+}
+
+test "an assignment reaches the innermost local, and what it replaced is still shown" {
+  var log = Recorder {}
+  log.pause("t=1 t=table@2")
+  log.open(2, "x=1")
+  log.exchange(
+    "setVariable",
+    `"variablesReference":1,"name":"t"`,
+    `"value":"table","variablesReference":3`,
+  )
+  expect tree(log) == """
+    t = 1
+    t (#2) = table <unknown: not fetched>
+    t (#2) (earlier) = table
+      x = 1
+    """
+}
+
+test "expressions are shown in their frame, and a hover leaves a table in its scope" {
+  var log = Recorder {}
+  log.pause("t=table@2")
+  log.exchange(
+    "evaluate",
+    `"expression":"t","frameId":100`,
+    `"result":"table","variablesReference":2`,
+  )
+  log.open(2, "x=1")
+  log.exchange("evaluate", `"expression":"1+1"`, `"result":"2","type":"number"`)
+  expect tree(log, from: 1) == """
+    Thread 1
+      #0 update at a.lua:7
+        Locals
+          t = table
+            x = 1
+        Evaluated
+          t = table [same table as #0 update > Locals > t]
+    Evaluated
+      1+1 = 2 (number)
+    """
+}
