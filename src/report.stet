@@ -1,0 +1,39 @@
+// Puts the report together.
+import ./labels
+import ./protocol { CallId }
+import ./session { Cause, Session }
+import ./trees
+
+// Every line passes through here, so no text from the log reaches the output unescaped.
+pub fn write<E>(rebuilt: Session, add: fn([u8]) fails E) {
+  print(rebuilt, (depth, text) => add("{"  ".repeat(depth)}{labels.printable(text)}\n"))
+}
+
+fn print<E>(rebuilt: Session, emit: fn(Int, Str) fails E) {
+  if rebuilt.pauses.is_empty() { emit(0, "The log has no pauses.") }
+  for at, pause in rebuilt.pauses {
+    if at > 0 { emit(0, "") }
+    trees.print(at + 1, pause, emit)
+  }
+
+  if rebuilt.omissions.is_empty() { return }
+  emit(0, "")
+  emit(0, "Left out")
+  for omission in rebuilt.omissions {
+    emit(1, "log line {omission.line}: {explain(omission.cause)}")
+  }
+}
+
+fn explain(cause: Cause) -> Text {
+  match cause {
+    :damaged(reason, false) => "unreadable message ({reason})"
+    :damaged(reason, true) => "unreadable message, taken to end the pause ({reason})"
+    :no_request(id) => "reply to {name(id)}, which wasn't waiting for one"
+    :no_reply(id) => "{name(id)} got no readable reply"
+    :refused(id, reason) => "{name(id)} failed: {reason}"
+    :not_paused(id) => "{name(id)} was sent outside any pause"
+    :not_issued(id) => "{name(id)} used a handle that its pause hadn't issued"
+  }
+}
+
+fn name(id: CallId) -> Text { "{id.command} request {id.seq}" }
