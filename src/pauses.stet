@@ -41,6 +41,11 @@ pub fn Stack.is_complete(self) -> Bool {
 
 pub fn Stack.levels(self) -> List<Int> { @frames.keys().sorted() }
 
+// Returns how many calls deep a frame is, which stays the same while it calls others.
+pub fn Stack.depth(self, level: Int) -> Int? {
+  if @is_complete() { @frames.size - level } else { (try @total) - level }
+}
+
 pub fn Pause.new(line: Int, take stop: Stop) -> Pause {
   // A pause starts with no handles.
   claim every query: Query {

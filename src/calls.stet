@@ -1,0 +1,30 @@
+// Finds the frames that two pauses have in common. Frame ids are no help, as they expire too.
+import ./pauses { Stack }
+import ./protocol { Function }
+
+// Returns, for each level of `after` that has a match, that frame's level in `before`. Frames match
+// by their function, and if it's on either stack more than once, by their depth as well.
+pub fn pair(before: Stack, after: Stack) -> Map<Int, Int> {
+  earlier_calls = levels_by_function(before)
+  var pairs = Map<Int, Int>()
+  for function, levels in levels_by_function(after) {
+    earlier_levels = earlier_calls.get(function) else continue
+    if levels is [level] and earlier_levels is [earlier] {
+      pairs[level] = earlier
+      continue
+    }
+
+    var by_depth = Map<Int, Int>()
+    for earlier in earlier_levels { by_depth[before.depth(earlier) else continue] = earlier }
+    for level in levels {
+      depth = after.depth(level) else continue
+      pairs[level] = by_depth.get(depth) else continue
+    }
+  }
+
+  pairs
+}
+
+fn levels_by_function(stack: Stack) -> Map<Function, List<Int>> {
+  stack.levels().group_by(level => stack.frames[level].function)
+}

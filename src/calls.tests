@@ -1,0 +1,40 @@
+import ./recorder { Recorder }
+import ./session
+
+// Lists each pair as the later level and then the earlier one.
+fn pairs_in(log: Str) -> Text {
+  found = session.rebuild(log).pauses
+  pairs = pair(found[0].stacks[1], found[1].stacks[1])
+  pairs.map((level, earlier) => "{level}={earlier}").sorted().join(" ")
+}
+
+fn two_stacks(before: Str, after: Str, levels: Int = 0) -> Recorder {
+  var log = Recorder {}
+  for functions in [before, after] {
+    log.stop()
+    log.stack(functions, levels: levels)
+  }
+
+  log
+}
+
+test "a function matches wherever it is on the stack" {
+  expect pairs_in(two_stacks("update main", "hit update main").text()) == "1=0 2=1"
+  expect pairs_in(two_stacks("hit trap main", "hit main").text()) == "0=0 1=2"
+}
+
+test "functions with one name in two files don't match" {
+  expect pairs_in(two_stacks("update@orc.lua", "update@hero.lua").text()) == ""
+}
+
+test "recursive calls match by their depth" {
+  expect pairs_in(two_stacks("walk walk main", "walk walk walk main").text()) == "1=0 2=1 3=2"
+}
+
+test "the top of a recursive stack matches only if its depth is known" {
+  var log = two_stacks("walk walk", "walk walk", levels: 2)
+  expect pairs_in(log.text()) == ""
+  log.lines[2] = log.lines[2].replace(`"stackFrames"`, `"totalFrames":5,"stackFrames"`)
+  log.lines[5] = log.lines[5].replace(`"stackFrames"`, `"totalFrames":6,"stackFrames"`)
+  expect pairs_in(log.text()) == "1=0"
+}
