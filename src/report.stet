@@ -1,4 +1,5 @@
 // Puts the report together.
+import ./changes { Change }
 import ./labels
 import ./protocol { CallId }
 import ./session { Cause, Session }
@@ -14,6 +15,9 @@ fn print<E>(rebuilt: Session, emit: fn(Int, Str) fails E) {
   for at, pause in rebuilt.pauses {
     if at > 0 { emit(0, "") }
     trees.print(at + 1, pause, emit)
+    if at > 0 {
+      print_changes(at + 1, changes.between(rebuilt.pauses[at - 1], pause), emit)
+    }
   }
 
   if rebuilt.omissions.is_empty() { return }
@@ -21,6 +25,15 @@ fn print<E>(rebuilt: Session, emit: fn(Int, Str) fails E) {
   emit(0, "Left out")
   for omission in rebuilt.omissions {
     emit(1, "log line {omission.line}: {explain(omission.cause)}")
+  }
+}
+
+fn print_changes<E>(number: Int, found: [Change], emit: fn(Int, Str) fails E) {
+  emit(0, "")
+  emit(0, "Changes from pause {number - 1} to pause {number}")
+  if found.is_empty() { emit(1, "none seen") }
+  for change in found {
+    emit(1, "{change.verdict.name.pad_end(8)} {change.path}: {change.detail}")
   }
 }
 

@@ -1,0 +1,176 @@
+// Compares what two successive pauses saw. Values are matched by their path, and never by handle.
+import ./calls
+import ./labels { PathId, Paths }
+import ./pauses { Frame, Pause, evaluated_globally }
+import ./tables { Key, Table, TableId }
+
+pub type Verdict = changed | added | removed | relinked | unknown
+pub data Change { verdict: Verdict, path: Text, detail: Text }
+
+// Judges an entry that at least one of the pauses saw. Returns none if it's the same at both.
+fn judge(before: Table, after: Table, key: Key) -> Verdict? {
+  require before.entries.has(key) or after.entries.has(key)
+
+  claim (result == :removed) == (not after.entries.has(key) and after.is_complete())
+  claim (result == :added) == (not before.entries.has(key) and before.is_complete())
+  claim if before.entries.get(key) is some(was) and after.entries.get(key) is some(now) {
+    (was.value.text == now.value.text or result == :changed)
+      and ((was.value.text, was.value.type_name) != (now.value.text, now.value.type_name)
+        or result is none)
+  } else {
+    result is some(:added | :removed | :unknown)
+  }
+
+  // Not opening a table never makes its values look deleted, or new.
+  claim if before.is_unopened() or after.is_unopened() { result == :unknown }
+
+  was = before.entries.get(key) else return if before.is_complete() { :added } else { :unknown }
+  now = after.entries.get(key) else return if after.is_complete() { :removed } else { :unknown }
+  if was.value.looks_like(now.value) { none } else { :changed }
+}
+
+fn sighting(seen: Table, key: Key) -> Text {
+  entry = seen.entries.get(key)
+    else return if seen.is_complete() { "<absent>" } else { "<unknown>" }
+  text = labels.of_value(entry.value)
+  if text.is_empty() { "<blank>" } else { text }
+}
+
+data FramePair { before: Frame, after: Frame, label: Text }
+data TablePair { before: TableId, after: TableId, path: PathId }
+
+// A breadth-first walk over both pauses at once.
+type Walk {
+  before: read Pause,
+  after: read Pause,
+  changes: List<Change> = [],
+  paths: Paths = Paths.new(),
+  queue: Deque<TablePair> = Deque(),
+  visited: Set<(TableId, TableId)> = Set(),
+  before_paths: Map<TableId, PathId> = Map(),  // where each table was first compared
+  after_paths: Map<TableId, PathId> = Map(),
+}
+
+// What's known comes first, so that it isn't lost among the unknowns.
+pub fn between(before: Pause, after: Pause) -> List<Change> {
+  var walk = Walk { before, after }
+  frames = walk.pair_frames()
+  for pair in frames {
+    walk.visit(pair.before.scopes, pair.after.scopes, walk.paths.add(none, pair.label))
+  }
+
+  walk.finish()
+
+  for pair in frames {
+    path = walk.paths.add(walk.paths.add(none, pair.label), labels.evaluated)
+    walk.visit(pair.before.evaluated, pair.after.evaluated, path)
+  }
+
+  walk.visit(evaluated_globally, evaluated_globally, walk.paths.add(none, labels.evaluated))
+  walk.finish()
+  walk.changes.sort_by(change => change.verdict == :unknown)
+  walk.changes
+}
+
+fn Walk.pair_frames(edit self) -> List<FramePair> {
+  var pairs = List<FramePair>(), matched = Set<(Int, Int)>()
+  for thread, stack in @after.stacks {
+    levels = match @before.stacks.get(thread) {
+      some(earlier) => calls.pair(earlier, stack)
+      none => Map<Int, Int>()
+    }
+
+    for level in stack.levels() {
+      if levels.get(level) is some(earlier) {
+        matched.add((thread, earlier))
+        pairs.push(FramePair {
+          before: @before.stacks[thread].frames[earlier],
+          after: stack.frames[level],
+          label: labels.of_frame(@after, thread, level),
+        })
+      } else if unmatched(@after, thread, level, "earlier") is some(change) {
+        @changes.push(change)
+      }
+    }
+  }
+
+  for thread, stack in @before.stacks {
+    for level in stack.levels().filter(each => not matched.has((thread, each))) {
+      if unmatched(@before, thread, level, "later") is some(change) { @changes.push(change) }
+    }
+  }
+
+  pairs
+}
+
+// A frame with no match is worth a line only if something in it was inspected.
+fn unmatched(pause: Pause, thread: Int, level: Int, other: Str) -> Change? {
+  frame = pause.stacks[thread].frames[level]
+  if [frame.scopes, frame.evaluated].all(id => pause.tables[id].is_unopened()) { return none }
+  Change {
+    verdict: :unknown,
+    path: labels.of_frame(pause, thread, level),
+    detail: "no matching frame at the {other} pause",
+  }
+}
+
+fn Walk.note(edit self, verdict: Verdict, path: PathId, take detail: Text) {
+  @changes.push(Change { verdict, path: @paths.text(path), detail })
+}
+
+fn Walk.visit(edit self, before: TableId, after: TableId, path: PathId) {
+  if @visited.has((before, after)) { return }
+  @visited.add((before, after))
+  if not is_opened(@before, before) or not is_opened(@after, after) {
+    return @note_one_sided(before, after, path)
+  }
+
+  // Each pair that's queued has a table that's new to the walk. Without that, two rings of
+  // different lengths would have every link of one compared with every link of the other.
+  if @before_paths.get(before) is some(was) and @after_paths.get(after) is some(now) {
+    return @note(:relinked, path, "[{@paths.text(was)}] -> [{@paths.text(now)}]")
+  }
+
+  _ = @before_paths.get_or_insert(before, path)
+  _ = @after_paths.get_or_insert(after, path)
+  @queue.push_back(TablePair { before, after, path })
+}
+
+fn is_opened(pause: Pause, contents: TableId?) -> Bool {
+  contents is some(id) and not pause.tables[id].is_unopened()
+}
+
+fn Walk.note_one_sided(edit self, before: TableId?, after: TableId?, path: PathId) {
+  if is_opened(@before, before) {
+    @note(:unknown, path, "contents not fetched at the later pause")
+  }
+
+  if is_opened(@after, after) {
+    @note(:unknown, path, "contents not fetched at the earlier pause")
+  }
+}
+
+fn Walk.finish(edit self) {
+  while @queue.pop_front() is some(pair) {
+    var keys = Set.of(@before.tables[pair.before].ordered_keys())
+    keys.extend(@after.tables[pair.after].ordered_keys())
+    for key in keys { @compare_entry(pair, key) }
+  }
+}
+
+fn Walk.compare_entry(edit self, pair: TablePair, key: Key) {
+  before = @before.tables[pair.before]
+  after = @after.tables[pair.after]
+  path = @paths.add(pair.path, labels.of_key(key))
+  if judge(before, after, key) is some(verdict) {
+    @note(verdict, path, "{sighting(before, key)} -> {sighting(after, key)}")
+  }
+
+  was = (before.entries.get(key) else return).value
+  now = (after.entries.get(key) else return).value
+  if was.contents is some(earlier) and now.contents is some(later) {
+    @visit(earlier, later, path)
+  } else if was.looks_like(now) {
+    @note_one_sided(was.contents, now.contents, path)
+  }
+}

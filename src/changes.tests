@@ -1,0 +1,97 @@
+import ./recorder { Recorder }
+import ./session
+
+fn changes(log: Recorder) -> List<Text> {
+  found = session.rebuild(log.text()).pauses
+  between(found[0], found[1]).map(change => {
+    "{change.verdict.name} {change.path}: {change.detail}".replace("#0 update > Locals > ", "")
+  })
+}
+
+test "whole tables show what was changed, removed and added" {
+  var log = Recorder {}
+  log.pause("hp=3 mana=1 shield=2")
+  log.pause("hp=2 mana=1 stun=true")
+  expect changes(log)
+    == ["changed hp: 3 -> 2", "removed shield: 2 -> <absent>", "added stun: <absent> -> true"]
+}
+
+test "tables are matched by path when their handles are swapped" {
+  var log = Recorder {}
+  for (hero, orc) in [(2, 3), (3, 2)] {
+    log.pause("hero=table@{hero} orc=table@{orc}")
+    log.open(hero, "hp=9")
+    log.open(orc, "hp=1")
+  }
+
+  expect changes(log).is_empty()
+}
+
+test "entries outside the fetched pages are unknown" {
+  var log = Recorder {}
+  log.pause("t=table@2")
+  log.open(2, "1=a 2=b", count: 2)
+  log.pause("t=table@2")
+  log.open(2, "2=x 3=c", start: 1, count: 2)
+  expect changes(log)
+    == ["changed t > 2: b -> x", "unknown t > 1: a -> <unknown>", "unknown t > 3: <unknown> -> c"]
+}
+
+test "a table that wasn't opened again is unknown" {
+  var log = Recorder {}
+  log.pause("t=table@2")
+  log.open(2, "x=1")
+  log.pause(each("t=table@2", "t=table"))
+  if each(false, true) {
+    call = log.ask_page(2)
+    if each(false, true) { log.refuse(call) }
+  }
+
+  expect changes(log) == ["unknown t: contents not fetched at the later pause"]
+}
+
+test "a change inside a cycle is listed once" {
+  var log = Recorder {}
+  for hp in [3, 2] {
+    log.pause("t=table@2")
+    log.open(2, "me=table@2 hp={hp}")
+  }
+
+  expect changes(log) == ["changed t > hp: 3 -> 2"]
+}
+
+test "a link that moves between two tables is listed, though both look alike" {
+  var log = Recorder {}
+  for target in [2, 3] {
+    log.pause("bat=table@2 orc=table@3 target=table@{target}")
+    log.open(2, "hp=1")
+    log.open(3, "hp=9")
+  }
+
+  expect changes(log) == ["relinked target: [bat] -> [orc]"]
+}
+
+test "the locals of another function or thread aren't compared" {
+  var log = Recorder {}
+  (function, thread) = each(("draw", 1), ("update", 2))
+  log.pause("x=1")
+  log.stop()
+  log.stack(function, thread)
+  log.scopes(100 * thread, "Locals@1")
+  log.open(1, "x=2")
+  expect changes(log) == [
+    "unknown #0 {function}: no matching frame at the earlier pause",
+    "unknown #0 update: no matching frame at the later pause",
+  ]
+}
+
+test "a watch is compared by its type too, and is never removed" {
+  var log = Recorder {}
+  log.stop()
+  log.exchange("evaluate", `"expression":"a"`, `"result":"1","type":"number"`)
+  log.exchange("evaluate", `"expression":"b"`, `"result":"2"`)
+  log.stop()
+  log.exchange("evaluate", `"expression":"a"`, `"result":"1","type":"string"`)
+  expect changes(log)
+    == ["changed Evaluated > a: 1 (number) -> 1 (string)", "unknown Evaluated > b: 2 -> <unknown>"]
+}
