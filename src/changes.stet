@@ -36,7 +36,7 @@ fn sighting(seen: Table, key: Key) -> Text {
   if text.is_empty() { "<blank>" } else { text }
 }
 
-data FramePair { before: Frame, after: Frame, label: Text }
+data FramePair { thread: Int, before: Frame, after: Frame, label: Text }
 data TablePair { before: TableId, after: TableId, path: PathId }
 
 // A breadth-first walk over both pauses at once.
@@ -49,12 +49,14 @@ type Walk {
   visited: Set<(TableId, TableId)> = Set(),
   before_paths: Map<TableId, PathId> = Map(),  // where each table was first compared
   after_paths: Map<TableId, PathId> = Map(),
+  globals: List<TablePair> = [],  // the scopes that were paired across different functions
 }
 
 // What's known comes first, so that it isn't lost among the unknowns.
 pub fn between(before: Pause, after: Pause) -> List<Change> {
   var walk = Walk { before, after }
   frames = walk.pair_frames()
+  walk.visit_globals(frames)
   for pair in frames {
     walk.visit(pair.before.scopes, pair.after.scopes, walk.paths.add(none, pair.label))
   }
@@ -84,6 +86,7 @@ fn Walk.pair_frames(edit self) -> List<FramePair> {
       if levels.get(level) is some(earlier) {
         matched.add((thread, earlier))
         pairs.push(FramePair {
+          thread,
           before: @before.stacks[thread].frames[earlier],
           after: stack.frames[level],
           label: labels.of_frame(@after, thread, level),
@@ -114,6 +117,53 @@ fn unmatched(pause: Pause, thread: Int, level: Int, other: Str) -> Change? {
   }
 }
 
+// Returns the frame's scope of globals, if it was opened. Only its name marks it out.
+fn globals_of(pause: Pause, frame: Frame) -> (Text, TableId)? {
+  for key, scope in pause.tables[frame.scopes].entries {
+    id = scope.value.contents else continue
+    if key.name.lower_ascii() is "global" | "globals" and is_opened(pause, id) {
+      return (key.name, id)
+    }
+  }
+
+  none
+}
+
+data Globals { id: TableId, frame_label: Text, name: Text }
+
+fn globals_by_source(pause: Pause) -> Map<(Int, Text), Globals> {
+  var found = Map<(Int, Text), Globals>()
+  for thread, stack in pause.stacks {
+    for level in stack.levels() {
+      source = stack.frames[level].function.source else continue
+      (name, id) = globals_of(pause, stack.frames[level]) else continue
+      frame_label = labels.of_frame(pause, thread, level)
+      _ = found.get_or_insert((thread, source), Globals { id, frame_label, name })
+    }
+  }
+
+  found
+}
+
+// A file's functions share their globals, so it doesn't matter in which frame they were opened.
+fn Walk.visit_globals(edit self, frames: [FramePair]) {
+  var covered = Set<(Int, Text?)>()
+  for pair in frames {
+    if globals_of(@before, pair.before) is not none and globals_of(@after, pair.after) is not none {
+      covered.add((pair.thread, pair.after.function.source))
+    }
+  }
+
+  earlier = globals_by_source(@before)
+  for (thread, source), now in globals_by_source(@after) {
+    was = earlier.get((thread, source)) else continue
+    if covered.has((thread, source)) { continue }
+    path = @paths.add(@paths.add(none, now.frame_label), now.name)
+    @globals.push(TablePair { before: was.id, after: now.id, path })
+    @visit(was.id, now.id, path)
+  }
+}
+
 fn Walk.note(edit self, verdict: Verdict, path: PathId, take detail: Text) {
   @changes.push(Change { verdict, path: @paths.text(path), detail })
 }
@@ -141,6 +191,7 @@ fn is_opened(pause: Pause, contents: TableId?) -> Bool {
 }
 
 fn Walk.note_one_sided(edit self, before: TableId?, after: TableId?, path: PathId) {
+  if @globals.any(pair => pair.before == before or pair.after == after) { return }
   if is_opened(@before, before) {
     @note(:unknown, path, "contents not fetched at the later pause")
   }

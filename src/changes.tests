@@ -95,3 +95,23 @@ test "a watch is compared by its type too, and is never removed" {
   expect changes(log)
     == ["changed Evaluated > a: 1 (number) -> 1 (string)", "unknown Evaluated > b: 2 -> <unknown>"]
 }
+
+test "globals are compared across the functions of one file" {
+  var log = Recorder {}
+  source = each("a.lua", "b.lua")
+  for (stack, score) in [("update", 1), ("hit@{source} update", 2)] {
+    log.stop()
+    log.stack(stack)
+    log.scopes(100, "Globals@1")
+    log.open(1, "score={score}")
+  }
+
+  log.scopes(101, "Globals@2")
+  new_frame = "unknown #0 hit: no matching frame at the earlier pause"
+  if source == "a.lua" {
+    expect changes(log) == ["changed #0 hit > Globals > score: 1 -> 2", new_frame]
+  } else {
+    expect changes(log)
+      == [new_frame, "unknown #1 update > Globals: contents not fetched at the later pause"]
+  }
+}
