@@ -132,10 +132,17 @@ fn Pause.add_frames(
   line: Int,
 ) {
   edit stack = @stacks.get_or_insert(thread, Stack {})
-  stack.coverage.add(window, frames.size)
+
+  // A debugger that doesn't page its stacks starts at the top, whatever it's asked for.
+  starts_at_top = frames.first() is some(first)
+    and @frame_ids.get(first.id) is some(issued)
+    and stack.frames.get(0) == issued.target
+  start: Count = if starts_at_top { 0 } else { window.start }
+
+  stack.coverage.add(Window { ..window, start }, frames.size)
   stack.total = total else stack.total
   for offset, sent in frames {
-    level = window.start + offset
+    level = start + offset
     if not stack.frames.has(level) {
       stack.frames[level] = Frame {
         function: sent.function,

@@ -50,6 +50,19 @@ test "a second id for a frame is the same frame" {
   expect pause.frame_ids[10].target == pause.frame_ids[20].target
 }
 
+test "a stack that's sent from the top for a later page has no frame twice" {
+  var pause = paused()
+  frames = [10, 11].map(id => StackFrame {
+    id,
+    function: Function { name: "walk", source: none },
+    line: 4,
+  })
+
+  pause.record(:stack(1, Window { count: 1 }), 6, arrives(7, :frames(frames, none)))
+  pause.record(:stack(1, Window { start: 1, count: 19 }), 8, arrives(9, :frames(frames, none)))
+  expect pause.stacks[1].levels() == [0, 1] and pause.stacks[1].is_complete()
+}
+
 test "only another thread's stop joins a pause" {
   thread: Int? = each(none, 1, 2)
   expect paused().can_include(Stop { reason: "step", thread }) == (thread == 2)
