@@ -59,6 +59,8 @@ const resume_commands: List<Text> = [
 ]
 
 pub fn parse(source: [u8]) -> Message {
+  if source.utf8() is none { return parse(escape_stray_bytes(source)) }
+
   document = json.parse(source) catch e {
     return :damaged(Damage { reason: "{e}", may_hide_resume: true })
   }
@@ -68,6 +70,23 @@ pub fn parse(source: [u8]) -> Message {
     is_harmless = message.at("command").as_text() is some(command) and not is_resume(command)
     :damaged(Damage { reason: "{e}", may_hide_resume: not is_harmless })
   }
+}
+
+// A script's strings may hold any bytes, and some debuggers send them as they are. Spelling each
+// one out keeps the message readable, and keeps different strings different.
+fn escape_stray_bytes(source: [u8]) -> Text {
+  var escaped = "", at = 0
+  while at < source.size {
+    if source.decode_char(at) is some((char, size)) {
+      escaped.push_char(char)
+      at += size
+    } else {
+      escaped.add(`\\x` + Int(source[at]).hex(2))
+      at += 1
+    }
+  }
+
+  escaped
 }
 
 fn is_resume(command: Str) -> Bool { resume_commands.has(command) }

@@ -57,3 +57,9 @@ test "damage may hide a resume, unless its command shows otherwise" {
   expect parse(`{"type":"request","command":"scopes"}`)
     is :damaged(Damage { may_hide_resume: false, .. })
 }
+
+test "a byte that isn't UTF-8 is spelled out" {
+  var source = copy `{"type":"event","event":"stopped","body":{"reason":"é?"}}`.bytes
+  source[source.size - 4] = 0xFF
+  expect parse(source) == :stopped(Stop { reason: `é\xff` })
+}
