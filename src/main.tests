@@ -102,3 +102,19 @@ test "a reader that goes away ends the tool with 141" with scenarios {
     expect process.wait_for_exit(1m) == 141
   })
 }
+
+const hit_log: [u8] = embed "../samples/hit.jsonl"
+const hit_report: [u8] = embed "../samples/hit.txt"
+
+test "the README's sample gives its report, as lines or as it was on the wire" with scenarios {
+  log = hit_log.utf8_lossy()
+  framed = log.lines().map(line => "Content-Length: {line.size}\r\n\r\n{line}").join("")
+
+  // The headers move the messages to other lines.
+  framed_report =
+    hit_report.utf8_lossy().replace("line 1)", "line 3)").replace("line 17)", "line 35)")
+  with_tool(() => {
+    expect run_command("", input: log) == CommandResult { stdout: hit_report.utf8_lossy() }
+    expect run_command("", input: framed) == CommandResult { stdout: framed_report }
+  })
+}

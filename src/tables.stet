@@ -112,7 +112,7 @@ pub fn Table.innermost(self, name: Str) -> Key {
 pub fn Table.add_page(edit self, page: Page, values: [Value]) {
   require values.size == page.names.size
 
-  // However pages overlap, a name is only listed twice if a single page had it twice.
+  // However pages overlap, each name is listed once, as long as no single page repeats one.
   claim if (old self).has_each_name_once() and all_differ(page.names) { @has_each_name_once() }
 
   // No entry is lost, whether it's from this page or an earlier one.
