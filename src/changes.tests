@@ -115,3 +115,13 @@ test "globals are compared across the functions of one file" {
       == [new_frame, "unknown #1 update > Globals: contents not fetched at the later pause"]
   }
 }
+
+test "an assignment to a new name doesn't stand in for an entry that wasn't fetched" {
+  var log = Recorder {}
+  log.pause("t=table@2")
+  log.open(2, "a=1 b=2")
+  log.pause("t=table@2:2+0")
+  log.open(2, "a=1", count: each(0, 1))
+  log.assign(2, "z=9")
+  expect changes(log) == ["added t > z: <absent> -> 9", "unknown t > b: 2 -> <unknown>"]
+}

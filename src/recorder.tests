@@ -51,17 +51,21 @@ pub fn Recorder.stack(edit self, functions: Str, thread: Int = 1, levels: Int = 
   @exchange("stackTrace", arguments, `"stackFrames":[` + frames.join(",") + "]")
 }
 
-// Entries are written as in "hp=3 bag=table@7", where 7 is a handle.
+// Entries are written as in "hp=3 bag=table@7", where 7 is a handle. "bag=table@7:2+5" also
+// announces 2 named entries and 5 indexed ones, and either number may be left out.
 fn listed(written: Str) -> Text {
-  entries = written.words().map(word => {
-    (entry, handle) = word.cut('@')
-    (name, value) = entry.cut('=')
-    reference = (handle else "0").to_int() else panic("a handle is a number")
-    variable = json.object().put("name", name).put("value", value else "")
-    variable.put("variablesReference", reference).finish()
-  })
+  "[" + written.words().map(word => `{` + fields(word) + "}").join(",") + "]"
+}
 
-  "[{entries.join(",")}]"
+fn fields(written: Str) -> Text {
+  (entry, reference) = written.cut('@')
+  (name, value) = entry.cut('=')
+  (handle, sizes) = (reference else "0").cut(':')
+  (named, indexed) = (sizes else "").cut('+')
+  var text = "\"name\":\"{name}\",\"value\":\"{value else ""}\",\"variablesReference\":{handle}"
+  if named.to_int() is some(size) { text.add(",\"namedVariables\":{size}") }
+  if (indexed else "").to_int() is some(size) { text.add(",\"indexedVariables\":{size}") }
+  text
 }
 
 pub fn Recorder.scopes(edit self, frame_id: Int, written: Str) {
@@ -79,6 +83,11 @@ pub fn Recorder.send_page(edit self, call: Call, written: Str) {
 pub fn Recorder.open(edit self, handle: Int, written: Str, start: Int = 0, count: Int = 0) {
   call = @ask_page(handle, start, count)
   @send_page(call, written)
+}
+
+pub fn Recorder.assign(edit self, handle: Int, written: Str) {
+  arguments = "\"variablesReference\":{handle},\"name\":\"{written.cut('=').0}\""
+  @exchange("setVariable", arguments, fields(written))
 }
 
 // Resumes, stops in `update`, and fetches its locals, whose handle is 1.

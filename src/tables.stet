@@ -1,7 +1,7 @@
 // What one pause saw of one table, merged from its pages. A frame's scopes and its evaluated
 // expressions are kept as tables too.
-import ./coverage { Coverage }
-import ./protocol { Count, Filter, Sizes, Window }
+import ./protocol { Filter, Sizes, Window }
+import ./surveys { Survey }
 
 // A table's position in its pause.
 pub type TableId = Size
@@ -17,13 +17,11 @@ pub data Entry { value: Value, earlier: List<Value> = [] }
 
 pub data Page { filter: Filter, window: Window, names: List<Text> }
 
-// The pages that were fetched with one filter.
-type Listing { coverage: Coverage = Coverage.new(), positions: Map<Key, Int> = Map() }
-
 pub type Table {
   pub readonly entries: Map<Key, Entry>,
-  listings: Map<Filter, Listing>,
+  positions: Map<Filter, Map<Key, Int>>,  // where each entry was last listed
   announced: Sizes,
+  survey: Survey,
 }
 
 // The part of a table that wasn't fetched.
@@ -38,19 +36,12 @@ pub fn Value.looks_like(self, other: Value) -> Bool {
 pub fn Table.new() -> Table {
   claim result.is_unopened()
 
-  Table { entries: Map(), listings: Map(), announced: Sizes {} }
+  Table { entries: Map(), positions: Map(), announced: Sizes {}, survey: Survey.new() }
 }
 
-// Of two sizes, the larger is kept, since it's the one that leaves more unknown.
 pub fn Table.announce(edit self, sizes: Sizes) {
-  @announced = Sizes {
-    named: larger(@announced.named, sizes.named),
-    indexed: larger(@announced.indexed, sizes.indexed),
-  }
-}
-
-fn larger(a: Count?, b: Count?) -> Count? {
-  if a is some(first) and b is some(second) { max(first, second) } else { a else b }
+  @announced = surveys.largest(@announced, sizes)
+  @survey.announce(sizes)
 }
 
 spec fn all_differ(names: [Text]) -> Bool {
@@ -92,10 +83,10 @@ fn Table.first_namesake(self, page: Page, offset: Int) -> Int {
   claim if @has_each_name_once() { result == 0 }
 
   if page.window.start == 0 { return 0 }
-  listing = @listings.get(page.filter) else return 0
+  positions = @positions.get(page.filter) else return 0
   var key = Key { name: page.names[offset], namesake: 1 }
   while @entries.has(key) {
-    if listing.positions.get(key) == page.window.start + offset { return key.namesake }
+    if positions.get(key) == page.window.start + offset { return key.namesake }
     key.namesake += 1
   }
 
@@ -122,9 +113,9 @@ pub fn Table.add_page(edit self, page: Page, values: [Value]) {
   keys = @keys_of(page)
   for offset, key in keys { @put(key, values[offset]) }
 
-  edit listing = @listings.get_or_insert(page.filter, Listing {})
-  listing.coverage.add(page.window, keys.size)
-  for offset, key in keys { listing.positions[key] = page.window.start + offset }
+  @survey.add_page(page.filter, page.window, keys)
+  edit positions = @positions.get_or_insert(page.filter, Map())
+  for offset, key in keys { positions[key] = page.window.start + offset }
 }
 
 pub fn Table.put(edit self, key: Key, value: Value) {
@@ -141,47 +132,30 @@ pub fn Table.put(edit self, key: Key, value: Value) {
 pub fn Table.ordered_keys(self) -> List<Key> {
   var keys = Set<Key>()
   for filter in Filter.all {
-    listing = @listings.get(filter) else continue
-    for placed in listing.positions.entry_list().sorted_by(each => each.value) {
-      keys.add(placed.key)
-    }
+    positions = @positions.get(filter) else continue
+    for placed in positions.entry_list().sorted_by(each => each.value) { keys.add(placed.key) }
   }
 
   for key, _ in @entries { keys.add(key) }
   keys.keys()
 }
 
-pub fn Table.is_unopened(self) -> Bool { @entries.is_empty() and @listings.is_empty() }
+pub fn Table.is_unopened(self) -> Bool { @entries.is_empty() and not @survey.has_pages() }
 
 pub fn Table.unfetched(self) -> Unfetched {
   if @is_complete() { return :nothing }
   if @is_unopened() { return :everything }
-  missing = @announced_size() - @entries.size
+  missing = surveys.total(@announced) - @entries.size
   if missing > 0 { :at_least(missing) } else { :perhaps_more }
 }
 
 // Only a complete table shows that an entry doesn't exist.
 pub fn Table.is_complete(self) -> Bool {
   claim if @is_unopened() { not result }
-  claim if @entries.size < (@announced.named else 0) + Int(@announced.indexed else 0) { not result }
-
-  if @listings.is_empty() or @entries.size < @announced_size() { return false }
-  if @has_all(:unfiltered, none) { return true }
-  if @announced is Sizes { named: some(_), indexed: some(_) }
-      and @entries.size == @announced_size() {
-    return true
+  claim if @survey.listed.size < (@announced.named else 0) + Int(@announced.indexed else 0) {
+    not result
   }
 
-  @has_all(:named, @announced.named) and @has_all(:indexed, @announced.indexed)
-}
-
-// This is a lower bound, since a size that wasn't announced counts as 0.
-fn Table.announced_size(self) -> Int { (@announced.named else 0) + (@announced.indexed else 0) }
-
-fn Table.has_all(self, filter: Filter, announced: Count?) -> Bool {
-  listing = @listings.get(filter) else return announced == 0
-
-  // If one entry came at two positions, the table moved between pages, and another may be missed.
-  if listing.positions.size < listing.coverage.fetched.size { return false }
-  listing.coverage.is_whole() or (announced is some(size) and listing.coverage.is_exactly(size))
+  // An entry that an assignment made isn't one of those that were announced, so only pages count.
+  @survey.is_whole() and @survey.listed.size >= surveys.total(@announced)
 }

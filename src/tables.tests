@@ -1,3 +1,5 @@
+import ./protocol { Count }
+
 // Adds a page that's written as in "a=1 b=2".
 fn Table.page(
   edit self,
