@@ -125,3 +125,52 @@ test "an assignment to a new name doesn't stand in for an entry that wasn't fetc
   log.assign(2, "z=9")
   expect changes(log) == ["added t > z: <absent> -> 9", "unknown t > b: 2 -> <unknown>"]
 }
+
+// Sends an assignment or a console command, which may fail or get no reply.
+fn send_edit(edit log: Recorder) {
+  call = match each("assignment", "console", "expression") {
+    "assignment" => log.ask("setVariable", `"variablesReference":1,"name":"n"`)
+    "console" => log.ask("evaluate", `"expression":"f()","context":"repl"`)
+    else => log.ask("setExpression", `"expression":"t.a"`)
+  }
+
+  outcome = each("done", "refused", "unanswered")
+  if outcome == "done" { log.answer(call, `"result":"0","value":"0"`) }
+  if outcome == "refused" { log.refuse(call) }
+}
+
+fn changes_in_t(log: Recorder) -> List<Text> { changes(log).filter(line => line.contains(" t > ")) }
+
+test "an entry that an edit moves out of the next page is unknown" {
+  var log = Recorder {}
+  log.pause("n=0 t=table@2")
+  log.open(2, "a=1 b=2 c=3 d=4")
+  log.pause("n=0 t=table@2")
+  log.open(2, "a=1 b=2", count: 2)
+  send_edit(edit log)  // This removes a.
+  log.open(2, "d=4", start: 2, count: 2)
+  expect changes_in_t(log) == ["unknown t > c: 3 -> <unknown>"]
+}
+
+test "a size that was announced before an edit doesn't mark the end" {
+  var log = Recorder {}
+  log.pause("n=0 t=table@2")
+  log.open(2, "a=1 b=2 c=3")
+  log.pause("n=0 t=table@2:2+0")
+  send_edit(edit log)  // This puts a back.
+  log.open(2, "a=1 b=2", count: 2)
+  expect changes_in_t(log) == ["unknown t > c: 3 -> <unknown>"]
+}
+
+test "a table that's fetched whole on either side of an edit is complete" {
+  var log = Recorder {}
+  log.pause("n=0 t=table@2")
+  log.open(2, "a=1 b=2 c=3")
+  log.pause("n=0 t=table@2:2+0")
+  (first, second) = each(("a=1", "a=1 b=2"), ("a=1 b=2", "a=1"))
+  log.open(2, first, count: first.words().count())
+  send_edit(edit log)
+  log.open(1, "n=0 t=table@2:2+0")
+  log.open(2, second, count: second.words().count())
+  expect changes_in_t(log) == ["removed t > c: 3 -> <absent>"]
+}

@@ -24,6 +24,7 @@ pub type Pause {
   pub readonly tables: List<Table>,
   handles: Map<Handle, Issued<TableId>>,
   frame_ids: Map<Int, Issued<Frame>>,
+  edits: Int,                 // how many assignments and console commands were sent
   first_since_edit: TableId,  // the tables before this one were seen before the latest edit
 }
 
@@ -59,6 +60,7 @@ pub fn Pause.new(line: Int, take stop: Stop) -> Pause {
     tables: [Table.new()],
     handles: Map(),
     frame_ids: Map(),
+    edits: 0,
     first_since_edit: 0,
   }
 }
@@ -70,6 +72,12 @@ pub fn Pause.can_include(self, stop: Stop) -> Bool {
 }
 
 pub fn Pause.include(edit self, take stop: Stop) { @stops.push(stop) }
+
+// Records that any of the game's tables may have changed.
+pub fn Pause.note_edit(edit self) {
+  @edits += 1
+  @first_since_edit = @tables.size
+}
 
 // Whether this pause had issued the query's handle or frame id, before the line `asked_at`.
 pub spec fn Pause.has_issued(self, query: Query, asked_at: Int) -> Bool {
@@ -100,16 +108,14 @@ pub fn Pause.record(edit self, query: Query, asked_at: Int, answer: Answer) {
     }
     (:set_variable(handle, name), :value(reading)) => {
       id = resolve(@handles.get(handle), asked_at)
-      @first_since_edit = @tables.size
       @put(id, name, reading, answer.line)
     }
-    (:evaluate(expression, frame_id, may_edit), :value(reading)) => {
+    (:evaluate(expression, frame_id, _), :value(reading)) => {
       id = match frame_id {
         some(frame) => resolve(@frame_ids.get(frame), asked_at).evaluated
         none => evaluated_globally
       }
 
-      if may_edit { @first_since_edit = @tables.size }
       @put(id, expression, reading, answer.line)
     }
     else => panic("a reply has the same command as its request")
@@ -172,6 +178,7 @@ fn Pause.add_page(
   variables: [Variable],
   line: Int,
 ) {
+  @tables[id].catch_up(@edits)
   page = Page { filter, window, names: variables.map(variable => variable.name) }
   var values = List<Value>()
   for offset, key in @tables[id].keys_of(page) {
@@ -198,6 +205,7 @@ fn Pause.value_of(edit self, parent: TableId, key: Key, reading: Reading, line: 
 
   edit issued = @handles[handle]
   issued.line = min(issued.line, line)
+  @tables[issued.target].catch_up(@edits)
   @tables[issued.target].announce(reading.sizes)
   value.contents = issued.target
   value

@@ -34,6 +34,7 @@ test "a second handle for an entry is the same table, unless there was an edit" 
   var pause = paused()
   may_edit = each(false, true)
   pause.record(opens(1), 6, arrives(7, lists("a", 2)))
+  if may_edit { pause.note_edit() }
   pause.record(:evaluate("f()", none, may_edit), 8, arrives(9, :value(table_at(9))))
   pause.record(opens(1), 10, arrives(11, lists("a", 3)))
   expect (pause.handles[2].target != pause.handles[3].target) == may_edit

@@ -30,6 +30,8 @@ pub type Query =
   | set_variable(handle: Handle, name: Text)
   | evaluate(expression: Text, frame_id: Int?, may_edit: Bool)
 
+pub fn Query.may_edit(self) -> Bool { self is :set_variable(_, _) | :evaluate(_, _, true) }
+
 // A table can be listed in three ways, and each counts its positions from 0.
 pub type Filter = unfiltered | named | indexed
 

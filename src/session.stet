@@ -77,6 +77,9 @@ fn Session.follow(edit self, step: Step) {
 }
 
 fn Session.inspect(edit self, id: CallId, query: Query, step: Step) {
+  // A command may have done part of its work, even if it failed or its reply was lost.
+  if @is_paused and query.may_edit() { @pauses[@pauses.size - 1].note_edit() }
+
   answer = step.answer else return @omit(step, :no_reply(id))
   if answer.reply is :refused(reason) { return @omit(step, :refused(id, reason)) }
   if not @is_paused { return @omit(step, :not_paused(id)) }

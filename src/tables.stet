@@ -21,7 +21,9 @@ pub type Table {
   pub readonly entries: Map<Key, Entry>,
   positions: Map<Filter, Map<Key, Int>>,  // where each entry was last listed
   announced: Sizes,
-  survey: Survey,
+  survey: Survey,    // the pages and sizes that came since the latest edit
+  edits: Int,        // how many edits the pause had had when `survey` began
+  whole_size: Int?,  // the most entries that a whole survey listed, before that edit
 }
 
 // The part of a table that wasn't fetched.
@@ -36,7 +38,23 @@ pub fn Value.looks_like(self, other: Value) -> Bool {
 pub fn Table.new() -> Table {
   claim result.is_unopened()
 
-  Table { entries: Map(), positions: Map(), announced: Sizes {}, survey: Survey.new() }
+  Table {
+    entries: Map(),
+    positions: Map(),
+    announced: Sizes {},
+    survey: Survey.new(),
+    edits: 0,
+    whole_size: none,
+  }
+}
+
+// An edit may move a table's entries or change its size, so the pages and sizes from before it
+// can't be added to later ones. `edits` is how many the pause has had so far.
+pub fn Table.catch_up(edit self, edits: Int) {
+  if edits == @edits { return }
+  if @survey.is_whole() { @whole_size = max(@whole_size else 0, @survey.listed.size) }
+  @survey = Survey.new()
+  @edits = edits
 }
 
 pub fn Table.announce(edit self, sizes: Sizes) {
@@ -140,7 +158,7 @@ pub fn Table.ordered_keys(self) -> List<Key> {
   keys.keys()
 }
 
-pub fn Table.is_unopened(self) -> Bool { @entries.is_empty() and not @survey.has_pages() }
+pub fn Table.is_unopened(self) -> Bool { @entries.is_empty() and @positions.is_empty() }
 
 pub fn Table.unfetched(self) -> Unfetched {
   if @is_complete() { return :nothing }
@@ -152,10 +170,10 @@ pub fn Table.unfetched(self) -> Unfetched {
 // Only a complete table shows that an entry doesn't exist.
 pub fn Table.is_complete(self) -> Bool {
   claim if @is_unopened() { not result }
-  claim if @survey.listed.size < (@announced.named else 0) + Int(@announced.indexed else 0) {
-    not result
-  }
+  claim if @entries.size < (@announced.named else 0) + Int(@announced.indexed else 0) { not result }
 
   // An entry that an assignment made isn't one of those that were announced, so only pages count.
-  @survey.is_whole() and @survey.listed.size >= surveys.total(@announced)
+  least = surveys.total(@announced)
+  (@survey.is_whole() and @survey.listed.size >= least)
+    or (@whole_size is some(size) and size >= least)
 }
