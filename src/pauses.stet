@@ -180,9 +180,9 @@ fn Pause.add_page(
 ) {
   @tables[id].catch_up(@edits)
   page = Page { filter, window, names: variables.map(variable => variable.name) }
-  var values = List<Value>()
-  for offset, key in @tables[id].keys_of(page) {
-    values.push(@value_of(id, key, variables[offset].reading, line))
+  var values = variables.map(variable => bare_value(variable.reading))
+  for offset, key in @tables[id].keys_of(page, values) {
+    values[offset].contents = @issue(id, key, variables[offset].reading, line)
   }
 
   @tables[id].add_page(page, values)
@@ -190,16 +190,20 @@ fn Pause.add_page(
 
 fn Pause.put(edit self, id: TableId, name: Str, reading: Reading, line: Int) {
   key = @tables[id].innermost(name)
-  value = @value_of(id, key, reading, line)
-  @tables[id].put(key, value)
+  contents = @issue(id, key, reading, line)
+  @tables[id].put(key, Value { ..bare_value(reading), contents })
 }
 
-// Issues the reading's handle, if it has one, for the entry `key` of the table `parent`.
-fn Pause.value_of(edit self, parent: TableId, key: Key, reading: Reading, line: Int) -> Value {
-  var value = Value { text: reading.text, type_name: reading.type_name }
-  handle = reading.handle else return value
+fn bare_value(reading: Reading) -> Value {
+  Value { text: reading.text, type_name: reading.type_name }
+}
+
+// Issues the reading's handle, if it has one, for the entry `key` of the table `parent`. Returns
+// the table that it leads to.
+fn Pause.issue(edit self, parent: TableId, key: Key, reading: Reading, line: Int) -> TableId? {
+  handle = try reading.handle
   if not @handles.has(handle) {
-    target = @listed_before(parent, key, value) else add_table(edit @tables)
+    target = @listed_before(parent, key, bare_value(reading)) else add_table(edit @tables)
     @handles[handle] = Issued { target, line }
   }
 
@@ -207,8 +211,7 @@ fn Pause.value_of(edit self, parent: TableId, key: Key, reading: Reading, line: 
   issued.line = min(issued.line, line)
   @tables[issued.target].catch_up(@edits)
   @tables[issued.target].announce(reading.sizes)
-  value.contents = issued.target
-  value
+  issued.target
 }
 
 // Many debuggers issue a new handle each time they list an entry, as in overlapping pages. It's

@@ -1,6 +1,6 @@
 // What one pause saw of one table, merged from its pages. A frame's scopes and its evaluated
 // expressions are kept as tables too.
-import ./protocol { Filter, Sizes, Window }
+import ./protocol { Count, Filter, Sizes, Window }
 import ./surveys { Survey }
 
 // A table's position in its pause.
@@ -74,13 +74,33 @@ spec fn Table.has_each_name_once(self) -> Bool {
 }
 
 // Returns the entry that each of the page's names stands for.
-pub fn Table.keys_of(self, page: Page) -> List<Key> {
+pub fn Table.keys_of(self, page: Page, values: [Value]) -> List<Key> {
+  require values.size == page.names.size
+
   claim result.size == page.names.size
   claim every i in 0..result.size { result[i].name == page.names[i] }
   claim if @has_each_name_once() and all_differ(page.names) {
     every key in result { key.namesake == 0 }
   }
 
+  keys = @number(page, page.window.start)
+  if keys.all(key => key.namesake == 0) { return keys }
+
+  // A debugger that doesn't page its tables starts at the top, whatever it's asked for.
+  from_top = @number(page, 0)
+  if @is_sent_again(page.filter, from_top, values) { from_top } else { keys }
+}
+
+// Returns true if these are all the entries that the filter's pages had, with the same texts.
+fn Table.is_sent_again(self, filter: Filter, keys: [Key], values: [Value]) -> Bool {
+  positions = @positions.get(filter) else return false
+  positions.size == keys.size and every offset, key in keys {
+    positions.has(key) and @entries.get(key)?.value.text == values[offset].text
+  }
+}
+
+// Numbers the page's namesakes, as if it began at the position `start`.
+fn Table.number(self, page: Page, start: Count) -> List<Key> {
   var keys = List<Key>(), next_namesake = Map<Text, Int>()
   for offset, name in page.names {
     invariant if @has_each_name_once() and all_differ(page.names) {
@@ -88,7 +108,8 @@ pub fn Table.keys_of(self, page: Page) -> List<Key> {
         and every later in offset..page.names.size { not next_namesake.has(page.names[later]) }
     }
 
-    namesake = next_namesake.get(name) else @first_namesake(page, offset)
+    namesake = next_namesake.get(name)
+      else if start == 0 { 0 } else { @namesake_at(page.filter, name, start + offset) }
     keys.push(Key { name, namesake })
     next_namesake[name] = namesake + 1
   }
@@ -97,14 +118,13 @@ pub fn Table.keys_of(self, page: Page) -> List<Key> {
 }
 
 // A page may begin after the first entry of some name. Its position then says which one it has.
-fn Table.first_namesake(self, page: Page, offset: Int) -> Int {
+fn Table.namesake_at(self, filter: Filter, name: Str, position: Int) -> Int {
   claim if @has_each_name_once() { result == 0 }
 
-  if page.window.start == 0 { return 0 }
-  positions = @positions.get(page.filter) else return 0
-  var key = Key { name: page.names[offset], namesake: 1 }
+  positions = @positions.get(filter) else return 0
+  var key = Key { name, namesake: 1 }
   while @entries.has(key) {
-    if positions.get(key) == page.window.start + offset { return key.namesake }
+    if positions.get(key) == position { return key.namesake }
     key.namesake += 1
   }
 
@@ -126,9 +146,9 @@ pub fn Table.add_page(edit self, page: Page, values: [Value]) {
 
   // No entry is lost, whether it's from this page or an earlier one.
   claim every key, _ in old @entries { @entries.has(key) }
-  claim every key in (old self).keys_of(page) { @entries.has(key) }
+  claim every key in (old self).keys_of(page, values) { @entries.has(key) }
 
-  keys = @keys_of(page)
+  keys = @keys_of(page, values)
   for offset, key in keys { @put(key, values[offset]) }
 
   @survey.add_page(page.filter, page.window, keys)

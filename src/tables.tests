@@ -1,5 +1,3 @@
-import ./protocol { Count }
-
 // Adds a page that's written as in "a=1 b=2".
 fn Table.page(
   edit self,
@@ -75,6 +73,21 @@ test "shadowed locals stay apart, even in a page that has only the second" {
   expect seen.written() == "i=1 i=2 j=3"
   seen.page("i=1 i=2 j=3")
   expect seen.written() == "i=1 i=2 j=3" and seen.is_complete()
+}
+
+test "a debugger that ignores paging duplicates no shadowed local" {
+  var seen = Table.new()
+  whole = each("i=1 i=2", "i=1 i=1", "i=1 j=2 i=3")
+  for _ in 0..3 { seen.page(whole, start: each(0, 1, 2), count: each(1, 2)) }
+  expect seen.written() == whole
+}
+
+test "overlapping pages show more entries of a name than any one of them has" {
+  var seen = Table.new()
+  seen.page("i=1 i=2", count: 2)
+  seen.page("i=2 i=3", start: 1, count: 2)
+  seen.page("i=3 i=4", start: 2)
+  expect seen.written() == "i=1 i=2 i=3 i=4" and seen.is_complete()
 }
 
 test "a value that's replaced during the pause is remembered" {
