@@ -24,6 +24,8 @@ pub type Table {
   survey: Survey,    // the pages and sizes that came since the latest edit
   edits: Int,        // how many edits the pause had had when `survey` began
   whole_size: Int?,  // the most entries that a whole survey listed, before that edit
+  // what pages replaced since that edit, and in which entries
+  displaced: Map<(Text, Value), List<Key>>,
 }
 
 // The part of a table that wasn't fetched.
@@ -45,6 +47,7 @@ pub fn Table.new() -> Table {
     survey: Survey.new(),
     edits: 0,
     whole_size: none,
+    displaced: Map(),
   }
 }
 
@@ -54,6 +57,7 @@ pub fn Table.catch_up(edit self, edits: Int) {
   if edits == @edits { return }
   if @survey.is_whole() { @whole_size = max(@whole_size else 0, @survey.listed.size) }
   @survey = Survey.new()
+  @displaced.clear()
   @edits = edits
 }
 
@@ -83,12 +87,13 @@ pub fn Table.keys_of(self, page: Page, values: [Value]) -> List<Key> {
     every key in result { key.namesake == 0 }
   }
 
-  keys = @number(page, page.window.start)
-  if keys.all(key => key.namesake == 0) { return keys }
+  from_top = number(page.names, Map())
+  if page.window.start == 0 { return from_top }
 
   // A debugger that doesn't page its tables starts at the top, whatever it's asked for.
-  from_top = @number(page, 0)
-  if @is_sent_again(page.filter, from_top, values) { from_top } else { keys }
+  placed = @placed_namesakes(page)
+  if placed.is_empty() or @is_sent_again(page.filter, from_top, values) { return from_top }
+  number(page.names, placed)
 }
 
 // Returns true if these are all the entries that the filter's pages had, with the same texts.
@@ -99,36 +104,43 @@ fn Table.is_sent_again(self, filter: Filter, keys: [Key], values: [Value]) -> Bo
   }
 }
 
-// Numbers the page's namesakes, as if it began at the position `start`.
-fn Table.number(self, page: Page, start: Count) -> List<Key> {
-  var keys = List<Key>(), next_namesake = Map<Text, Int>()
-  for offset, name in page.names {
-    invariant if @has_each_name_once() and all_differ(page.names) {
-      keys.all(key => key.namesake == 0)
-        and every later in offset..page.names.size { not next_namesake.has(page.names[later]) }
+// Gives each name a key of its own. `placed` has the namesakes that are known, by their offsets.
+fn number(names: [Text], placed: Map<Int, Int>) -> List<Key> {
+  var keys = List<Key>(), used = Set<Key>(), next_namesake = Map<Text, Int>()
+  for offset, name in names {
+    next = next_namesake.get(name) else 0
+    namesake = match placed.get(offset) {
+      some(known) if not used.has(Key { name, namesake: known }) => known
+      else => next
     }
 
-    namesake = next_namesake.get(name)
-      else if start == 0 { 0 } else { @namesake_at(page.filter, name, start + offset) }
     keys.push(Key { name, namesake })
-    next_namesake[name] = namesake + 1
+    if not placed.is_empty() { used.add(Key { name, namesake }) }
+    next_namesake[name] = max(next, namesake + 1)
   }
 
   keys
 }
 
-// A page may begin after the first entry of some name. Its position then says which one it has.
-fn Table.namesake_at(self, filter: Filter, name: Str, position: Int) -> Int {
-  claim if @has_each_name_once() { result == 0 }
+// A page may begin after the first entry of some name. Positions then say which ones it has.
+fn Table.placed_namesakes(self, page: Page) -> Map<Int, Int> {
+  var placed = Map<Int, Int>(), done = Set<Text>()
+  positions = @positions.get(page.filter) else return placed
+  for name in page.names {
+    if not @entries.has(Key { name, namesake: 1 }) or done.has(name) { continue }
+    done.add(name)
+    var key = Key { name }
+    while @entries.has(key) {
+      if positions.get(key) is some(position) {
+        offset = position - page.window.start
+        if page.names.get(offset) == name { placed[offset] = key.namesake }
+      }
 
-  positions = @positions.get(filter) else return 0
-  var key = Key { name, namesake: 1 }
-  while @entries.has(key) {
-    if positions.get(key) == position { return key.namesake }
-    key.namesake += 1
+      key.namesake += 1
+    }
   }
 
-  0
+  placed
 }
 
 // Returns the entry that a bare name means. Of shadowed locals, that's the last.
@@ -149,11 +161,32 @@ pub fn Table.add_page(edit self, page: Page, values: [Value]) {
   claim every key in (old self).keys_of(page, values) { @entries.has(key) }
 
   keys = @keys_of(page, values)
-  for offset, key in keys { @put(key, values[offset]) }
+  for offset, key in keys {
+    if @entries.get(key) is some(entry)
+        and entry.value != values[offset]
+        and @survey.listed.has(key) {
+      @displaced.get_or_insert((key.name, entry.value), []).push(key)
+    }
+
+    @put(key, values[offset])
+  }
+
+  if not @displaced.is_empty() {
+    for offset, name in page.names { @take_back(name, values[offset]) }
+  }
 
   @survey.add_page(page.filter, page.window, keys)
   edit positions = @positions.get_or_insert(page.filter, Map())
   for offset, key in keys { positions[key] = page.window.start + offset }
+}
+
+// A value that's listed again, with no edit since it was displaced, was never replaced. It had been
+// taken for another entry of its name, and would now be shown twice.
+fn Table.take_back(edit self, name: Text, value: Value) {
+  edit holders = @displaced.get((name, value)) else return
+  key = holders.pop() else return
+  edit earlier = @entries[key].earlier
+  _ = earlier.remove(earlier.find_last_where(each => each == value) else panic("it was kept there"))
 }
 
 pub fn Table.put(edit self, key: Key, value: Value) {

@@ -121,3 +121,52 @@ test "any pages give each fetched entry once, and never pass for more than they 
     if fetched.size == whole.size and announces == (true, true) { expect seen.is_complete() }
   }
 }
+
+// Every value that the table holds, as often as it's held.
+fn Table.held(self) -> List<Text> {
+  @entries.values().flat_map(entry => (entry.earlier + [entry.value]).map(value => value.text))
+}
+
+test "any three pages of a table with repeated names give each fetched entry once" {
+  whole = each("i=1 i=2 i=3 i=4 i=5", "i=1 j=2 i=3 j=4 i=5", "a=1 i=2 i=3 b=4 i=5").words().list()
+  var windows = List<(Count, Count)>()
+  for start in 0..5 {
+    for count in 1..=5 - start { windows.push((start, count)) }
+  }
+
+  for first in windows {
+    for second in windows {
+      for third in windows { check_pages(whole, [first, second, third]) }
+    }
+  }
+}
+
+test "so do any number of pages" (is_i: [Bool; 8], pages: List<(Small, Small)>) {
+  whole = List.filled_by(8, at => if is_i[at] { "i={at}" } else { "j={at}" })
+  check_pages(whole.map(entry => entry[..]), pages.map(page => (Count(page.0), Count(page.1))))
+}
+
+fn check_pages(whole: [Str], windows: [(Count, Count)]) {
+  var seen = Table.new(), fetched = Set<Text>()
+  for (start, count) in windows {
+    sent = whole[start..start + count]
+    seen.page(sent.join(" "), start, count)
+    for entry in sent { fetched.add(entry[2..]) }
+  }
+
+  expect seen.held().sorted() == fetched.keys().sorted()
+
+  // Whatever was guessed about which is which, the whole table settles it.
+  seen.page(whole.join(" "))
+  expect seen.written() == whole.join(" ") and seen.held().size == whole.size and seen.is_complete()
+}
+
+test "a value that an edit replaced is remembered, even if it comes back" {
+  var seen = Table.new()
+  for edits, written in ["hp=1", "hp=9", "hp=1"] {
+    seen.catch_up(edits)
+    seen.page(written)
+  }
+
+  expect seen.held() == ["1", "9", "1"]
+}

@@ -101,3 +101,11 @@ test "expressions are shown in their frame, and a hover leaves a table in its sc
       1+1 = 2 (number)
     """
 }
+
+test "a shadowed local that was first fetched alone is printed once" {
+  var log = Recorder {}
+  log.pause("t=table@2")
+  log.open(2, "i=2", start: 1)
+  log.open(2, "i=1 i=2")
+  expect tree(log, from: 5) == "i = 1\ni (#2) = 2"
+}
