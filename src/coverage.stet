@@ -32,8 +32,16 @@ pub fn Coverage.add(edit self, window: Window, size: Size) {
   if ran_out { @ends.add(window.start + size) }
 }
 
+// The pages held every position below `size`, and no other.
+pub spec fn Coverage.holds_exactly(self, size: Int) -> Bool {
+  size >= 0
+    and (every position in 0..size { @fetched.has(position) })
+    and every position in @fetched { 0 <= position < size }
+}
+
 // Returns true if the pages run from the start to the end, with no gap and nothing past that end.
 pub fn Coverage.is_whole(self) -> Bool {
+  claim result == any end in @ends { @holds_exactly(end) }
   claim if result {
     @ends.has(@fetched.size) and every position in 0..@fetched.size { @fetched.has(position) }
   }
@@ -41,5 +49,13 @@ pub fn Coverage.is_whole(self) -> Bool {
   @is_exactly(@first_gap) and @ends.has(@first_gap)
 }
 
-// Returns true if the pages held the first `size` positions, and no others.
-pub fn Coverage.is_exactly(self, size: Int) -> Bool { @first_gap == size and @fetched.size == size }
+pub fn Coverage.is_exactly(self, size: Int) -> Bool {
+  claim result == @holds_exactly(size)
+
+  proof pigeonhole(range_list(0, @first_gap), position => position, @fetched.keys())
+  prove if @holds_exactly(size) { @fetched.size <= size } by {
+    pigeonhole_in_range(@fetched.keys(), position => position, 0, size)
+  }
+
+  @first_gap == size and @fetched.size == size
+}

@@ -22,7 +22,23 @@ pub fn Survey.announce(edit self, sizes: Sizes) { @announced = largest(@announce
 
 // Of two sizes, the larger is kept, since it's the one that leaves more unknown.
 pub fn largest(a: Sizes, b: Sizes) -> Sizes {
+  claim is_larger(result.named, a.named, b.named)
+    and is_larger(result.indexed, a.indexed, b.indexed)
+
   Sizes { named: larger(a.named, b.named), indexed: larger(a.indexed, b.indexed) }
+}
+
+spec fn is_larger(kept: Count?, a: Count?, b: Count?) -> Bool {
+  (kept == a or kept == b) and is_at_least(kept, a) and is_at_least(kept, b)
+}
+
+spec fn is_at_least(kept: Count?, size: Count?) -> Bool {
+  if size is some(least) { kept is some(count) and count >= least } else { true }
+}
+
+// No size that `other` gives is missing from `sizes`, or smaller there.
+pub spec fn covers(sizes: Sizes, other: Sizes) -> Bool {
+  is_at_least(sizes.named, other.named) and is_at_least(sizes.indexed, other.indexed)
 }
 
 fn larger(a: Count?, b: Count?) -> Count? {
@@ -42,7 +58,24 @@ pub fn Survey.add_page(edit self, filter: Filter, window: Window, keys: [Key]) {
   }
 }
 
+// The filter's pages run without a gap from the start to a page that ran out, or to `announced`.
+spec fn Survey.runs_to_end(self, filter: Filter, announced: Int?) -> Bool {
+  listing = @listings.get(filter) else return announced == 0
+  (any end in listing.coverage.ends { listing.coverage.holds_exactly(end) })
+    or (announced is some(size) and listing.coverage.holds_exactly(size))
+}
+
+// The pages leave no gap, or else they listed as many entries as the debugger says there are.
+pub spec fn Survey.leaves_no_gap(self) -> Bool {
+  @runs_to_end(:unfiltered, none)
+    or (@runs_to_end(:named, @announced.named) and @runs_to_end(:indexed, @announced.indexed))
+    or (@announced is Sizes { named: some(named), indexed: some(indexed) }
+      and @listed.size == named + indexed)
+}
+
 pub fn Survey.is_whole(self) -> Bool {
+  claim if result { @has_pages() and @leaves_no_gap() }
+
   if not @has_pages() { return false }
   if @has_all(:unfiltered, none) { return true }
   if @announced is Sizes { named: some(_), indexed: some(_) }

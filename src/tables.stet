@@ -27,6 +27,9 @@ pub type Table {
   // what pages replaced since that edit, and in which entries
   displaced: Map<(Text, Value), List<Key>>,
 }
+  claim every key, _ in @survey.listed { @entries.has(key) }
+  claim if @whole_size is some(size) { size <= @entries.size }
+  claim if @positions.is_empty() { not @survey.has_pages() and @whole_size is none }
 
 // The part of a table that wasn't fetched.
 pub type Unfetched = nothing | everything | at_least(Int) | perhaps_more
@@ -54,7 +57,11 @@ pub fn Table.new() -> Table {
 // An edit may move a table's entries or change its size, so the pages and sizes from before it
 // can't be added to later ones. `edits` is how many the pause has had so far.
 pub fn Table.catch_up(edit self, edits: Int) {
+  // An edit never makes a table complete, and what was already known stays so.
+  claim @is_complete() == (old self).is_complete() and identical(@entries, old @entries)
+
   if edits == @edits { return }
+  proof pigeonhole(@survey.listed.keys(), key => key, @entries.keys())
   if @survey.is_whole() { @whole_size = max(@whole_size else 0, @survey.listed.size) }
   @survey = Survey.new()
   @displaced.clear()
@@ -62,19 +69,22 @@ pub fn Table.catch_up(edit self, edits: Int) {
 }
 
 pub fn Table.announce(edit self, sizes: Sizes) {
+  // No size that was announced is forgotten, or replaced by a smaller one.
+  claim surveys.covers(@announced, sizes) and surveys.covers(@announced, old @announced)
+
   @announced = surveys.largest(@announced, sizes)
   @survey.announce(sizes)
 }
 
-spec fn all_differ(names: [Text]) -> Bool {
+spec fn has_once(names: [Text], name: Text) -> Bool {
   every i in 0..names.size {
-    every j in 0..i { names[j] != names[i] }
+    every j in 0..i { names[i] != name or names[j] != name }
   }
 }
 
 // Keys that have the same name and the same number are one key.
-spec fn Table.has_each_name_once(self) -> Bool {
-  every key, _ in @entries { key.namesake == 0 }
+spec fn Table.has_once(self, name: Text) -> Bool {
+  every key, _ in @entries { key.name != name or key.namesake == 0 }
 }
 
 // Returns the entry that each of the page's names stands for.
@@ -83,8 +93,9 @@ pub fn Table.keys_of(self, page: Page, values: [Value]) -> List<Key> {
 
   claim result.size == page.names.size
   claim every i in 0..result.size { result[i].name == page.names[i] }
-  claim if @has_each_name_once() and all_differ(page.names) {
-    every key in result { key.namesake == 0 }
+  claim result.all_distinct(key => key)
+  claim every key in result {
+    if @has_once(key.name) and has_once(page.names, key.name) { key.namesake == 0 }
   }
 
   from_top = number(page.names, Map())
@@ -106,8 +117,31 @@ fn Table.is_sent_again(self, filter: Filter, keys: [Key], values: [Value]) -> Bo
 
 // Gives each name a key of its own. `placed` has the namesakes that are known, by their offsets.
 fn number(names: [Text], placed: Map<Int, Int>) -> List<Key> {
+  claim result.size == names.size
+  claim every i in 0..result.size { result[i].name == names[i] }
+  claim result.all_distinct(key => key)
+  claim every i in 0..result.size {
+    if not placed.has(i) and has_once(names, names[i]) { result[i].namesake == 0 }
+  }
+
   var keys = List<Key>(), used = Set<Key>(), next_namesake = Map<Text, Int>()
   for offset, name in names {
+    invariant keys.size == offset and every i in 0..offset { keys[i].name == names[i] }
+    invariant every key in keys {
+      next_namesake.get(key.name) is some(above)
+        and key.namesake < above
+        and (placed.is_empty() or used.has(key))
+    }
+
+    invariant keys.all_distinct(key => key)
+    invariant every i in 0..offset {
+      if not placed.has(i) and has_once(names, names[i]) { keys[i].namesake == 0 }
+    }
+
+    invariant every i in offset..names.size {
+      if has_once(names, names[i]) { not next_namesake.has(names[i]) }
+    }
+
     next = next_namesake.get(name) else 0
     namesake = match placed.get(offset) {
       some(known) if not used.has(Key { name, namesake: known }) => known
@@ -124,6 +158,14 @@ fn number(names: [Text], placed: Map<Int, Int>) -> List<Key> {
 
 // A page may begin after the first entry of some name. Positions then say which ones it has.
 fn Table.placed_namesakes(self, page: Page) -> Map<Int, Int> {
+  claim every offset, namesake in result {
+    page.names.get(offset) is some(name)
+      and @entries.has(Key { name, namesake: 1 })
+      and @positions.get(page.filter) is some(known)
+      and known.get(Key { name, namesake }) is some(at)
+      and at == page.window.start + offset
+  }
+
   var placed = Map<Int, Int>(), done = Set<Text>()
   positions = @positions.get(page.filter) else return placed
   for name in page.names {
@@ -153,14 +195,37 @@ pub fn Table.innermost(self, name: Str) -> Key {
 pub fn Table.add_page(edit self, page: Page, values: [Value]) {
   require values.size == page.names.size
 
-  // However pages overlap, each name is listed once, as long as no single page repeats one.
-  claim if (old self).has_each_name_once() and all_differ(page.names) { @has_each_name_once() }
+  // However pages overlap, a name has one entry unless a single page repeats that very name.
+  claim every name: Text {
+    if (old self).has_once(name) and has_once(page.names, name) { @has_once(name) }
+  }
 
   // No entry is lost, whether it's from this page or an earlier one.
   claim every key, _ in old @entries { @entries.has(key) }
-  claim every key in (old self).keys_of(page, values) { @entries.has(key) }
+  claim every offset, key in (old self).keys_of(page, values) {
+    @entries.get(key)?.value == values[offset]
+  }
 
   keys = @keys_of(page, values)
+  @merge(keys, values)
+  place(edit @positions.get_or_insert(page.filter, Map()), keys, page.window.start)
+  @survey.add_page(page.filter, page.window, keys)
+}
+
+fn place(edit positions: Map<Key, Int>, keys: [Key], start: Count) {
+  for offset, key in keys { positions[key] = start + offset }
+}
+
+fn Table.merge(edit self, keys: [Key], values: [Value]) {
+  require values.size == keys.size
+  proved require keys.all_distinct(key => key)
+
+  claim every key: Key {
+    @entries.has(key) == ((old @entries).has(key) or keys.has(key))
+  }
+
+  claim every offset, key in keys { @entries.get(key)?.value == values[offset] }
+
   for offset, key in keys {
     if @entries.get(key) is some(entry)
         and entry.value != values[offset]
@@ -171,18 +236,15 @@ pub fn Table.add_page(edit self, page: Page, values: [Value]) {
     @put(key, values[offset])
   }
 
-  if not @displaced.is_empty() {
-    for offset, name in page.names { @take_back(name, values[offset]) }
-  }
-
-  @survey.add_page(page.filter, page.window, keys)
-  edit positions = @positions.get_or_insert(page.filter, Map())
-  for offset, key in keys { positions[key] = page.window.start + offset }
+  if @displaced.is_empty() { return }
+  for offset, key in keys { @take_back(key.name, values[offset]) }
 }
 
 // A value that's listed again, with no edit since it was displaced, was never replaced. It had been
 // taken for another entry of its name, and would now be shown twice.
 fn Table.take_back(edit self, name: Text, value: Value) {
+  claim every key: Key { @entries.get(key)?.value == (old @entries).get(key)?.value }
+
   edit holders = @displaced.get((name, value)) else return
   key = holders.pop() else return
   edit earlier = @entries[key].earlier
@@ -224,6 +286,9 @@ pub fn Table.unfetched(self) -> Unfetched {
 pub fn Table.is_complete(self) -> Bool {
   claim if @is_unopened() { not result }
   claim if @entries.size < (@announced.named else 0) + Int(@announced.indexed else 0) { not result }
+  claim if result and @whole_size is none { @survey.leaves_no_gap() }
+
+  proof pigeonhole(@survey.listed.keys(), key => key, @entries.keys())
 
   // An entry that an assignment made isn't one of those that were announced, so only pages count.
   least = surveys.total(@announced)

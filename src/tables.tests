@@ -52,6 +52,24 @@ test "all the indexed entries say nothing about the named ones" {
   expect seen.written() == "n=2 1=a 2=b" and seen.unfetched() == :nothing
 }
 
+test "as many pages as were announced aren't all of them, if they leave a gap" {
+  var seen = Table.new()
+  seen.announce(Sizes { indexed: 2 })
+  seen.page("n=2", filter: :named)
+  seen.page("1=a", count: 1, filter: :indexed)
+  seen.page("3=c", start: 2, count: 1, filter: :indexed)
+  expect seen.unfetched() == :perhaps_more
+}
+
+test "the larger of two announced sizes counts, whichever came first" {
+  var seen = Table.new()
+  sizes: [Count; 2] = each([1, 3], [3, 1])
+  for indexed in sizes { seen.announce(Sizes { named: 0, indexed }) }
+  seen.catch_up(each(0, 1))
+  seen.page("1=a", filter: each(:unfiltered, :indexed))
+  expect seen.unfetched() == :at_least(2)
+}
+
 test "a debugger that ignores paging and filters duplicates nothing" {
   var seen = Table.new()
   seen.page("a=1 b=2 c=3", count: 2, filter: each(Filter.all))
