@@ -18,7 +18,7 @@
 - A pause ends as a resume is sent, unless the debugger refuses it. Steps, restarts, a disconnect, a new `initialize`, and the events `continued`, `terminated` and `exited` all count as resumes.
 - Another thread's stop joins the open pause. Any other stop begins a new one.
 - An unreadable message ends the pause, unless its command shows that it wasn't a resume.
-- A table is complete if its unfiltered pages run from the start to the end, or its named and its indexed pages both do, or its pages listed as many entries as both announced sizes add up to. A page that's shorter than was asked for, or was asked for with no count, marks the end. So does an announced size. A table with fewer entries than the largest sizes that were announced is never complete.
+- A table is complete if its unfiltered pages run from the start to the end, or its named and its indexed pages both do, or its pages listed as many entries as both announced sizes add up to, all with different names. A page that's shorter than was asked for, or was asked for with no count, marks the end. So does an announced size. A table with fewer entries than the largest sizes that were announced is never complete.
 - Pages and announced sizes add up to a complete table only if no assignment or console command was sent between them, even one that failed or got no reply. A table that was complete before one stays so.
 - Entries are known by name. Two entries share a name only if one page had both, or overlapping pages link them. Otherwise the later value replaces the earlier one, which is still shown, unless a page lists it again before any assignment or console command.
 - A page that has just the names and texts that were listed before is those entries again, wherever it was asked to start.

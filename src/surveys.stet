@@ -10,10 +10,11 @@ pub type Survey {
   pub readonly announced: Sizes,
   pub readonly listed: Map<Key, [Bool; 3]>,  // for each key, the filters whose pages had it
   listings: Map<Filter, Listing>,
+  has_namesakes: Bool,
 }
 
 pub fn Survey.new() -> Survey {
-  Survey { announced: Sizes {}, listed: Map(), listings: Map() }
+  Survey { announced: Sizes {}, listed: Map(), listings: Map(), has_namesakes: false }
 }
 
 pub fn Survey.has_pages(self) -> Bool { not @listings.is_empty() }
@@ -55,6 +56,7 @@ pub fn Survey.add_page(edit self, filter: Filter, window: Window, keys: [Key]) {
     edit filters = @listed.get_or_insert(key, [false; 3])
     if not filters[Int(filter)] { listing.key_count += 1 }
     filters[Int(filter)] = true
+    if key.namesake != 0 { @has_namesakes = true }
   }
 }
 
@@ -70,18 +72,23 @@ pub spec fn Survey.leaves_no_gap(self) -> Bool {
   @runs_to_end(:unfiltered, none)
     or (@runs_to_end(:named, @announced.named) and @runs_to_end(:indexed, @announced.indexed))
     or (@announced is Sizes { named: some(named), indexed: some(indexed) }
-      and @listed.size == named + indexed)
+      and (@runs_to_end(:unfiltered, named + indexed) or @listed.size == named + indexed))
 }
 
 pub fn Survey.is_whole(self) -> Bool {
   claim if result { @has_pages() and @leaves_no_gap() }
 
   if not @has_pages() { return false }
-  if @has_all(:unfiltered, none) { return true }
-  if @announced is Sizes { named: some(_), indexed: some(_) }
-      and @listed.size == total(@announced) {
-    return true
+  size: Int? = if @announced is Sizes { named: some(_), indexed: some(_) } {
+    total(@announced)
+  } else {
+    none
   }
+
+  if @has_all(:unfiltered, size) { return true }
+
+  // Namesakes can't just be counted, since an edit may leave one entry under two of their keys.
+  if @listed.size == size and not @has_namesakes { return true }
 
   @has_all(:named, @announced.named) and @has_all(:indexed, @announced.indexed)
 }

@@ -108,6 +108,23 @@ test "overlapping pages show more entries of a name than any one of them has" {
   expect seen.written() == "i=1 i=2 i=3 i=4" and seen.is_complete()
 }
 
+test "an entry that an edit moves to its namesake's position isn't counted twice" {
+  var seen = Table.new()
+  seen.page("i=1 i=2", count: 2)
+  seen.catch_up(1)  // The table is now "a=0 i=1 z=3".
+  seen.announce(Sizes { named: 3, indexed: 0 })
+  seen.page("i=1", start: 1, count: 1)
+  seen.page("a=0 i=1", count: 2)
+  expect not seen.is_complete()
+}
+
+test "announced sizes mark the end of a table with shadowed names" {
+  var seen = Table.new()
+  seen.announce(Sizes { named: 2, indexed: 0 })
+  seen.page("i=1 i=2", count: 2, filter: each(:unfiltered, :named))
+  expect seen.is_complete()
+}
+
 test "a value that's replaced during the pause is remembered" {
   var seen = Table.new()
   for written in ["hp=1", "hp=1", "hp=9"] { seen.page(written) }
