@@ -2,6 +2,7 @@
 import ./coverage { Coverage }
 import ./protocol { Count, Filter, Sizes, Window }
 import ./tables { Key }
+import ./truths { Truth }
 
 // The pages that were fetched with one filter.
 type Listing { coverage: Coverage = Coverage.new(), key_count: Int = 0 }
@@ -11,6 +12,24 @@ pub type Survey {
   pub readonly listed: Map<Key, [Bool; 3]>,  // for each key, the filters whose pages had it
   listings: Map<Filter, Listing>,
   has_namesakes: Bool,
+}
+  claim every key, _ in @listed { @has_namesakes or key.namesake == 0 }
+
+pub spec fn Survey.has_name(self, name: Text) -> Bool {
+  any key, _ in @listed { key.name == name }
+}
+
+// What a survey holds, if all of its pages and sizes came from `truth`.
+pub spec fn Survey.agrees_with(self, truth: Truth) -> Bool {
+  truth.is_split()
+    and truth.is_within(@announced)
+    and (every key, _ in @listed { truth.has_name(key.name) })
+    and every filter, listing in @listings { @accounts_for(listing.coverage, truth.list(filter)) }
+}
+
+spec fn Survey.accounts_for(self, coverage: Coverage, list: [Key]) -> Bool {
+  (every at in coverage.fetched { 0 <= at < list.size and @has_name(list[at].name) })
+    and every end in coverage.ends { end >= list.size }
 }
 
 pub fn Survey.new() -> Survey {
@@ -50,14 +69,44 @@ fn larger(a: Count?, b: Count?) -> Count? {
 pub fn total(sizes: Sizes) -> Int { (sizes.named else 0) + (sizes.indexed else 0) }
 
 pub fn Survey.add_page(edit self, filter: Filter, window: Window, keys: [Key]) {
-  edit listing = @listings.get_or_insert(filter, Listing {})
-  listing.coverage.add(window, keys.size)
-  for key in keys {
-    edit filters = @listed.get_or_insert(key, [false; 3])
-    if not filters[Int(filter)] { listing.key_count += 1 }
-    filters[Int(filter)] = true
-    if key.namesake != 0 { @has_namesakes = true }
+  claim @has_pages() and @announced == old @announced
+  claim every key: Key {
+    @listed.has(key) == ((old @listed).has(key) or keys.has(key))
   }
+
+  claim every truth: Truth {
+    if (old self).agrees_with(truth) and truth.sends(filter, window, keys.map(key => key.name)) {
+      @agrees_with(truth)
+    }
+  }
+
+  if keys.any(key => key.namesake != 0) { @has_namesakes = true }
+  new_keys = mark(edit @listed, filter, keys)
+  edit listing = @listings.get_or_insert(filter, Listing {})
+  listing.key_count += new_keys
+  listing.coverage.add(window, keys.size)
+
+  prove every name: Text {
+    if (old self).has_name(name) { @has_name(name) }
+  }
+
+  prove every at in window.start..window.start + keys.size {
+    @has_name(keys[at - window.start].name)
+  }
+}
+
+// Returns how many of the keys are new to the filter.
+fn mark(edit listed: Map<Key, [Bool; 3]>, filter: Filter, keys: [Key]) -> Int {
+  claim every key: Key { listed.has(key) == ((old listed).has(key) or keys.has(key)) }
+
+  var count = 0
+  for key in keys {
+    edit filters = listed.get_or_insert(key, [false; 3])
+    if not filters[Int(filter)] { count += 1 }
+    filters[Int(filter)] = true
+  }
+
+  count
 }
 
 // The filter's pages run without a gap from the start to a page that ran out, or to `announced`.
@@ -77,6 +126,13 @@ pub spec fn Survey.leaves_no_gap(self) -> Bool {
 
 pub fn Survey.is_whole(self) -> Bool {
   claim if result { @has_pages() and @leaves_no_gap() }
+  claim every truth: Truth {
+    if result and @agrees_with(truth) {
+      every key in truth.all { @has_name(key.name) }
+    }
+  } by {
+    enough_names_are_all(self, truth)
+  }
 
   if not @has_pages() { return false }
   size: Int? = if @announced is Sizes { named: some(_), indexed: some(_) } {
@@ -99,4 +155,17 @@ fn Survey.has_all(self, filter: Filter, announced: Int?) -> Bool {
   // If one entry came at two positions, the table moved between pages, and another may be missed.
   if listing.key_count < listing.coverage.fetched.size { return false }
   listing.coverage.is_whole() or (announced is some(size) and listing.coverage.is_exactly(size))
+}
+
+// A table has no room for another name, once as many were listed as it has entries.
+proof fn enough_names_are_all(survey: Survey, truth: Truth) {
+  spec is_enough =
+    survey.agrees_with(truth) and not survey.has_namesakes and survey.listed.size >= truth.all.size
+  claim if is_enough {
+    every key in truth.all { survey.has_name(key.name) }
+  }
+
+  if is_enough {
+    pigeonhole(survey.listed.keys(), key => key.name, truth.all.map(key => key.name))
+  }
 }

@@ -2,6 +2,7 @@
 // expressions are kept as tables too.
 import ./protocol { Count, Filter, Sizes, Window }
 import ./surveys { Survey }
+import ./truths { Truth }
 
 // A table's position in its pause.
 pub type TableId = Size
@@ -42,6 +43,9 @@ pub fn Value.looks_like(self, other: Value) -> Bool {
 
 pub fn Table.new() -> Table {
   claim result.is_unopened()
+  claim every truth: Truth {
+    if truth.is_split() { result.survey.agrees_with(truth) }
+  }
 
   Table {
     entries: Map(),
@@ -59,6 +63,14 @@ pub fn Table.new() -> Table {
 pub fn Table.catch_up(edit self, edits: Int) {
   // An edit never makes a table complete, and what was already known stays so.
   claim @is_complete() == (old self).is_complete() and identical(@entries, old @entries)
+  claim @whole_size == old @whole_size or (old @survey).is_whole()
+
+  // After an edit, the game's table may hold anything.
+  claim every truth: Truth {
+    if truth.is_split() and (edits != old @edits or (old @survey).agrees_with(truth)) {
+      @survey.agrees_with(truth)
+    }
+  }
 
   if edits == @edits { return }
   proof pigeonhole(@survey.listed.keys(), key => key, @entries.keys())
@@ -71,6 +83,9 @@ pub fn Table.catch_up(edit self, edits: Int) {
 pub fn Table.announce(edit self, sizes: Sizes) {
   // No size that was announced is forgotten, or replaced by a smaller one.
   claim surveys.covers(@announced, sizes) and surveys.covers(@announced, old @announced)
+  claim every truth: Truth {
+    if (old @survey).agrees_with(truth) and truth.is_within(sizes) { @survey.agrees_with(truth) }
+  }
 
   @announced = surveys.largest(@announced, sizes)
   @survey.announce(sizes)
@@ -206,7 +221,14 @@ pub fn Table.add_page(edit self, page: Page, values: [Value]) {
     @entries.get(key)?.value == values[offset]
   }
 
+  claim every truth: Truth {
+    if (old @survey).agrees_with(truth) and truth.sends(page.filter, page.window, page.names) {
+      @survey.agrees_with(truth)
+    }
+  }
+
   keys = @keys_of(page, values)
+  prove keys.map(key => key.name) == page.names
   @merge(keys, values)
   place(edit @positions.get_or_insert(page.filter, Map()), keys, page.window.start)
   @survey.add_page(page.filter, page.window, keys)
@@ -253,6 +275,7 @@ fn Table.take_back(edit self, name: Text, value: Value) {
 
 pub fn Table.put(edit self, key: Key, value: Value) {
   claim @entries.get(key)?.value == value
+  claim identical(@survey, old @survey) and identical(@positions, old @positions)
   claim every other: Key {
     other == key or @entries.get(other) == (old @entries).get(other)
   }
@@ -287,6 +310,15 @@ pub fn Table.is_complete(self) -> Bool {
   claim if @is_unopened() { not result }
   claim if @entries.size < (@announced.named else 0) + Int(@announced.indexed else 0) { not result }
   claim if result and @whole_size is none { @survey.leaves_no_gap() }
+
+  // A table isn't found complete while the game has a name in it that wasn't fetched.
+  claim every truth: Truth {
+    if result and @whole_size is none and @survey.agrees_with(truth) {
+      every real in truth.all {
+        any key, _ in @entries { key.name == real.name }
+      }
+    }
+  }
 
   proof pigeonhole(@survey.listed.keys(), key => key, @entries.keys())
 
