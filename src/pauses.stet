@@ -1,7 +1,9 @@
 // Everything that was inspected at one pause. Handles are private to it, so no other code can look
 // one up in the wrong pause.
 import ./coverage { Coverage }
-import ./protocol { Count, Function, Handle, Query, Reading, StackFrame, Stop, Variable, Window }
+import ./protocol {
+  Count, Function, Handle, Query, Reading, Reply, StackFrame, Stop, Variable, Window,
+}
 import ./tables { Key, Page, Table, TableId, Value }
 import ./timeline { Answer }
 
@@ -89,11 +91,63 @@ pub spec fn Pause.has_issued(self, query: Query, asked_at: Int) -> Bool {
   }
 }
 
+spec fn has_handle(reply: Reply, handle: Handle) -> Bool {
+  match reply {
+    :variables(variables) => any variable in variables { variable.reading.handle == handle }
+    :value(reading) => reading.handle == handle
+    :frames(_, _) | :refused(_) | :done => false
+  }
+}
+
+spec fn has_frame(reply: Reply, id: Int) -> Bool {
+  reply is :frames(frames, _) and any frame in frames { frame.id == id }
+}
+
+// Whether the reply holds the query's handle or frame id.
+pub spec fn issues(reply: Reply, query: Query) -> Bool {
+  match query {
+    :variables(handle, _, _) | :set_variable(handle, _) => has_handle(reply, handle)
+    :scopes(id) | :evaluate(_, some(id), _) => has_frame(reply, id)
+    :stack(_, _) | :evaluate(_, none, _) => false
+  }
+}
+
+// A number that's sent at `line` keeps any meaning that it had, and is good from the earliest line
+// that had it. Replies are recorded in their requests' order, so that may not be the first one
+// seen.
+spec fn is_issued_at<T: Equal + Copy>(line: Int, before: Issued<T>?, after: Issued<T>?) -> Bool {
+  now = after else return false
+  was = before else return now.line == line
+  now.target == was.target and now.line == min(was.line, line)
+}
+
+// A frame's id may also be given to another frame, and then it's good only from that line on.
+spec fn is_frame_issued_at(line: Int, before: Issued<Frame>?, after: Issued<Frame>?) -> Bool {
+  is_issued_at(line, before, after) or after?.line == line
+}
+
 pub fn Pause.record(edit self, query: Query, asked_at: Int, answer: Answer) {
   // A reply is refused exactly when its request used a handle from elsewhere, and leaves no trace.
   claim succeeds
     == (query is :stack(_, _) | :evaluate(_, none, _) or (old self).has_issued(query, asked_at))
   claim if fails { identical(self, old self) }
+
+  // A reply issues the handles and frame ids that it holds, as of its own line, and no others.
+  claim every handle: Handle {
+    if succeeds and has_handle(answer.reply, handle) {
+      is_issued_at(answer.line, (old @handles).get(handle), @handles.get(handle))
+    } else {
+      @handles.get(handle) == (old @handles).get(handle)
+    }
+  }
+
+  claim every id: Int {
+    if succeeds and has_frame(answer.reply, id) {
+      is_frame_issued_at(answer.line, (old @frame_ids).get(id), @frame_ids.get(id))
+    } else {
+      @frame_ids.get(id) == (old @frame_ids).get(id)
+    }
+  }
 
   match (query, answer.reply) {
     (:stack(thread, window), :frames(frames, total)) =>
@@ -137,6 +191,21 @@ fn Pause.add_frames(
   total: Count?,
   line: Int,
 ) {
+  claim every id: Int {
+    if any frame in frames { frame.id == id } {
+      is_frame_issued_at(line, (old @frame_ids).get(id), @frame_ids.get(id))
+    } else {
+      @frame_ids.get(id) == (old @frame_ids).get(id)
+    }
+  }
+
+  // Fetching a stack again never spoils a request that used one of its ids in the meantime.
+  claim if frames.all_distinct(frame => frame.id) {
+    every id, was in old @frame_ids {
+      @frame_ids.get(id) is some(now) and (now.target != was.target or now.line <= was.line)
+    }
+  }
+
   edit stack = @stacks.get_or_insert(thread, Stack {})
 
   // A debugger that doesn't page its stacks starts at the top, whatever it's asked for.
@@ -178,6 +247,14 @@ fn Pause.add_page(
   variables: [Variable],
   line: Int,
 ) {
+  claim every handle: Handle {
+    if any variable in variables { variable.reading.handle == handle } {
+      is_issued_at(line, (old @handles).get(handle), @handles.get(handle))
+    } else {
+      @handles.get(handle) == (old @handles).get(handle)
+    }
+  }
+
   @tables[id].catch_up(@edits)
   page = Page { filter, window, names: variables.map(variable => variable.name) }
   var values = variables.map(variable => bare_value(variable.reading))
@@ -201,6 +278,14 @@ fn bare_value(reading: Reading) -> Value {
 // Issues the reading's handle, if it has one, for the entry `key` of the table `parent`. Returns
 // the table that it leads to.
 fn Pause.issue(edit self, parent: TableId, key: Key, reading: Reading, line: Int) -> TableId? {
+  claim every handle: Handle {
+    if reading.handle == handle {
+      is_issued_at(line, (old @handles).get(handle), @handles.get(handle))
+    } else {
+      @handles.get(handle) == (old @handles).get(handle)
+    }
+  }
+
   handle = try reading.handle
   if not @handles.has(handle) {
     target = @listed_before(parent, key, bare_value(reading)) else add_table(edit @tables)

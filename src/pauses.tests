@@ -1,4 +1,4 @@
-import ./protocol { CallId, Reply, Sizes }
+import ./protocol { CallId, Sizes }
 
 fn arrives(line: Int, take reply: Reply) -> Answer {
   Answer { line, id: CallId { seq: 0, command: "" }, reply }
@@ -28,6 +28,19 @@ test "a handle is good only after this pause has issued it" {
   expect pause.record(:scopes(1), 6, arrives(7, lists("a", 3))) fails NotIssued {}
   pause.record(opens(1), 6, arrives(7, lists("a", 3)))
   expect pause.handles.keys() == [1, 3]
+}
+
+test "a handle or a frame id is good from the first reply that had it, whichever was asked for first" {
+  var pause = paused()
+  frame = StackFrame { id: 7, function: Function { name: "update", source: none }, line: 4 }
+  for line in each([10, 20], [20, 10]) {
+    pause.record(:stack(1, Window {}), 6, arrives(line, :frames([frame], none)))
+    pause.record(opens(1), 7, arrives(line + 1, lists("a", 2)))
+  }
+
+  query: Query = each(:scopes(7), opens(2))
+  expect pause.record(query, 9, arrives(30, lists("b", 3))) fails NotIssued {}
+  pause.record(query, 15, arrives(30, lists("b", 3)))
 }
 
 test "a second handle for an entry is the same table, unless there was an edit" {

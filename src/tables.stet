@@ -2,7 +2,7 @@
 // expressions are kept as tables too.
 import ./protocol { Count, Filter, Sizes, Window }
 import ./surveys { Survey }
-import ./truths { Truth }
+import ./truths { Truth, is_numbered }
 
 // A table's position in its pause.
 pub type TableId = Size
@@ -31,6 +31,7 @@ pub type Table {
   claim every key, _ in @survey.listed { @entries.has(key) }
   claim if @whole_size is some(size) { size <= @entries.size }
   claim if @positions.is_empty() { not @survey.has_pages() and @whole_size is none }
+  claim every method except [catch_up] { @whole_size == old @whole_size }
 
 // The part of a table that wasn't fetched.
 pub type Unfetched = nothing | everything | at_least(Int) | perhaps_more
@@ -43,6 +44,7 @@ pub fn Value.looks_like(self, other: Value) -> Bool {
 
 pub fn Table.new() -> Table {
   claim result.is_unopened()
+  claim every truth: Truth { result.fits_in(truth) }
   claim every truth: Truth {
     if truth.is_split() { result.survey.agrees_with(truth) }
   }
@@ -64,6 +66,7 @@ pub fn Table.catch_up(edit self, edits: Int) {
   // An edit never makes a table complete, and what was already known stays so.
   claim @is_complete() == (old self).is_complete() and identical(@entries, old @entries)
   claim @whole_size == old @whole_size or (old @survey).is_whole()
+  claim identical(@positions, old @positions)
 
   // After an edit, the game's table may hold anything.
   claim every truth: Truth {
@@ -83,6 +86,7 @@ pub fn Table.catch_up(edit self, edits: Int) {
 pub fn Table.announce(edit self, sizes: Sizes) {
   // No size that was announced is forgotten, or replaced by a smaller one.
   claim surveys.covers(@announced, sizes) and surveys.covers(@announced, old @announced)
+  claim identical(@entries, old @entries) and identical(@positions, old @positions)
   claim every truth: Truth {
     if (old @survey).agrees_with(truth) and truth.is_within(sizes) { @survey.agrees_with(truth) }
   }
@@ -102,6 +106,18 @@ spec fn Table.has_once(self, name: Text) -> Bool {
   every key, _ in @entries { key.name != name or key.namesake == 0 }
 }
 
+// No name has more entries here than in `truth`. An entry's number may be lower than its real one,
+// if some of its namesakes weren't fetched, but is never higher.
+spec fn Table.fits_in(self, truth: Truth) -> Bool {
+  (every key, _ in @entries { truth.has_room_for(key) }) and every filter, positions in @positions {
+    every key, at in positions { may_be_at(key, truth.list(filter), at) }
+  }
+}
+
+spec fn may_be_at(key: Key, list: [Key], at: Int) -> Bool {
+  0 <= at < list.size and list[at].name == key.name and 0 <= key.namesake <= list[at].namesake
+}
+
 // Returns the entry that each of the page's names stands for.
 pub fn Table.keys_of(self, page: Page, values: [Value]) -> List<Key> {
   require values.size == page.names.size
@@ -113,13 +129,23 @@ pub fn Table.keys_of(self, page: Page, values: [Value]) -> List<Key> {
     if @has_once(key.name) and has_once(page.names, key.name) { key.namesake == 0 }
   }
 
-  from_top = number(page.names, Map())
+  claim every truth: Truth {
+    if @fits_in(truth)
+        and is_numbered(truth.list(page.filter))
+        and truth.sends(page.filter, page.window, page.names) {
+      every offset, key in result {
+        may_be_at(key, truth.list(page.filter), page.window.start + offset)
+      }
+    }
+  }
+
+  from_top = number(page, Map())
   if page.window.start == 0 { return from_top }
 
   // A debugger that doesn't page its tables starts at the top, whatever it's asked for.
   placed = @placed_namesakes(page)
   if placed.is_empty() or @is_sent_again(page.filter, from_top, values) { return from_top }
-  number(page.names, placed)
+  number(page, placed)
 }
 
 // Returns true if these are all the entries that the filter's pages had, with the same texts.
@@ -130,15 +156,34 @@ fn Table.is_sent_again(self, filter: Filter, keys: [Key], values: [Value]) -> Bo
   }
 }
 
+// The page came from `truth`, and no number in `placed` is too high for its position there.
+spec fn is_placed_in(truth: Truth, page: Page, placed: Map<Int, Int>) -> Bool {
+  list = truth.list(page.filter)
+  is_numbered(list)
+    and truth.sends(page.filter, page.window, page.names)
+    and every offset, namesake in placed {
+      list.get(page.window.start + offset) is some(real) and 0 <= namesake <= real.namesake
+    }
+}
+
 // Gives each name a key of its own. `placed` has the namesakes that are known, by their offsets.
-fn number(names: [Text], placed: Map<Int, Int>) -> List<Key> {
-  claim result.size == names.size
-  claim every i in 0..result.size { result[i].name == names[i] }
+fn number(page: Page, placed: Map<Int, Int>) -> List<Key> {
+  claim result.size == page.names.size
+  claim every i in 0..result.size { result[i].name == page.names[i] }
   claim result.all_distinct(key => key)
   claim every i in 0..result.size {
-    if not placed.has(i) and has_once(names, names[i]) { result[i].namesake == 0 }
+    if not placed.has(i) and has_once(page.names, page.names[i]) { result[i].namesake == 0 }
   }
 
+  claim every truth: Truth {
+    if is_placed_in(truth, page, placed) {
+      every i, key in result {
+        may_be_at(key, truth.list(page.filter), page.window.start + i)
+      }
+    }
+  }
+
+  names = page.names
   var keys = List<Key>(), used = Set<Key>(), next_namesake = Map<Text, Int>()
   for offset, name in names {
     invariant keys.size == offset and every i in 0..offset { keys[i].name == names[i] }
@@ -148,6 +193,10 @@ fn number(names: [Text], placed: Map<Int, Int>) -> List<Key> {
         and (placed.is_empty() or used.has(key))
     }
 
+    invariant every seen, above in next_namesake {
+      any key in keys { key.name == seen and key.namesake + 1 == above } or above == 0
+    }
+
     invariant keys.all_distinct(key => key)
     invariant every i in 0..offset {
       if not placed.has(i) and has_once(names, names[i]) { keys[i].namesake == 0 }
@@ -155,6 +204,14 @@ fn number(names: [Text], placed: Map<Int, Int>) -> List<Key> {
 
     invariant every i in offset..names.size {
       if has_once(names, names[i]) { not next_namesake.has(names[i]) }
+    }
+
+    invariant every truth: Truth {
+      if is_placed_in(truth, page, placed) {
+        every i, key in keys {
+          may_be_at(key, truth.list(page.filter), page.window.start + i)
+        }
+      }
     }
 
     next = next_namesake.get(name) else 0
@@ -215,6 +272,16 @@ pub fn Table.add_page(edit self, page: Page, values: [Value]) {
     if (old self).has_once(name) and has_once(page.names, name) { @has_once(name) }
   }
 
+  // Even then, it has no more entries than it does in the game.
+  claim every truth: Truth {
+    if (old self).fits_in(truth)
+        and truth.is_split()
+        and is_numbered(truth.list(page.filter))
+        and truth.sends(page.filter, page.window, page.names) {
+      @fits_in(truth)
+    }
+  }
+
   // No entry is lost, whether it's from this page or an earlier one.
   claim every key, _ in old @entries { @entries.has(key) }
   claim every offset, key in (old self).keys_of(page, values) {
@@ -235,6 +302,10 @@ pub fn Table.add_page(edit self, page: Page, values: [Value]) {
 }
 
 fn place(edit positions: Map<Key, Int>, keys: [Key], start: Count) {
+  claim every key, at in positions {
+    (old positions).get(key) == at or keys.get(at - start) == key
+  }
+
   for offset, key in keys { positions[key] = start + offset }
 }
 
@@ -247,6 +318,7 @@ fn Table.merge(edit self, keys: [Key], values: [Value]) {
   }
 
   claim every offset, key in keys { @entries.get(key)?.value == values[offset] }
+  claim identical(@survey, old @survey) and identical(@positions, old @positions)
 
   for offset, key in keys {
     if @entries.get(key) is some(entry)

@@ -21,17 +21,108 @@ pub type Timeline {
 
 spec fn asks(step: Step, id: CallId) -> Bool { step.message is :request(asked, _) and asked == id }
 
+spec fn id_of(message: Message) -> CallId? {
+  match message {
+    :request(id, _) | :reply(id, _) => id
+    else => none
+  }
+}
+
+// The message at `asked` is a request, and none from there to `end` has its number and command.
+spec fn waits_until(messages: [Logged], asked: Int, end: Int) -> Bool {
+  0 <= asked < end <= messages.size
+    and messages[asked].message is :request(_, _)
+    and every at in asked + 1..end {
+      id_of(messages[at].message) != id_of(messages[asked].message)
+    }
+}
+
+spec fn answers(messages: [Logged], asked: Int, at: Int) -> Bool {
+  at < messages.size
+    and waits_until(messages, asked, at)
+    and messages[at].message is :reply(id, _)
+    and id_of(messages[asked].message) == id
+}
+
+spec fn Step.is_for(self, logged: Logged) -> Bool {
+  @line == logged.line and @message == logged.message
+}
+
+spec fn Step.is_answered_by(self, logged: Logged) -> Bool {
+  logged.message is :reply(id, reply) and @answer == Answer { line: logged.line, id, reply }
+}
+
 pub fn Timeline.of(take messages: List<Logged>) -> Timeline {
+  spec log = old messages
+
+  // Every reply finds the request that's waiting for it, whatever came between them.
+  claim every at in 0..log.size {
+    every asked in 0..at {
+      if answers(log, asked, at) {
+        any step in result.steps { step.is_for(log[asked]) and step.is_answered_by(log[at]) }
+      }
+    }
+  }
+
   var timeline = Timeline { steps: [], waiting: Map() }
-  for logged in take messages { timeline.add(logged.line, logged.message) }
+  spec var places = List<Int>()  // where each request is in `steps`
+  for done, logged in take messages {
+    invariant places.size == done
+    invariant every asked in 0..done {
+      if log[asked].message is :request(_, _) {
+        0 <= places[asked] < timeline.steps.size
+          and timeline.steps[places[asked]].is_for(log[asked])
+      }
+    }
+
+    invariant every asked in 0..done {
+      if waits_until(log, asked, done) and log[asked].message is :request(id, _) {
+        timeline.waiting.get(id) == places[asked]
+      }
+    }
+
+    invariant every at in 0..done {
+      every asked in 0..at {
+        if answers(log, asked, at) { timeline.steps[places[asked]].is_answered_by(log[at]) }
+      }
+    }
+
+    spec places = places + [timeline.steps.size]
+    timeline.add(logged.line, logged.message)
+  }
+
   timeline
 }
 
 fn Timeline.add(edit self, line: Int, take message: Message) {
+  spec logged = Logged { line, message: old message }
+  spec waiter = if logged.message is :reply(id, _) { (old @waiting).get(id) } else { none }
+
   // No step moves, and no answer is replaced.
   claim @steps.size >= (old @steps).size
   claim every at, step in old @steps {
-    @steps[at].message == step.message and (step.answer is none or @steps[at].answer == step.answer)
+    @steps[at].line == step.line
+      and @steps[at].message == step.message
+      and ((step.answer is none and at == waiter) or @steps[at].answer == step.answer)
+  }
+
+  // A reply goes to the request that's waiting for it. Any other message becomes the last step.
+  claim if waiter is some(at) {
+    @steps.size == (old @steps).size and @steps[at].is_answered_by(logged)
+  } else {
+    @steps == old @steps + [Step { line, message: logged.message }]
+  }
+
+  // A request waits until its reply comes, or another request takes its number.
+  claim every id: CallId {
+    @waiting.get(id)
+      == if id_of(logged.message) != id {
+        (old @waiting).get(id)
+      } else if logged.message is :request(_, _) {
+        (old @steps).size
+      } else {
+        none
+      }
   }
 
   if message is :reply(id, reply) and @waiting.swap_remove(id) is some(at) {

@@ -42,3 +42,27 @@ pub spec fn Truth.is_within(self, sizes: Sizes) -> Bool {
 pub spec fn Truth.has_name(self, name: Text) -> Bool {
   any key in @all { key.name == name }
 }
+
+// Entries of one name are numbered in the order that they're listed.
+pub spec fn is_numbered(list: [Key]) -> Bool {
+  every i in 0..list.size {
+    list[i].namesake >= 0 and every j in 0..i {
+      list[j].name != list[i].name or list[j].namesake < list[i].namesake
+    }
+  }
+}
+
+// The table has enough entries of the key's name for it to be one of them.
+pub spec fn Truth.has_room_for(self, key: Key) -> Bool {
+  any real in @all { real.name == key.name and 0 <= key.namesake <= real.namesake }
+}
+
+// The claims would say nothing if no table met their conditions, so here is one that does.
+pub proof fn a_table_may_repeat_a_name(truth: Truth, name: Text) {
+  require truth.all == [Key { name }, Key { name, namesake: 1 }]
+  require truth.named == truth.all and truth.indexed.is_empty()
+
+  claim truth.is_split() and is_numbered(truth.all) and truth.is_within(Sizes { named: 2 })
+  claim truth.sends(:named, Window { start: 1, count: 5 }, [name])
+  claim not truth.has_room_for(Key { name, namesake: 2 })
+}
