@@ -126,6 +126,30 @@ spec fn is_frame_issued_at(line: Int, before: Issued<Frame>?, after: Issued<Fram
   is_issued_at(line, before, after) or after?.line == line
 }
 
+// The table in which the query's reply belongs.
+spec fn Pause.table_of(self, query: Query) -> TableId? {
+  match query {
+    :variables(handle, _, _) | :set_variable(handle, _) => @handles.get(handle)?.target
+    :scopes(id) => @frame_ids.get(id)?.target.scopes
+    :evaluate(_, some(id), _) => @frame_ids.get(id)?.target.evaluated
+    :evaluate(_, none, _) => evaluated_globally
+    :stack(_, _) => none
+  }
+}
+
+// Every table but `changed` has the entries that it had.
+spec fn keeps_entries(before: [Table], after: [Table], changed: TableId?) -> Bool {
+  after.size >= before.size and every id in 0..before.size {
+    id == changed or identical(after[id].entries, before[id].entries)
+  }
+}
+
+spec fn shows(tables: [Table], id: TableId?, name: Text, reading: Reading) -> Bool {
+  id is some(at) and at < tables.size and any key, entry in tables[at].entries {
+    key.name == name and entry.value.text == reading.text
+  }
+}
+
 pub fn Pause.record(edit self, query: Query, asked_at: Int, answer: Answer) {
   // A reply is refused exactly when its request used a handle from elsewhere, and leaves no trace.
   claim succeeds
@@ -147,6 +171,20 @@ pub fn Pause.record(edit self, query: Query, asked_at: Int, answer: Answer) {
     } else {
       @frame_ids.get(id) == (old @frame_ids).get(id)
     }
+  }
+
+  // Its values go into the table that was asked about, and no other.
+  claim keeps_entries(old @tables, @tables, (old self).table_of(query))
+  claim if succeeds and answer.reply is :variables(variables) {
+    every sent in variables {
+      shows(@tables, (old self).table_of(query), sent.name, sent.reading)
+    }
+  }
+
+  claim if succeeds
+      and answer.reply is :value(reading)
+      and query is :set_variable(_, name) | :evaluate(name, _, _) {
+    shows(@tables, (old self).table_of(query), name, reading)
   }
 
   match (query, answer.reply) {
@@ -206,6 +244,8 @@ fn Pause.add_frames(
     }
   }
 
+  claim keeps_entries(old @tables, @tables, none)
+
   edit stack = @stacks.get_or_insert(thread, Stack {})
 
   // A debugger that doesn't page its stacks starts at the top, whatever it's asked for.
@@ -255,10 +295,17 @@ fn Pause.add_page(
     }
   }
 
+  claim keeps_entries(old @tables, @tables, id)
+  claim every sent in variables { shows(@tables, id, sent.name, sent.reading) }
+
   @tables[id].catch_up(@edits)
   page = Page { filter, window, names: variables.map(variable => variable.name) }
   var values = variables.map(variable => bare_value(variable.reading))
   for offset, key in @tables[id].keys_of(page, values) {
+    invariant keeps_entries(old @tables, @tables, id)
+    invariant values.size == variables.size
+      and every i, value in values { value.text == variables[i].reading.text }
+
     values[offset].contents = @issue(id, key, variables[offset].reading, line)
   }
 
@@ -285,6 +332,8 @@ fn Pause.issue(edit self, parent: TableId, key: Key, reading: Reading, line: Int
       @handles.get(handle) == (old @handles).get(handle)
     }
   }
+
+  claim keeps_entries(old @tables, @tables, none)
 
   handle = try reading.handle
   if not @handles.has(handle) {

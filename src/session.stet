@@ -36,6 +36,14 @@ spec fn may_resume(step: Step) -> Bool {
     or (step.message is :request(_, :resume) and step.answer?.reply is not some(:refused(_)))
 }
 
+spec fn Session.can_use(self, query: Query, step: Step) -> Bool {
+  @is_paused
+    and step.answer is some(answer)
+    and answer.reply is not :refused(_)
+    and (query is :stack(_, _) | :evaluate(_, none, _)
+      or (@pauses.last() is some(pause) and pause.has_issued(query, step.line)))
+}
+
 fn Session.follow(edit self, step: Step) {
   // Once a pause has ended, nothing that's asked for later changes it.
   claim @pauses.size >= (old @pauses).size
@@ -46,6 +54,29 @@ fn Session.follow(edit self, step: Step) {
   // A resume ends the pause, and it never opens again.
   claim if may_resume(step) { not @is_paused }
   claim if @is_paused and not old @is_paused { @pauses.size == (old @pauses).size + 1 }
+
+  // Nothing else ends one, and a stop always leaves one open.
+  claim if step.message is :stopped(_) or (old @is_paused and not may_resume(step)) { @is_paused }
+
+  // A pause gains handles only from the reply to a request that was sent while it was open.
+  claim every at, pause in old @pauses {
+    every query: Query {
+      every line: Int {
+        if @pauses[at].has_issued(query, line) and not pause.has_issued(query, line) {
+          step.answer is some(answer) and answer.line < line and pauses.issues(answer.reply, query)
+        }
+      }
+    }
+  }
+
+  // What was asked is listed as left out, unless the open pause can use its reply.
+  claim if step.message is :request(_, :inspect(query)) {
+    @omissions.size == (old @omissions).size + if (old self).can_use(query, step) { 0 } else { 1 }
+  }
+
+  claim if step.message is :request(_, :inspect(query)) and (old self).can_use(query, step) {
+    Pause.record returned _
+  }
 
   // No handle carries over into the next pause.
   claim if @pauses.size > (old @pauses).size {
