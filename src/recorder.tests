@@ -53,11 +53,11 @@ pub fn Recorder.stack(edit self, functions: Str, thread: Int = 1, levels: Int = 
 
 // Entries are written as in "hp=3 bag=table@7", where 7 is a handle. "bag=table@7:2+5" also
 // announces 2 named entries and 5 indexed ones, and either number may be left out.
-fn listed(written: Str) -> Text {
+pub fn listed(written: Str) -> Text {
   "[" + written.words().map(word => `{` + fields(word) + "}").join(",") + "]"
 }
 
-fn fields(written: Str) -> Text {
+pub fn fields(written: Str) -> Text {
   (entry, reference) = written.cut('@')
   (name, value) = entry.cut('=')
   (handle, sizes) = (reference else "0").cut(':')
