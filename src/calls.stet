@@ -2,12 +2,23 @@
 import ./pauses { Stack }
 import ./protocol { Function }
 
+spec fn pairs_same_functions(before: Stack, after: Stack, pairs: Map<Int, Int>) -> Bool {
+  every level, earlier in pairs {
+    after.frames.get(level) is some(now) and before.frames.get(earlier)?.function == now.function
+  }
+}
+
 // Returns, for each level of `after` that has a match, that frame's level in `before`. Frames match
 // by their function, and if it's on either stack more than once, by their depth as well.
 pub fn pair(before: Stack, after: Stack) -> Map<Int, Int> {
+  // The locals of two different functions are never compared.
+  claim pairs_same_functions(before, after, result)
+
   earlier_calls = levels_by_function(before)
   var pairs = Map<Int, Int>()
   for function, levels in levels_by_function(after) {
+    invariant pairs_same_functions(before, after, pairs)
+
     earlier_levels = earlier_calls.get(function) else continue
     if levels is [level] and earlier_levels is [earlier] {
       pairs[level] = earlier
@@ -15,8 +26,15 @@ pub fn pair(before: Stack, after: Stack) -> Map<Int, Int> {
     }
 
     var by_depth = Map<Int, Int>()
-    for earlier in earlier_levels { by_depth[before.depth(earlier) else continue] = earlier }
+    for earlier in earlier_levels {
+      invariant every _, known in by_depth { before.frames.get(known)?.function == function }
+
+      by_depth[before.depth(earlier) else continue] = earlier
+    }
+
     for level in levels {
+      invariant pairs_same_functions(before, after, pairs)
+
       depth = after.depth(level) else continue
       pairs[level] = by_depth.get(depth) else continue
     }
@@ -26,5 +44,9 @@ pub fn pair(before: Stack, after: Stack) -> Map<Int, Int> {
 }
 
 fn levels_by_function(stack: Stack) -> Map<Function, List<Int>> {
+  claim every function, levels in result {
+    every level in levels { stack.frames.get(level)?.function == function }
+  }
+
   stack.levels().group_by(level => stack.frames[level].function)
 }

@@ -21,6 +21,13 @@ fn judge(before: Table, after: Table, key: Key) -> Verdict? {
     result is some(:added | :removed | :unknown)
   }
 
+  // A type counts only if both replies gave one.
+  claim if before.entries.get(key) is some(was) and after.entries.get(key) is some(now) {
+    (result == :changed)
+      == (was.value.text != now.value.text
+        or (was.value.type_name is some(a) and now.value.type_name is some(b) and a != b))
+  }
+
   // Not opening a table never makes its values look deleted, or new.
   claim if before.is_unopened() or after.is_unopened() { result == :unknown }
 

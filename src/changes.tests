@@ -174,3 +174,51 @@ test "a table that's fetched whole on either side of an edit is complete" {
   log.open(2, second, count: second.words().count())
   expect changes_in_t(log) == ["removed t > c: 3 -> <absent>"]
 }
+
+test "globals that a matching frame has at both pauses are listed once" {
+  var log = Recorder {}
+  log.stop()
+  log.stack("update")
+  log.scopes(100, "Globals@1")
+  log.open(1, "score=1")
+  log.stop()
+  log.stack("hit update")
+  for level in 0..2 {
+    log.scopes(100 + level, "Globals@{1 + level}")
+    log.open(1 + level, "score=2")
+  }
+
+  expect changes(log) == [
+    "changed #1 update > Globals > score: 1 -> 2",
+    "unknown #0 hit: no matching frame at the earlier pause",
+  ]
+}
+
+test "a change in a shared table is listed at its shortest path" {
+  var log = Recorder {}
+  locals = each("near=table@2 far=table@3", "far=table@3 near=table@2")
+  for hp in [3, 2] {
+    log.pause(locals)
+    log.open(2, "orc=table@5")
+    log.open(3, "cave=table@4")
+    log.open(4, "orc=table@5")
+    log.open(5, "hp={hp}")
+  }
+
+  expect changes(log) == ["changed near > orc > hp: 3 -> 2"]
+}
+
+test "a type that one reply leaves out is no change, but an empty text is" {
+  var log = Recorder {}
+  typed = each(0, 1)
+  for at, locals in ["name=orc", "name="] {
+    log.pause(locals)
+    log.exchange(
+      "evaluate",
+      `"expression":"a"`,
+      `"result":"1"` + if at == typed { `,"type":"number"` } else { "" },
+    )
+  }
+
+  expect changes(log) == ["changed name: orc -> <blank>"]
+}

@@ -32,6 +32,7 @@ test "the log comes from a file or from standard input" with scenarios {
     expect run_command("-", input: "") == CommandResult { stdout: "The log has no pauses.\n" }
     expect run_command("x")
       == CommandResult { exit_code: 2, stderr: "retrace: \"x\": no such file or folder\n" }
+    expect run_command("--wrong").exit_code == 2
     expect run_command("--help").stdout.contains("usage")
   })
 }

@@ -81,3 +81,14 @@ test "only another thread's stop joins a pause" {
   thread: Int? = each(none, 1, 2)
   expect paused().can_include(Stop { reason: "step", thread }) == (thread == 2)
 }
+
+test "a stack is complete at its announced total, unless its pages leave a gap" {
+  var pause = paused()
+  (second, total): (Count, Count) = each((1, 2), (2, 2), (1, 3))
+  for start in [0, second] {
+    frame = StackFrame { id: start, function: Function { name: "walk", source: none }, line: 4 }
+    pause.record(:stack(1, Window { start, count: 1 }), 6, arrives(7, :frames([frame], total)))
+  }
+
+  expect pause.stacks[1].is_complete() == ((second, total) == (1, 2))
+}

@@ -16,10 +16,24 @@ test "a request for a page has its handle, filter and window" {
 }
 
 test "every way to run the script is a resume" {
-  command = each("continue", "next", "stepIn", "stepOut", "stepBack", "goto", "restart")
+  command = each(
+    "continue",
+    "next",
+    "stepIn",
+    "stepOut",
+    "stepBack",
+    "goto",
+    "restart",
+    "reverseContinue",
+    "restartFrame",
+    "terminate",
+    "disconnect",
+    "initialize",
+  )
   expect request(command, `{}`) == :resume
   expect request("threads", `{}`) == :other
   expect parse(`{"type":"event","event":"continued"}`) == :resumed
+  expect parse(`{"type":"event","event":"output"}`) == :other
 }
 
 test "a console command may edit, and a watch doesn't" {
@@ -27,6 +41,16 @@ test "a console command may edit, and a watch doesn't" {
     == :inspect(:evaluate("hp", 0, false))
   expect request("evaluate", `{"expression":"heal()","context":"repl"}`)
     == :inspect(:evaluate("heal()", none, true))
+}
+
+test "nor does a hover, a copy or the variables view" {
+  context = each("hover", "clipboard", "variables")
+  expect request("evaluate", `{"expression":"hp","context":"` + context + `"}`)
+    == :inspect(:evaluate("hp", none, false))
+}
+
+test "a filter that isn't known is damage, and never the whole table" {
+  expect request("variables", `{"variablesReference":7,"filter":"private"}`) is none
 }
 
 test "a reference of 0 is no handle, and a negative size is no size" {
@@ -43,6 +67,7 @@ test "a frame needs no source" {
 
 test "a refusal, or a reply with no list, is never an empty table" {
   expect reply("variables", `"success":false,"message":"busy"`) == :refused("busy")
+  expect reply("variables", `"success":false`) == :refused("no reason given")
   expect reply("variables", `"success":true,"body":{}`) is none
 }
 

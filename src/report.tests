@@ -172,3 +172,21 @@ test "the report has each fetched value once, and exactly the differences that w
   write(session.rebuild(game.log.text()), piece => output.extend(piece))
   expect printed_facts(output.utf8_lossy()).sorted() == expected.sorted()
 }
+
+test "pauses in which nothing was fetched say so" {
+  var log = Recorder {}, output = List<u8>()
+  log.stop()
+  log.event("stopped", `"reason":"exception","text":"nil index"`)
+  write(session.rebuild(log.text()), piece => output.extend(piece))
+  expect output.utf8_lossy() == """
+    Pause 1 (log line 1): step in thread 1
+      <unknown: no stack was fetched>
+
+    Pause 2 (log line 2): exception (nil index)
+      <unknown: no stack was fetched>
+
+    Changes from pause 1 to pause 2
+      none seen
+
+    """
+}

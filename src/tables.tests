@@ -205,3 +205,11 @@ test "a value that an edit replaced is remembered, even if it comes back" {
 
   expect seen.held() == ["1", "9", "1"]
 }
+
+test "a value that a page replaced is remembered, if an edit brings it back" {
+  var seen = Table.new()
+  for written in ["hp=1", "hp=9"] { seen.page(written) }
+  seen.catch_up(1)
+  seen.page("hp=1")
+  expect seen.held() == ["1", "9", "1"]
+}

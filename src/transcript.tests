@@ -14,6 +14,7 @@ test "each line is a message, whatever its ending" {
 test "a header counts bytes, and its message may span lines" {
   spread = resumed.replace(",", ",\n\"note\":\"épée\",\n")
   expect messages(framed(resumed) + framed(spread) + framed(resumed)) == resumes_at([3, 5, 9])
+  expect messages(framed(spread)) == resumes_at([3])
 }
 
 test "a log that's cut short keeps the messages before the cut" {

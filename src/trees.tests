@@ -109,3 +109,13 @@ test "a shadowed local that was first fetched alone is printed once" {
   log.open(2, "i=1 i=2")
   expect tree(log, from: 5) == "i = 1\ni (#2) = 2"
 }
+
+test "the shortest path is a table's home, whichever branch comes first" {
+  var log = Recorder {}
+  log.pause(each("near=table@2 far=table@3", "far=table@3 near=table@2"))
+  log.open(2, "orc=table@5")
+  log.open(3, "cave=table@4")
+  log.open(4, "orc=table@5")
+  log.open(5, "hp=1")
+  expect tree(log).contains("    orc = table [same table as #0 update > Locals > near > orc]")
+}
