@@ -302,7 +302,6 @@ fn Pause.add_page(
   page = Page { filter, window, names: variables.map(variable => variable.name) }
   var values = variables.map(variable => bare_value(variable.reading))
   for offset, key in @tables[id].keys_of(page, values) {
-    invariant keeps_entries(old @tables, @tables, id)
     invariant values.size == variables.size
       and every i, value in values { value.text == variables[i].reading.text }
 

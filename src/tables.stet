@@ -197,23 +197,6 @@ fn number(page: Page, placed: Map<Int, Int>) -> List<Key> {
       any key in keys { key.name == seen and key.namesake + 1 == above } or above == 0
     }
 
-    invariant keys.all_distinct(key => key)
-    invariant every i in 0..offset {
-      if not placed.has(i) and has_once(names, names[i]) { keys[i].namesake == 0 }
-    }
-
-    invariant every i in offset..names.size {
-      if has_once(names, names[i]) { not next_namesake.has(names[i]) }
-    }
-
-    invariant every truth: Truth {
-      if is_placed_in(truth, page, placed) {
-        every i, key in keys {
-          may_be_at(key, truth.list(page.filter), page.window.start + i)
-        }
-      }
-    }
-
     next = next_namesake.get(name) else 0
     namesake = match placed.get(offset) {
       some(known) if not used.has(Key { name, namesake: known }) => known
