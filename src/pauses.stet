@@ -301,11 +301,13 @@ fn Pause.add_page(
   @tables[id].catch_up(@edits)
   page = Page { filter, window, names: variables.map(variable => variable.name) }
   var values = variables.map(variable => bare_value(variable.reading))
-  for offset, key in @tables[id].keys_of(page, values) {
-    invariant values.size == variables.size
-      and every i, value in values { value.text == variables[i].reading.text }
+  if variables.any(variable => variable.reading.handle is not none) {
+    for offset, key in @tables[id].keys_of(page, values) {
+      invariant values.size == variables.size
+        and every i, value in values { value.text == variables[i].reading.text }
 
-    values[offset].contents = @issue(id, key, variables[offset].reading, line)
+      values[offset].contents = @issue(id, key, variables[offset].reading, line)
+    }
   }
 
   @tables[id].add_page(page, values)
