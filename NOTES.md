@@ -5,6 +5,7 @@
 - **Can one thread run while another stays paused?** Any resume is taken to end the whole pause. What's then asked of another thread is listed as left out.
 - **Do all files share their globals?** They do in Lua, but not in Python. A scope named Global or Globals is compared across functions only within one source file and thread.
 - **Does an array with no `namedVariables` have no named entries?** That isn't assumed, so fetching only its indexed entries leaves it incomplete, and an entry that it lost is unknown.
+- **Which entry of a repeated name does a page begin with?** The protocol doesn't say. If the page starts partway through the table, and no page with the same filter has placed that entry, it's taken for the first. Until the table is fetched from the top, that guess can list a false change, or repeat a value that another filter showed.
 
 ## Rules that must always hold
 1. A handle means something only in the pause that issued it.
