@@ -360,15 +360,19 @@ pub fn Table.unfetched(self) -> Unfetched {
   if missing > 0 { :at_least(missing) } else { :perhaps_more }
 }
 
+spec fn Table.was_complete_before_edit(self) -> Bool {
+  @whole_size is some(size) and size >= (@announced.named else 0) + Int(@announced.indexed else 0)
+}
+
 // Only a complete table shows that an entry doesn't exist.
 pub fn Table.is_complete(self) -> Bool {
   claim if @is_unopened() { not result }
   claim if @entries.size < (@announced.named else 0) + Int(@announced.indexed else 0) { not result }
-  claim if result and @whole_size is none { @survey.leaves_no_gap() }
+  claim if result and not @was_complete_before_edit() { @survey.leaves_no_gap() }
 
   // A table isn't found complete while the game has a name in it that wasn't fetched.
   claim every truth: Truth {
-    if result and @whole_size is none and @survey.agrees_with(truth) {
+    if result and not @was_complete_before_edit() and @survey.agrees_with(truth) {
       every real in truth.all {
         any key, _ in @entries { key.name == real.name }
       }
