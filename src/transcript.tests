@@ -27,3 +27,8 @@ test "a length that's too large loses no later message" {
   expect messages("Content-Length: 9223372036854775807\n\n{resumed}\n{resumed}\n")
     == resumes_at([3, 4])
 }
+
+test "a message that was edited by hand loses no other" {
+  edited = framed(resumed.replace("}", `,"path":"/home/ann"}`)).replace("/home/ann", "~")
+  expect messages(edited + framed(resumed) + framed(resumed)) == resumes_at([3, 5, 7])
+}
