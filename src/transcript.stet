@@ -12,25 +12,54 @@ pub fn messages(source: [u8]) -> List<Logged> {
   var announced: Int? = none
   while at < source.size {
     rest = source[at..]
-    var piece = first_line(rest)
+    piece = first_line(rest)
+    var size = piece.size
     if content_length(piece) is some(length) {
       announced = length
     } else if not piece.trim().is_empty() {
-      // A length that runs past the end is wrong, and mustn't swallow the messages that follow.
-      if announced.take() is some(length) and length <= rest.size { piece = rest[..length] }
-      found.push(Logged { line, message: protocol.parse(piece.trim()) })
+      (message, length) = first_message(rest, announced.take())
+      found.push(Logged { line, message })
+      size = length
     }
 
-    at += piece.size
-    line += piece.count(byte => byte == '\n')
+    at += size
+    line += rest[..size].count(byte => byte == '\n')
   }
 
   found
 }
 
-// The result includes the line's ending.
+// Returns the message and its size. The announced length is wrong if the message was edited or cut
+// short, and then the message is taken to be one line.
+fn first_message(source: [u8], announced: Int?) -> (Message, Int) {
+  line = first_line(source)
+  length = if announced is some(size) and has_room(source, size) { size } else { line.size }
+  message = protocol.parse(source[..length].trim())
+  if message is :damaged(_) and length != line.size {
+    unframed = protocol.parse(line.trim())
+    if length < line.size or unframed is not :damaged(_) { return (unframed, line.size) }
+  }
+
+  (message, length)
+}
+
+// Returns true if there are `length` bytes before the next header, or the end of the log.
+fn has_room(source: [u8], length: Int) -> Bool {
+  var at = 0
+  while at < length {
+    line = first_line(source[at..])
+    if line.is_empty() or content_length(line) is not none { return false }
+    at += line.size
+  }
+
+  true
+}
+
+// The result includes the line's ending. On the wire, the next header ends a message's line.
 fn first_line(source: [u8]) -> [u8] {
-  if source.find('\n') is some(end) { source[..end + 1] } else { source }
+  line = if source.find('\n') is some(end) { source[..end + 1] } else { source }
+  before = line.cut_last(':').0.strip_suffix("Content-Length") else return line
+  if before.is_empty() or content_length(line[before.size..]) is none { line } else { before }
 }
 
 fn content_length(line: [u8]) -> Int? {
