@@ -222,3 +222,23 @@ test "a type that one reply leaves out is no change, but an empty text is" {
 
   expect changes(log) == ["changed name: orc -> <blank>"]
 }
+
+test "sizes of 0 don't make a table complete, once a page has shown that it has entries" {
+  var log = Recorder {}
+  log.pause("t=table@2:0+0")
+  log.open(2, "a=1 b=2")
+  log.pause("t=table@2:0+0")
+  log.open(2, "a=1", count: 1)
+  expect changes(log) == ["unknown t > b: 2 -> <unknown>"]
+}
+
+test "a named entry doesn't stand in for an indexed one that was announced and never sent" {
+  var log = Recorder {}
+  for items in ["1=a 2=b 3=c", "1=a 2=b"] {
+    log.pause("t=table@2:+3")
+    log.open_filtered(2, "named", "n=3")
+    log.open_filtered(2, "indexed", items)
+  }
+
+  expect changes(log) == ["unknown t > 3: c -> <unknown>"]
+}

@@ -85,6 +85,11 @@ pub fn Recorder.open(edit self, handle: Int, written: Str, start: Int = 0, count
   @send_page(call, written)
 }
 
+pub fn Recorder.open_filtered(edit self, handle: Int, filter: Str, written: Str) {
+  call = @ask("variables", "\"variablesReference\":{handle},\"filter\":\"{filter}\"")
+  @send_page(call, written)
+}
+
 pub fn Recorder.assign(edit self, handle: Int, written: Str) {
   arguments = "\"variablesReference\":{handle},\"name\":\"{written.cut('=').0}\""
   @exchange("setVariable", arguments, fields(written))
