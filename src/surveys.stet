@@ -134,6 +134,13 @@ pub fn Survey.is_whole(self) -> Bool {
     enough_names_are_all(self, truth)
   }
 
+  // Sizes that the pages have outgrown never mark the end.
+  claim if result
+      and @announced is Sizes { named: some(named), indexed: some(indexed) }
+      and @listed.size > named + indexed {
+    @runs_to_end(:unfiltered, none) or (@runs_to_end(:named, none) and @runs_to_end(:indexed, none))
+  }
+
   if not @has_pages() { return false }
   size: Int? = if @announced is Sizes { named: some(_), indexed: some(_) } {
     total(@announced)

@@ -1,3 +1,5 @@
+import random
+
 // Adds a page that's written as in "a=1 b=2".
 fn Table.page(
   edit self,
@@ -154,6 +156,70 @@ test "any pages give each fetched entry once, and never pass for more than they 
     expect seen.written().words().list().sorted().join(" ") == fetched.keys().sorted().join(" ")
     if fetched.size < whole.size { expect not seen.is_complete() }
     if fetched.size == whole.size and announces == (true, true) { expect seen.is_complete() }
+  }
+}
+
+// Fetches pages of a table, each cut off at `limit` entries. Returns what each filter's pages had.
+fn Table.fetch(
+  edit self,
+  sizes: (Small, Small),
+  pages: [(Filter, Small, Small)],
+  limit: Size = 99,
+) -> Map<Filter, Set<Text>> {
+  whole = List.filled_by(sizes.0, i => "n{i}") + List.filled_by(sizes.1, i => "{i}")
+  var fetched = Map<Filter, Set<Text>>()
+  for (filter, start, count) in pages {
+    listed =
+      whole.filter(name => filter == :unfiltered or name.starts_with("n") == (filter == :named))
+    asked = listed[min(start, listed.size)..].first_items(if count == 0 { 99 } else { count })
+    sent = asked.first_items(limit)
+    @page(sent.join(" "), start, if count == 0 { none } else { count }, filter)
+    fetched.get_or_insert(filter, Set()).extend(sent)
+  }
+
+  fetched
+}
+
+fn draw_pages(seed: Int) -> List<(Filter, Small, Small)> {
+  var rng = random.new(seed), pages = List<(Filter, Small, Small)>()
+  for _ in 0..=rng.below(4) {
+    start = max(rng.between(-3, 3), 0)
+    pages.push((Filter.all[rng.below(3)], start, rng.below(4)))
+  }
+
+  pages
+}
+
+test "a debugger that announces 0 for every size hides no entry" (
+  sizes: (Small, Small),
+  seed: u32,
+) {
+  var seen = Table.new()
+  seen.announce(Sizes { named: 0, indexed: 0 })
+  _ = seen.fetch(sizes, draw_pages(seed))
+  if 0 < seen.entries.size < sizes.0 + sizes.1 { expect not seen.is_complete() }
+}
+
+test "a debugger that cuts its replies short hides no entry that the log gives away" (
+  named: Small,
+  indexed: Small,
+  limit: Small,
+  seed: u32,
+) {
+  var seen = Table.new()
+  is_announced = each(false, true)
+  if is_announced { seen.announce(Sizes { indexed }) }
+  fetched = seen.fetch((named, indexed), draw_pages(seed), limit)
+  if not seen.is_complete() { return }
+
+  // The pages that pass for the whole table lack nothing that another page had.
+  counts = Filter.all.map(filter => fetched.get(filter)?.size else 0)
+  expect counts[0] == seen.entries.size or counts[1] + counts[2] == seen.entries.size
+
+  // Once the named entries are known, and two filters gave different pages, the rest can be
+  // counted.
+  if is_announced and counts[1] == named and fetched.any((_, names) => names.size != named) {
+    expect seen.entries.size == named + indexed
   }
 }
 
