@@ -5,7 +5,7 @@ import ./tables { Key }
 import ./truths { Truth }
 
 // The pages that were fetched with one filter.
-type Listing { coverage: Coverage = Coverage.new(), key_count: Int = 0 }
+type Listing { coverage: Coverage = Coverage.new(), key_count: Size = 0 }
 
 pub type Survey {
   pub readonly announced: Sizes,
@@ -67,6 +67,8 @@ fn larger(a: Count?, b: Count?) -> Count? {
 
 // This is a lower bound, since a size that wasn't announced counts as 0.
 pub fn total(sizes: Sizes) -> Int { (sizes.named else 0) + (sizes.indexed else 0) }
+
+fn exact_total(sizes: Sizes) -> Int? { (try sizes.named) + (try sizes.indexed) }
 
 pub fn Survey.add_page(edit self, filter: Filter, window: Window, keys: [Key]) {
   claim @has_pages() and @announced == old @announced
@@ -141,19 +143,31 @@ pub fn Survey.is_whole(self) -> Bool {
     @runs_to_end(:unfiltered, none) or (@runs_to_end(:named, none) and @runs_to_end(:indexed, none))
   }
 
-  if not @has_pages() { return false }
-  size: Int? = if @announced is Sizes { named: some(_), indexed: some(_) } {
-    total(@announced)
-  } else {
-    none
-  }
+  if not @has_pages() or @is_cut_short() { return false }
 
-  if @has_all(:unfiltered, size) { return true }
+  // Some debuggers write 0 for a size that they don't know.
+  is_outgrown = exact_total(@announced) is some(count) and @listed.size > count
+  sizes = if is_outgrown { Sizes {} } else { @announced }
+  size = exact_total(sizes)
+  if @has_all(:unfiltered, size) and @key_count(:unfiltered) >= @listed.size { return true }
 
   // Namesakes can't just be counted, since an edit may leave one entry under two of their keys.
   if @listed.size == size and not @has_namesakes { return true }
 
-  @has_all(:named, @announced.named) and @has_all(:indexed, @announced.indexed)
+  @has_all(:named, sizes.named)
+    and @has_all(:indexed, sizes.indexed)
+    and @key_count(:named) + @key_count(:indexed) >= @listed.size
+}
+
+fn Survey.key_count(self, filter: Filter) -> Size { @listings.get(filter)?.key_count else 0 }
+
+// Returns true if fewer named entries came than were announced, or fewer indexed ones.
+fn Survey.is_cut_short(self) -> Bool {
+  // A debugger that ignores filters doesn't show which entries are which.
+  if @listings.all((_, listing) => listing.key_count == @listed.size) { return false }
+  (named, indexed) = (@key_count(:named), @key_count(:indexed))
+  max(named, @listed.size - indexed) < (@announced.named else 0)
+    or max(indexed, @listed.size - named) < (@announced.indexed else 0)
 }
 
 fn Survey.has_all(self, filter: Filter, announced: Int?) -> Bool {
