@@ -38,3 +38,13 @@ test "the top of a recursive stack matches only if its depth is known" {
   log.lines[5] = log.lines[5].replace(`"stackFrames"`, `"totalFrames":6,"stackFrames"`)
   expect pairs_in(log.text()) == "1=0"
 }
+
+test "a total that's less than the frames that were sent gives no depth" {
+  var log = two_stacks("walk walk", "walk walk", levels: 2)
+  total = each(0, 1)
+  for edit line in log.lines {
+    line = line.replace(`"stackFrames"`, "\"totalFrames\":{total},\"stackFrames\"")
+  }
+
+  expect pairs_in(log.text()) == ""
+}
