@@ -46,6 +46,9 @@ pub fn Stack.levels(self) -> List<Int> { @frames.keys().sorted() }
 
 // Returns how many calls deep a frame is, which stays the same while it calls others.
 pub fn Stack.depth(self, level: Int) -> Int? {
+  // A stack is never taken to have fewer frames than were seen in it.
+  claim if result is some(depth) { level + depth >= @frames.size }
+
   if @is_complete() { @frames.size - level } else { (try @total) - level }
 }
 
