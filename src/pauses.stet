@@ -49,7 +49,8 @@ pub fn Stack.depth(self, level: Int) -> Int? {
   // A stack is never taken to have fewer frames than were seen in it.
   claim if result is some(depth) { level + depth >= @frames.size }
 
-  if @is_complete() { @frames.size - level } else { (try @total) - level }
+  total = if @is_complete() { @frames.size } else { Int(try @total) }
+  if total >= @frames.size { total - level } else { none }
 }
 
 pub fn Pause.new(line: Int, take stop: Stop) -> Pause {
