@@ -119,3 +119,10 @@ test "the shortest path is a table's home, whichever branch comes first" {
   log.open(5, "hp=1")
   expect tree(log).contains("    orc = table [same table as #0 update > Locals > near > orc]")
 }
+
+test "a count of unfetched entries doesn't pass for exact" {
+  var log = Recorder {}
+  log.pause("route=table@2:+200")
+  log.open_filtered(2, "named", "speed=3 loops=true")
+  expect tree(log, from: 5) == "speed = 3\nloops = true\n<unknown: at least 198 more not fetched>"
+}
