@@ -34,7 +34,7 @@ fn expected_facts(seen: Seen) -> List<Text> {
     is_watches = id == 0 or seen.frames.any(frame => frame.watches == id)
     if view.is_opened and not view.is_whole() and not is_watches {
       missing = view.most_announced.sum() - view.history.size
-      rest = if missing > 0 { "{missing} more not fetched" } else { "any other entries" }
+      rest = if missing > 0 { "at least {missing} more not fetched" } else { "any other entries" }
       facts.push("{id} <unknown: {rest}>")
     }
   }

@@ -155,6 +155,7 @@ test "any pages give each fetched entry once, and never pass for more than they 
 
     expect seen.written().words().list().sorted().join(" ") == fetched.keys().sorted().join(" ")
     if fetched.size < whole.size { expect not seen.is_complete() }
+    if seen.unfetched() is :at_least(missing) { expect missing <= whole.size - fetched.size }
     if fetched.size == whole.size and announces == (true, true) { expect seen.is_complete() }
   }
 }
