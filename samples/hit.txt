@@ -12,7 +12,7 @@ Pause 1 (log line 1): breakpoint in thread 1
           [1] = "gate"
           [2] = "well"
           [3] = "mill"
-          <unknown: 197 more not fetched>
+          <unknown: at least 197 more not fetched>
 
 Pause 2 (log line 17): step in thread 1
   Thread 1
@@ -25,7 +25,7 @@ Pause 2 (log line 17): step in thread 1
         route = table
           [1] = "gate"
           [2] = "well"
-          <unknown: 198 more not fetched>
+          <unknown: at least 198 more not fetched>
         damage = 3
 
 Changes from pause 1 to pause 2

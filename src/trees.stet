@@ -173,7 +173,7 @@ fn remark(unfetched: Unfetched) -> Text? {
   match unfetched {
     :nothing => none
     :everything => not_fetched
-    :at_least(count) => "<unknown: {count} more not fetched>"
+    :at_least(count) => "<unknown: at least {count} more not fetched>"
     :perhaps_more => "<unknown: any other entries>"
   }
 }
