@@ -40,14 +40,25 @@ pub fn Recorder.stop(edit self, thread: Int = 1) {
 // Fetches a stack, innermost first. A function is written "update" or "update@enemy.lua", and its
 // frame's id is 100 times its thread, plus its level.
 pub fn Recorder.stack(edit self, functions: Str, thread: Int = 1, levels: Int = 0) {
+  @stack_page(functions, 100 * thread, thread, 0, levels)
+}
+
+pub fn Recorder.stack_page(
+  edit self,
+  functions: Str,
+  first_id: Int,
+  thread: Int = 1,
+  start: Int = 0,
+  levels: Int = 0,
+) {
   var frames = List<Text>()
-  for level, function in functions.words().list() {
+  for offset, function in functions.words().list() {
     (name, source) = function.cut('@')
-    frame = json.object().put("id", 100 * thread + level).put("name", name).put("line", 7)
+    frame = json.object().put("id", first_id + offset).put("name", name).put("line", 7)
     frames.push(frame.object("source", json.object().put("path", source else "a.lua")).finish())
   }
 
-  arguments = `"threadId":` + "{thread}" + `,"levels":` + "{levels}"
+  arguments = "\"threadId\":{thread},\"startFrame\":{start},\"levels\":{levels}"
   @exchange("stackTrace", arguments, `"stackFrames":[` + frames.join(",") + "]")
 }
 

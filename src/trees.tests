@@ -126,3 +126,41 @@ test "a count of unfetched entries doesn't pass for exact" {
   log.open_filtered(2, "named", "speed=3 loops=true")
   expect tree(log, from: 5) == "speed = 3\nloops = true\n<unknown: at least 198 more not fetched>"
 }
+
+test "a stack that's sent again from the top, with new ids, keeps its locals in their frames" {
+  var log = Recorder {}
+  log.stop()
+  log.stack_page("hit main", first_id: 1, levels: 1)
+  log.stack_page("hit main", first_id: 3, start: 1, levels: 19)
+  log.scopes(3, "Locals@1")
+  log.open(1, "damage=3")
+  expect tree(log, from: 2) == """
+    #0 hit at a.lua:7
+      Locals
+        damage = 3
+    #1 main at a.lua:7 <unknown: not fetched>
+    """
+}
+
+test "a thread that was looked at before it stopped shows both of its stacks" {
+  var log = Recorder {}
+  log.stop()
+  log.stack_page("idle", first_id: 1, thread: 2)
+  log.scopes(1, "Locals@1")
+  log.open(1, "env=table@1")
+  log.stop(thread: 2)
+  log.stack_page("hit think", first_id: 2, thread: 2)
+  log.scopes(2, "Locals@2")
+  log.open(2, "damage=3")
+  expect tree(log, from: 1) == """
+    Thread 2
+      #0 hit at a.lua:7
+        Locals
+          damage = 3
+      #1 think at a.lua:7 <unknown: not fetched>
+    Thread 2 (earlier)
+      #0 idle at a.lua:7
+        Locals
+          env = table [cycle back to thread 2 (earlier) #0 idle > Locals]
+    """
+}
