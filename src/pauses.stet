@@ -130,6 +130,15 @@ spec fn is_frame_issued_at(line: Int, before: Issued<Frame>?, after: Issued<Fram
   is_issued_at(line, before, after) or after?.line == line
 }
 
+// Each id leads to a frame with the function and the line that were sent with it.
+spec fn Pause.ids_stand_for(self, frames: [StackFrame]) -> Bool {
+  not frames.all_distinct(frame => frame.id) or every sent in frames {
+    @frame_ids.get(sent.id) is some(issued)
+      and issued.target.function == sent.function
+      and issued.target.line == sent.line
+  }
+}
+
 // The table in which the query's reply belongs.
 spec fn Pause.table_of(self, query: Query) -> TableId? {
   match query {
@@ -176,6 +185,8 @@ pub fn Pause.record(edit self, query: Query, asked_at: Int, answer: Answer) {
       @frame_ids.get(id) == (old @frame_ids).get(id)
     }
   }
+
+  claim if succeeds and answer.reply is :frames(frames, _) { @ids_stand_for(frames) }
 
   // Its values go into the table that was asked about, and no other.
   claim keeps_entries(old @tables, @tables, (old self).table_of(query))
@@ -248,6 +259,7 @@ fn Pause.add_frames(
     }
   }
 
+  claim @ids_stand_for(frames)
   claim keeps_entries(old @tables, @tables, none)
 
   edit stack = @stacks.get_or_insert(thread, Stack {})
