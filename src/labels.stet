@@ -1,5 +1,5 @@
 // How names, values and paths are written in the report.
-import ./pauses { Pause }
+import ./pauses { Pause, Stack }
 import ./tables { Key, Value }
 
 // Escapes what could break a line of the report, or take over a terminal.
@@ -32,9 +32,11 @@ pub fn of_value(value: Value) -> Text {
 }
 
 pub fn of_frame(pause: Pause, thread: Int, level: Int) -> Text {
-  frame = "#{level} {pause.stacks[thread].frames[level].function.name}"
+  frame = of_level(pause.stacks[thread], level)
   if pause.stacks.size > 1 { "thread {thread} {frame}" } else { frame }
 }
+
+pub fn of_level(stack: Stack, level: Int) -> Text { "#{level} {stack.frames[level].function.name}" }
 
 pub const evaluated: Str = "Evaluated"
 

@@ -9,6 +9,10 @@ import ./timeline { Answer }
 
 pub data Frame { function: Function, line: Int, scopes: TableId, evaluated: TableId }
 
+fn Frame.matches(self, sent: StackFrame) -> Bool {
+  @function == sent.function and @line == sent.line
+}
+
 // Frames are kept by their level, which is 0 for the innermost.
 pub type Stack {
   pub readonly frames: Map<Int, Frame> = Map(),
@@ -22,7 +26,8 @@ type Issued<T> { target: T, line: Int }
 pub type Pause {
   pub readonly line: Int,
   pub readonly stops: List<Stop>,
-  pub readonly stacks: Map<Int, Stack>,  // by thread
+  pub readonly stacks: Map<Int, Stack>,             // by thread
+  pub readonly earlier_stacks: List<(Int, Stack)>,  // those that were replaced, with their threads
   pub readonly tables: List<Table>,
   handles: Map<Handle, Issued<TableId>>,
   frame_ids: Map<Int, Issued<Frame>>,
@@ -53,6 +58,21 @@ pub fn Stack.depth(self, level: Int) -> Int? {
   if total >= @frames.size { total - level } else { none }
 }
 
+// Returns true unless the stack has another frame at one of the levels from `start` on.
+fn Stack.agrees_with(self, start: Count, frames: [StackFrame]) -> Bool {
+  every offset, sent in frames {
+    if @frames.get(start + offset) is some(frame) { frame.matches(sent) } else { true }
+  }
+}
+
+// Returns true if these are the stack's frames from the top, and can't be those from `start` on.
+fn Stack.is_sent_again(self, start: Count, frames: [StackFrame]) -> Bool {
+  not frames.is_empty()
+    and @coverage.is_exactly(frames.size)
+    and @agrees_with(0, frames)
+    and (@is_complete() or not @agrees_with(start, frames))
+}
+
 pub fn Pause.new(line: Int, take stop: Stop) -> Pause {
   // A pause starts with no handles.
   claim every query: Query {
@@ -63,6 +83,7 @@ pub fn Pause.new(line: Int, take stop: Stop) -> Pause {
     line,
     stops: [stop],
     stacks: Map(),
+    earlier_stacks: [],
     tables: [Table.new()],
     handles: Map(),
     frame_ids: Map(),
@@ -268,11 +289,30 @@ fn Pause.add_frames(
   starts_at_top = frames.first() is some(first)
     and @frame_ids.get(first.id) is some(issued)
     and stack.frames.get(0) == issued.target
-  start: Count = if starts_at_top { 0 } else { window.start }
+  start: Count = if starts_at_top or stack.is_sent_again(window.start, frames) {
+    0
+  } else {
+    window.start
+  }
+
+  // A thread may have been looked at while it was still running.
+  if not stack.agrees_with(start, frames) {
+    @earlier_stacks.push((thread, replace(edit stack, Stack {})))
+  }
 
   stack.coverage.add(Window { ..window, start }, frames.size)
   stack.total = total else stack.total
   for offset, sent in frames {
+    invariant every i, each in frames {
+      if stack.frames.get(start + i) is some(frame) { frame.matches(each) }
+    }
+
+    invariant if frames.all_distinct(frame => frame.id) {
+      every i in 0..offset {
+        @frame_ids.get(frames[i].id) is some(issued) and issued.target.matches(frames[i])
+      }
+    }
+
     level = start + offset
     if not stack.frames.has(level) {
       stack.frames[level] = Frame {

@@ -1,6 +1,6 @@
 // Prints what one pause saw. It doesn't recurse, since a log can nest tables to any depth.
 import ./labels { PathId, Paths }
-import ./pauses { Frame, Pause, evaluated_globally }
+import ./pauses { Frame, Pause, Stack, evaluated_globally }
 import ./protocol { Stop }
 import ./tables { Entry, Key, TableId, Unfetched, Value }
 
@@ -18,19 +18,28 @@ pub fn print<E>(number: Int, pause: Pause, emit: fn(Int, Str) fails E) {
   layout = lay_out(pause)
   for thread, stack in pause.stacks {
     emit(1, "Thread {thread}")
-    for level in stack.levels() {
-      frame = stack.frames[level]
-      is_unopened = pause.tables[frame.scopes].is_unopened()
-      emit(2, heading(level, frame) + if is_unopened { " {not_fetched}" } else { "" })
-      print_entries(pause, layout, frame.scopes, 3, emit)
-      print_evaluated(pause, layout, frame.evaluated, 3, emit)
-    }
+    print_stack(pause, layout, stack, emit)
+  }
 
-    if not stack.is_complete() { emit(2, "<unknown: any other frames>") }
+  for (thread, stack) in reverse pause.earlier_stacks {
+    emit(1, "Thread {thread} (earlier)")
+    print_stack(pause, layout, stack, emit)
   }
 
   if pause.stacks.is_empty() { emit(1, "<unknown: no stack was fetched>") }
   print_evaluated(pause, layout, evaluated_globally, 1, emit)
+}
+
+fn print_stack<E>(pause: Pause, layout: Layout, stack: Stack, emit: fn(Int, Str) fails E) {
+  for level in stack.levels() {
+    frame = stack.frames[level]
+    is_unopened = pause.tables[frame.scopes].is_unopened()
+    emit(2, heading(level, frame) + if is_unopened { " {not_fetched}" } else { "" })
+    print_entries(pause, layout, frame.scopes, 3, emit)
+    print_evaluated(pause, layout, frame.evaluated, 3, emit)
+  }
+
+  if not stack.is_complete() { emit(2, "<unknown: any other frames>") }
 }
 
 const not_fetched: Str = "<unknown: not fetched>"
@@ -51,26 +60,40 @@ fn heading(level: Int, frame: Frame) -> Text {
 // The search is breadth first, so each table is printed at the shortest path that leads to it.
 fn lay_out(pause: Pause) -> Layout {
   var layout = Layout {}, queue = Deque<(TableId, PathId, Int)>()
-  for thread, stack in pause.stacks {
-    for level in stack.levels() {
-      path = layout.paths.add(none, labels.of_frame(pause, thread, level))
-      queue.push_back((stack.frames[level].scopes, path, 0))
-    }
+  frames = labeled_frames(pause)
+  for (label, frame) in frames {
+    queue.push_back((frame.scopes, layout.paths.add(none, label), 0))
   }
 
   layout.search(pause, edit queue)
 
   // These come second, so that hovering over a local doesn't move its table out of its scope.
-  for thread, stack in pause.stacks {
-    for level in stack.levels() {
-      path = layout.paths.add(none, labels.of_frame(pause, thread, level))
-      queue.push_back((stack.frames[level].evaluated, layout.paths.add(path, labels.evaluated), 0))
-    }
+  for (label, frame) in frames {
+    path = layout.paths.add(none, label)
+    queue.push_back((frame.evaluated, layout.paths.add(path, labels.evaluated), 0))
   }
 
   queue.push_back((evaluated_globally, layout.paths.add(none, labels.evaluated), 0))
   layout.search(pause, edit queue)
   layout
+}
+
+fn labeled_frames(pause: Pause) -> List<(Text, Frame)> {
+  var frames = List<(Text, Frame)>()
+  for thread, stack in pause.stacks {
+    for level in stack.levels() {
+      frames.push((labels.of_frame(pause, thread, level), stack.frames[level]))
+    }
+  }
+
+  for (thread, stack) in reverse pause.earlier_stacks {
+    for level in stack.levels() {
+      label = "thread {thread} (earlier) {labels.of_level(stack, level)}"
+      frames.push((label, stack.frames[level]))
+    }
+  }
+
+  frames
 }
 
 fn Layout.search(edit self, pause: Pause, edit queue: Deque<(TableId, PathId, Int)>) {
