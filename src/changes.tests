@@ -152,6 +152,24 @@ test "an entry that an edit moves out of the next page is unknown" {
   expect changes_in_t(log) == ["unknown t > c: 3 -> <unknown>"]
 }
 
+test "so is one that moves while a command runs, or when the debugger says that values changed" {
+  var log = Recorder {}
+  log.pause("t=table@2")
+  log.open(2, "a=1 b=2 c=3")
+  log.pause("t=table@2")
+  if each("slow command", "event") == "event" {
+    log.open(2, "a=1", count: 1)
+    log.event("invalidated")
+  } else {
+    command = log.ask("evaluate", `"expression":"t.a=nil","context":"repl"`)
+    log.open(2, "a=1", count: 1)
+    log.answer(command, `"result":"nil"`)
+  }
+
+  log.open(2, "c=3", start: 1)
+  expect changes_in_t(log) == ["unknown t > b: 2 -> <unknown>"]
+}
+
 test "a size that was announced before an edit doesn't mark the end" {
   var log = Recorder {}
   log.pause("n=0 t=table@2")
