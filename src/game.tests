@@ -76,6 +76,8 @@ data Game {
   handles: List<Int> = [],        // the view of each handle, counting from 1 in every pause
   unsent: List<(Int, Int)> = [],  // the handles in the reply that's being written
   known: Map<Int, Int> = Map(),   // the handles that have reached the editor
+  edits: List<Call> = [],         // this pause's assignments and console commands
+  was_editing: Bool = false,      // whether one was running at the last request
 }
 
 const shared_tables = 3  // These come first, and any link may lead to any of them.
@@ -145,6 +147,10 @@ fn Game.pause(edit self) -> Seen {
         @reply(call, none)
       }
       9..=12 => if not @late.is_empty() { @deliver() }
+      13 => if @rng.chance(0.3) {
+        @rewrite_table()
+        @log.event("invalidated")
+      }
       else => @fetch_page()
     }
   }
@@ -157,8 +163,15 @@ fn Game.pause(edit self) -> Seen {
   }
 
   for edit reply in @late { reply.handles.clear() }
-  (@tables, @handles, @known) = ([], [], Map())
+  (@tables, @handles, @known, @edits, @was_editing) = ([], [], Map(), [], false)
   replace(edit @seen, Seen {})
+}
+
+// An edit goes on changing tables until its reply is sent.
+fn Game.ask(edit self, command: Str, arguments: Str) -> Call {
+  is_editing = @late.any(reply => @edits.has(reply.call))
+  if replace(edit @was_editing, is_editing) or is_editing { @rewrite_table() }
+  @log.ask(command, arguments)
 }
 
 fn Game.reply(edit self, take call: Call, take body: Text?) {
@@ -206,7 +219,7 @@ fn window<T: Copy>(items: [T], start: Int, count: Int) -> List<T> {
 fn Game.ask_stack(edit self, thread: Int, start: Int, count: Int) -> (Call, Text) {
   sent = window(@seen.frames.filter(frame => frame.thread == thread), start, count)
   frames = sent.map(frame => "\{\"id\":{frame.id},\"name\":\"{frame.name}\"}").join(",")
-  call = @log.ask("stackTrace", "\"threadId\":{thread},\"startFrame\":{start},\"levels\":{count}")
+  call = @ask("stackTrace", "\"threadId\":{thread},\"startFrame\":{start},\"levels\":{count}")
   (call, "\"stackFrames\":[{frames}]")
 }
 
@@ -216,7 +229,7 @@ fn Game.fetch_stack(edit self, thread: Int, start: Int, count: Int) {
 }
 
 fn Game.fetch_scopes(edit self, frame: Frame) {
-  call = @log.ask("scopes", "\"frameId\":{frame.id}")
+  call = @ask("scopes", "\"frameId\":{frame.id}")
   page = @page(frame.scopes, :unfiltered, 0, 0)
   @reply(call, `"scopes":` + page)
 }
@@ -227,7 +240,7 @@ fn Game.fetch_page(edit self) {
   (start, count) = (max(@rng.between(-4, 3), 0), max(@rng.between(-1, 3), 0))
   var arguments = "\"variablesReference\":{handle},\"start\":{start},\"count\":{count}"
   if filter != :unfiltered { arguments.add(",\"filter\":\"{filter.name}\"") }
-  call = @log.ask("variables", arguments)
+  call = @ask("variables", arguments)
   if @rng.chance(0.95) and @known.get(handle) is some(view) {
     page = @page(view, filter, start, count)
     return @reply(call, `"variables":` + page)
@@ -323,14 +336,21 @@ fn Game.begin_edit(edit self) {
   }
 }
 
+fn Game.rewrite_table(edit self) {
+  @begin_edit()
+  entries = @new_entries()
+  @tables[@rng.below(shared_tables)] = entries
+}
+
 // The name may be new to the table.
 fn Game.assign(edit self) {
   handle = @rng.choice(@known.keys()) else return
   (view, name) = (@known[handle], @pick(names))
+  call = @ask("setVariable", "\"variablesReference\":{handle},\"name\":\"{name}\"")
+  @edits.push(call)
   @begin_edit()
   slot = @new_slot(name)
   @tables[@seen.views[view].of_table][name] = slot
-  call = @log.ask("setVariable", "\"variablesReference\":{handle},\"name\":\"{name}\"")
   body = recorder.fields(@show(view, name))
   @reply(call, body)
 }
@@ -340,11 +360,10 @@ fn Game.evaluate(edit self, frame: Frame, context: Str) {
   (name, is_in_frame) = (@pick(["a", "p"]), @rng.chance(0.5))
   var arguments = "\"expression\":\"{name}\",\"context\":\"{context}\""
   if is_in_frame { arguments.add(",\"frameId\":{frame.id}") }
-  call = @log.ask("evaluate", arguments)
+  call = @ask("evaluate", arguments)
   if context == "repl" {
-    @begin_edit()
-    entries = @new_entries()
-    @tables[@rng.below(shared_tables)] = entries
+    @edits.push(call)
+    @rewrite_table()
     if @rng.chance(0.3) {
       @left_out.push(call.seq)
       return @reply(call, none)
