@@ -31,8 +31,10 @@ pub type Pause {
   pub readonly tables: List<Table>,
   handles: Map<Handle, Issued<TableId>>,
   frame_ids: Map<Int, Issued<Frame>>,
-  edits: Int,                 // how many assignments and console commands were sent
+  edits: Int,                 // how many times the game's tables may have changed
   first_since_edit: TableId,  // the tables before this one were seen before the latest edit
+  editing_until: Int,         // the line of the last reply to an edit
+  was_editing: Bool,          // whether the previous request was sent before that
 }
 
 // The table of the expressions that were evaluated in no frame.
@@ -89,6 +91,8 @@ pub fn Pause.new(line: Int, take stop: Stop) -> Pause {
     frame_ids: Map(),
     edits: 0,
     first_since_edit: 0,
+    editing_until: 0,
+    was_editing: false,
   }
 }
 
@@ -104,6 +108,15 @@ pub fn Pause.include(edit self, take stop: Stop) { @stops.push(stop) }
 pub fn Pause.note_edit(edit self) {
   @edits += 1
   @first_since_edit = @tables.size
+}
+
+// An edit may take effect at any time until its reply, so on either side of a request that's sent
+// meanwhile. It may have done part of its work even if it failed, or its reply was lost.
+pub fn Pause.note_request(edit self, query: Query, asked_at: Int, answered_at: Int?) {
+  is_editing = asked_at < @editing_until
+  if query.may_edit() or is_editing or @was_editing { @note_edit() }
+  @was_editing = is_editing
+  if query.may_edit() and answered_at is some(line) { @editing_until = max(@editing_until, line) }
 }
 
 // Whether this pause had issued the query's handle or frame id, before the line `asked_at`.

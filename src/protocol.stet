@@ -15,6 +15,7 @@ pub type Message =
   | reply(CallId, Reply)
   | stopped(Stop)
   | resumed
+  | invalidated
   | damaged(Damage)
   | other
 
@@ -116,6 +117,7 @@ fn read_event(event: Str, body: json.Node) -> Message {
       detail: body.at("text").opt_text(),
     })
     "continued" | "terminated" | "exited" => :resumed
+    "invalidated" => :invalidated
     else => :other
   }
 }

@@ -96,6 +96,7 @@ fn Session.follow(edit self, step: Step) {
       @is_paused = true
     }
     :resumed => @is_paused = false
+    :invalidated => if @is_paused { @pauses[@pauses.size - 1].note_edit() }
     :request(_, :resume) => if step.answer?.reply is not some(:refused(_)) { @is_paused = false }
     :request(id, :inspect(query)) => @inspect(id, query, step)
     :reply(id, _) => @omit(step, :no_request(id))
@@ -108,8 +109,9 @@ fn Session.follow(edit self, step: Step) {
 }
 
 fn Session.inspect(edit self, id: CallId, query: Query, step: Step) {
-  // A command may have done part of its work, even if it failed or its reply was lost.
-  if @is_paused and query.may_edit() { @pauses[@pauses.size - 1].note_edit() }
+  if @is_paused {
+    @pauses[@pauses.size - 1].note_request(query, step.line, step.answer?.line)
+  }
 
   answer = step.answer else return @omit(step, :no_reply(id))
   if answer.reply is :refused(reason) { return @omit(step, :refused(id, reason)) }
