@@ -260,3 +260,13 @@ test "a named entry doesn't stand in for an indexed one that was announced and n
 
   expect changes(log) == ["unknown t > 3: c -> <unknown>"]
 }
+
+test "a scope's new handle after a console command hides no change" {
+  var log = Recorder {}
+  log.pause("hp=10")
+  log.pause("hp=7")
+  log.exchange("evaluate", `"expression":"print(hp)","context":"repl"`, `"result":"nil"`)
+  log.scopes(100, "Locals@2")
+  expect changes(log)
+    == ["changed hp: 10 -> 7", "unknown Evaluated: contents not fetched at the earlier pause"]
+}
