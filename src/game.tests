@@ -291,7 +291,7 @@ fn Game.show(edit self, view: Int, name: Str) -> Text {
   slot = @tables[@seen.views[view].of_table][name]
   var written = "{name}={slot.text}", seen = Slot { text: slot.text }
   if slot.link is some(target) {
-    inner = @view_of(target, @seen.views[view].latest(name)?.link)
+    inner = @view_of(name, target, @seen.views[view].latest(name)?.link)
     if @has_fresh_handles or not @handles.has(inner) { @handles.push(inner) }
     handle = 1 + (@handles.find_last_where(each => each == inner) else panic("it has a handle"))
     @unsent.push((handle, inner))
@@ -307,12 +307,13 @@ fn Game.show(edit self, view: Int, name: Str) -> Text {
 }
 
 // With fresh handles, only the same entry is known to be the same table, and only until an edit.
-fn Game.view_of(edit self, target: Int, previous: Int?) -> Int {
+// But a frame has one table of locals, whatever is edited.
+fn Game.view_of(edit self, name: Str, target: Int, previous: Int?) -> Int {
   if not @has_fresh_handles {
     return @seen.views.find_where(view => view.of_table == target) else @new_view(target)
   }
 
-  if previous is some(view) and not @seen.views[view].predates_edit {
+  if previous is some(view) and (name == "Locals" or not @seen.views[view].predates_edit) {
     view
   } else {
     @new_view(target)

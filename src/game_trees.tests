@@ -118,6 +118,7 @@ test "each pause prints what it fetched, once, and marks the rest as unknown" (s
       == expected_facts(seen).sorted()
   }
 
+  expect not played.report.contains("Locals (earlier)")
   expect not played.report.contains("Pause {played.pauses.size + 1} ")
   expect played.section("Left out").map(line => copy line.cut(':').0)
     == played.left_out.map(line => "  log line {line}")
