@@ -31,6 +31,7 @@ pub type Pause {
   pub readonly tables: List<Table>,
   handles: Map<Handle, Issued<TableId>>,
   frame_ids: Map<Int, Issued<Frame>>,
+  scope_lists: Set<TableId>,  // the tables whose entries are a frame's scopes
   edits: Int,                 // how many times the game's tables may have changed
   first_since_edit: TableId,  // the tables before this one were seen before the latest edit
   editing_until: Int,         // the line of the last reply to an edit
@@ -89,6 +90,7 @@ pub fn Pause.new(line: Int, take stop: Stop) -> Pause {
     tables: [Table.new()],
     handles: Map(),
     frame_ids: Map(),
+    scope_lists: Set(),
     edits: 0,
     first_since_edit: 0,
     editing_until: 0,
@@ -241,6 +243,7 @@ pub fn Pause.record(edit self, query: Query, asked_at: Int, answer: Answer) {
       @add_frames(thread, window, frames, total, answer.line)
     (:scopes(frame_id), :variables(scopes)) => {
       id = resolve(@frame_ids.get(frame_id), asked_at).scopes
+      @scope_lists.add(id)
       @add_page(id, :unfiltered, Window {}, scopes, answer.line)
     }
     (:variables(handle, filter, window), :variables(variables)) => {
@@ -423,5 +426,10 @@ fn Pause.issue(edit self, parent: TableId, key: Key, reading: Reading, line: Int
 fn Pause.listed_before(self, parent: TableId, key: Key, value: Value) -> TableId? {
   previous = (try @tables[parent].entries.get(key)).value
   contents = try previous.contents
-  if contents >= @first_since_edit and previous.looks_like(value) { contents } else { none }
+  is_scope = @scope_lists.has(parent)  // No edit can replace one.
+  if (is_scope or contents >= @first_since_edit) and previous.looks_like(value) {
+    contents
+  } else {
+    none
+  }
 }
