@@ -270,3 +270,15 @@ test "a scope's new handle after a console command hides no change" {
   expect changes(log)
     == ["changed hp: 10 -> 7", "unknown Evaluated: contents not fetched at the earlier pause"]
 }
+
+test "a page that begins at the second entry of a name lists no false change" {
+  var log = Recorder {}
+  log.pause("t=table@2")
+  log.open(2, "i=1 i=2")
+  log.pause("t=table@2")
+  log.open(2, "i=2", start: 1)
+  expect changes(log) == [
+    "unknown t > i: 1 -> 2, which may be two entries with one name",
+    "unknown t > i (#2): 2 -> <unknown>",
+  ]
+}
