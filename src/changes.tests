@@ -1,3 +1,4 @@
+import random
 import ./recorder { Recorder }
 import ./session
 
@@ -281,4 +282,40 @@ test "a page that begins at the second entry of a name lists no false change" {
     "unknown t > i: 1 -> 2, which may be two entries with one name",
     "unknown t > i (#2): 2 -> <unknown>",
   ]
+}
+
+test "a table that stays the same has no changes, however its repeated names are paged" (
+  seed: u32,
+) {
+  var rng = random.new(seed), log = Recorder {}, whole = List<Text>()
+  for at in 0..6 {
+    whole.push(if rng.chance(0.5) { "i={at}" } else { "j={at}" })
+  }
+
+  // One pause starts by fetching it all, since only a page that repeats a name can show that.
+  informed = rng.below(2)
+  for pause in 0..2 {
+    log.pause("t=table@2")
+    if pause == informed { log.open(2, whole.join(" ")) }
+    for _ in 0..rng.below(4) {
+      (start, count) = (rng.below(6), 1 + rng.below(3))
+      sent = whole[start..].first_items(count).join(" ")
+      if rng.chance(0.7) {
+        log.open(2, sent, start, count)
+      } else {
+        log.open_filtered(2, "named", sent, start, count)
+      }
+    }
+  }
+
+  expect changes(log).filter(line => not line.starts_with("unknown")) == []
+}
+
+test "an entry with a repeated name is changed, if it's counted from the top or hasn't moved" {
+  var log = Recorder {}
+  log.pause("t=table@2")
+  log.open(2, "a=0 i=1 i=2")
+  log.pause("t=table@2")
+  log.open(2, "i=1 i=5", start: each(0, 1))
+  expect changes(log).has("changed t > i (#2): 2 -> 5")
 }

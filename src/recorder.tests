@@ -96,8 +96,16 @@ pub fn Recorder.open(edit self, handle: Int, written: Str, start: Int = 0, count
   @send_page(call, written)
 }
 
-pub fn Recorder.open_filtered(edit self, handle: Int, filter: Str, written: Str) {
-  call = @ask("variables", "\"variablesReference\":{handle},\"filter\":\"{filter}\"")
+pub fn Recorder.open_filtered(
+  edit self,
+  handle: Int,
+  filter: Str,
+  written: Str,
+  start: Int = 0,
+  count: Int = 0,
+) {
+  window = "\"start\":{start},\"count\":{count}"
+  call = @ask("variables", "\"variablesReference\":{handle},\"filter\":\"{filter}\",{window}")
   @send_page(call, written)
 }
 
