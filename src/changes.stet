@@ -7,6 +7,18 @@ import ./tables { Key, Table, TableId }
 pub type Verdict = changed | added | removed | relinked | unknown
 pub data Change { verdict: Verdict, path: Text, detail: Text }
 
+// Returns true if the key may stand for one entry of a repeated name before, and another after.
+fn is_ambiguous(before: Table, after: Table, key: Key) -> Bool {
+  spec second = Key { name: key.name, namesake: 1 }
+  claim if result { before.entries.has(second) or after.entries.has(second) }
+
+  if not before.repeats(key.name) and not after.repeats(key.name) { return false }
+  was = before.entries.get(key)?.place else return true
+  now = after.entries.get(key)?.place else return true
+  not (was.is_from_top and now.is_from_top)
+    and (was.filter, was.position) != (now.filter, now.position)
+}
+
 // Judges an entry that at least one of the pauses saw. Returns none if it's the same at both.
 fn judge(before: Table, after: Table, key: Key) -> Verdict? {
   require before.entries.has(key) or after.entries.has(key)
@@ -14,16 +26,17 @@ fn judge(before: Table, after: Table, key: Key) -> Verdict? {
   claim (result == :removed) == (not after.entries.has(key) and after.is_complete())
   claim (result == :added) == (not before.entries.has(key) and before.is_complete())
   claim if before.entries.get(key) is some(was) and after.entries.get(key) is some(now) {
-    (was.value.text == now.value.text or result == :changed)
+    (was.value.text == now.value.text or result is some(:changed | :unknown))
       and ((was.value.text, was.value.type_name) != (now.value.text, now.value.type_name)
         or result is none)
   } else {
     result is some(:added | :removed | :unknown)
   }
 
-  // A type counts only if both replies gave one.
+  // Values that differ are changed, unless they may be two entries'. A type counts only if both
+  // replies gave one.
   claim if before.entries.get(key) is some(was) and after.entries.get(key) is some(now) {
-    (result == :changed)
+    (result == if is_ambiguous(before, after, key) { Verdict.unknown } else { Verdict.changed })
       == (was.value.text != now.value.text
         or (was.value.type_name is some(a) and now.value.type_name is some(b) and a != b))
   }
@@ -33,7 +46,8 @@ fn judge(before: Table, after: Table, key: Key) -> Verdict? {
 
   was = before.entries.get(key) else return if before.is_complete() { :added } else { :unknown }
   now = after.entries.get(key) else return if after.is_complete() { :removed } else { :unknown }
-  if was.value.looks_like(now.value) { none } else { :changed }
+  if was.value.looks_like(now.value) { return none }
+  if is_ambiguous(before, after, key) { :unknown } else { :changed }
 }
 
 fn sighting(seen: Table, key: Key) -> Text {
@@ -221,7 +235,12 @@ fn Walk.compare_entry(edit self, pair: TablePair, key: Key) {
   after = @after.tables[pair.after]
   path = @paths.add(pair.path, labels.of_key(key))
   if judge(before, after, key) is some(verdict) {
-    @note(verdict, path, "{sighting(before, key)} -> {sighting(after, key)}")
+    var detail = "{sighting(before, key)} -> {sighting(after, key)}"
+    if verdict == :unknown and before.entries.has(key) and after.entries.has(key) {
+      detail.add(", which may be two entries with one name")
+    }
+
+    @note(verdict, path, detail)
   }
 
   was = (before.entries.get(key) else return).value

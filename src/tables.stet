@@ -14,9 +14,16 @@ pub data Key { name: Text, namesake: Int = 0 }
 pub data Value { text: Text, type_name: Text? = none, contents: TableId? = none }
 
 // `earlier` has the values that `value` replaced during the pause, oldest first.
-pub data Entry { value: Value, earlier: List<Value> = [] }
+pub data Entry { value: Value, earlier: List<Value> = [], place: Place? = none }
+
+// Where a page listed an entry. Only a page from the top shows how many namesakes come before it.
+pub data Place { filter: Filter, position: Int, is_from_top: Bool }
 
 pub data Page { filter: Filter, window: Window, names: List<Text> }
+
+fn Page.place(self, offset: Size) -> Place {
+  Place { filter: @filter, position: @window.start + offset, is_from_top: @window.start == 0 }
+}
 
 pub type Table {
   pub readonly entries: Map<Key, Entry>,
@@ -224,7 +231,7 @@ fn Table.placed_namesakes(self, page: Page) -> Map<Int, Int> {
   var placed = Map<Int, Int>(), done = Set<Text>()
   positions = @positions.get(page.filter) else return placed
   for name in page.names {
-    if not @entries.has(Key { name, namesake: 1 }) or done.has(name) { continue }
+    if not @repeats(name) or done.has(name) { continue }
     done.add(name)
     var key = Key { name }
     while @entries.has(key) {
@@ -239,6 +246,8 @@ fn Table.placed_namesakes(self, page: Page) -> Map<Int, Int> {
 
   placed
 }
+
+pub fn Table.repeats(self, name: Str) -> Bool { @entries.has(Key { name, namesake: 1 }) }
 
 // Returns the entry that a bare name means. Of shadowed locals, that's the last.
 pub fn Table.innermost(self, name: Str) -> Key {
@@ -279,7 +288,7 @@ pub fn Table.add_page(edit self, page: Page, values: [Value]) {
 
   keys = @keys_of(page, values)
   prove keys.map(key => key.name) == page.names
-  @merge(keys, values)
+  @merge(page, keys, values)
   place(edit @positions.get_or_insert(page.filter, Map()), keys, page.window.start)
   @survey.add_page(page.filter, page.window, keys)
 }
@@ -292,7 +301,7 @@ fn place(edit positions: Map<Key, Int>, keys: [Key], start: Count) {
   for offset, key in keys { positions[key] = start + offset }
 }
 
-fn Table.merge(edit self, keys: [Key], values: [Value]) {
+fn Table.merge(edit self, page: Page, keys: [Key], values: [Value]) {
   require values.size == keys.size
   proved require keys.all_distinct(key => key)
 
@@ -310,7 +319,11 @@ fn Table.merge(edit self, keys: [Key], values: [Value]) {
       @displaced.get_or_insert((key.name, entry.value), []).push(key)
     }
 
+    is_settled = @entries.get(key) is some(known)
+      and known.value == values[offset]
+      and known.place?.is_from_top == true
     @put(key, values[offset])
+    if not is_settled { @entries[key].place = page.place(offset) }
   }
 
   if @displaced.is_empty() { return }

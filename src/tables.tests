@@ -130,8 +130,9 @@ test "announced sizes mark the end of a table with shadowed names" {
 test "a value that's replaced during the pause is remembered" {
   var seen = Table.new()
   for written in ["hp=1", "hp=1", "hp=9"] { seen.page(written) }
+  listed = Place { filter: :unfiltered, position: 0, is_from_top: true }
   expect seen.entries.values()
-    == [Entry { value: Value { text: "9" }, earlier: [Value { text: "1" }] }]
+    == [Entry { value: Value { text: "9" }, earlier: [Value { text: "1" }], place: listed }]
 }
 
 type Small = Int where 0 <= it <= 4
