@@ -164,3 +164,13 @@ test "a thread that was looked at before it stopped shows both of its stacks" {
           env = table [cycle back to thread 2 (earlier) #0 idle > Locals]
     """
 }
+
+test "two tables under one name stay apart, though the second was fetched first" {
+  var log = Recorder {}
+  log.pause("t=table@2")
+  log.open(2, "orc=table@4", start: 1)
+  log.open(2, "orc=table@3 orc=table@4")
+  log.open(3, "hp=1")
+  log.open(4, "hp=9")
+  expect tree(log, from: 5) == "orc = table\n  hp = 1\norc (#2) = table\n  hp = 9"
+}
