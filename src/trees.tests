@@ -1,3 +1,4 @@
+import random
 import ./recorder { Recorder }
 import ./session
 
@@ -173,4 +174,42 @@ test "two tables under one name stay apart, though the second was fetched first"
   log.open(3, "hp=1")
   log.open(4, "hp=9")
   expect tree(log, from: 5) == "orc = table\n  hp = 1\norc (#2) = table\n  hp = 9"
+}
+
+test "each table under a repeated name is printed once, with only its own values" (seed: u32) {
+  var rng = random.new(seed), log = Recorder {}, names = List<Str>(), opened = Set<Text>()
+  has_fresh_handles = rng.chance(0.5)
+  for _ in 0..6 {
+    names.push(if rng.chance(0.7) { "i" } else { "j" })
+  }
+
+  // No later page has the last entry, so none can be the whole table sent again.
+  log.pause("t=table@2")
+  log.open(2, "last=0", start: 6)
+  for page in 1..=1 + rng.below(5) {
+    start = rng.below(6)
+    positions = List.filled_by(1 + rng.below(6 - start), offset => start + offset)
+    base = if has_fresh_handles { 10 * page } else { 10 }
+    sent = positions.map(at => "{names[at]}=table@{base + at}")
+    log.open(2, sent.join(" "), start, sent.size)
+    for at in positions {
+      log.open(base + at, "id={at}")
+      opened.add("id = {at}")
+    }
+  }
+
+  expect tree(log, from: 6).lines().sorted().join(" ") == opened.keys().sorted().join(" ")
+}
+
+test "a debugger that ignores paging and gives new handles repeats no table" {
+  var log = Recorder {}
+  second = each("a", "b")
+  log.pause("t=table@2")
+  for page, start in each([0, 1], [0, 2], [2, 0]) {
+    log.open(2, "a=table@{10 + page} {second}=table@{20 + page}", start, count: 1)
+    log.open(10 + page, "id=1")
+    log.open(20 + page, "id=2")
+  }
+
+  expect tree(log, from: 6) == "id = 1\nid = 2"
 }
