@@ -374,11 +374,11 @@ fn Pause.add_page(
   page = Page { filter, window, names: variables.map(variable => variable.name) }
   var values = variables.map(variable => bare_value(variable.reading))
   if variables.any(variable => variable.reading.handle is not none) {
-    for offset, key in @tables[id].keys_of(page, values) {
+    for offset, previous in @tables[id].previous_values(page, values) {
       invariant values.size == variables.size
         and every i, value in values { value.text == variables[i].reading.text }
 
-      values[offset].contents = @issue(id, key, variables[offset].reading, line)
+      values[offset].contents = @issue(id, previous, variables[offset].reading, line)
     }
   }
 
@@ -387,7 +387,8 @@ fn Pause.add_page(
 
 fn Pause.put(edit self, id: TableId, name: Str, reading: Reading, line: Int) {
   key = @tables[id].innermost(name)
-  contents = @issue(id, key, reading, line)
+  previous = @tables[id].entries.get(key)?.value
+  contents = @issue(id, previous, reading, line)
   @tables[id].put(key, Value { ..bare_value(reading), contents })
 }
 
@@ -395,9 +396,15 @@ fn bare_value(reading: Reading) -> Value {
   Value { text: reading.text, type_name: reading.type_name }
 }
 
-// Issues the reading's handle, if it has one, for the entry `key` of the table `parent`. Returns
-// the table that it leads to.
-fn Pause.issue(edit self, parent: TableId, key: Key, reading: Reading, line: Int) -> TableId? {
+// Issues the reading's handle, if it has one, for an entry of the table `parent` that was last
+// seen as `previous`. Returns the table that it leads to.
+fn Pause.issue(
+  edit self,
+  parent: TableId,
+  previous: Value?,
+  reading: Reading,
+  line: Int,
+) -> TableId? {
   claim every handle: Handle {
     if reading.handle == handle {
       is_issued_at(line, (old @handles).get(handle), @handles.get(handle))
@@ -410,7 +417,7 @@ fn Pause.issue(edit self, parent: TableId, key: Key, reading: Reading, line: Int
 
   handle = try reading.handle
   if not @handles.has(handle) {
-    target = @listed_before(parent, key, bare_value(reading)) else add_table(edit @tables)
+    target = @listed_before(parent, previous, bare_value(reading)) else add_table(edit @tables)
     @handles[handle] = Issued { target, line }
   }
 
@@ -423,13 +430,10 @@ fn Pause.issue(edit self, parent: TableId, key: Key, reading: Reading, line: Int
 
 // Many debuggers issue a new handle each time they list an entry, as in overlapping pages. It's
 // still the same table, unless it looks different or an edit may have put another in its place.
-fn Pause.listed_before(self, parent: TableId, key: Key, value: Value) -> TableId? {
-  previous = (try @tables[parent].entries.get(key)).value
-  contents = try previous.contents
+fn Pause.listed_before(self, parent: TableId, previous: Value?, value: Value) -> TableId? {
+  was = try previous
+  contents = try was.contents
+  if not was.looks_like(value) { return none }
   is_scope = @scope_lists.has(parent)  // No edit can replace one.
-  if (is_scope or contents >= @first_since_edit) and previous.looks_like(value) {
-    contents
-  } else {
-    none
-  }
+  if is_scope or contents >= @first_since_edit { contents } else { none }
 }

@@ -34,6 +34,8 @@ pub type Table {
   whole_size: Int?,  // the most entries that a whole survey listed, before that edit
   // what pages replaced since that edit, and in which entries
   displaced: Map<(Text, Value), List<Key>>,
+  // the entries with handles that were listed since that edit, by their positions
+  links: Map<(Filter, Int), (Text, Value)>,
 }
   claim every key, _ in @survey.listed { @entries.has(key) }
   claim if @whole_size is some(size) { size <= @entries.size }
@@ -64,6 +66,7 @@ pub fn Table.new() -> Table {
     edits: 0,
     whole_size: none,
     displaced: Map(),
+    links: Map(),
   }
 }
 
@@ -87,6 +90,7 @@ pub fn Table.catch_up(edit self, edits: Int) {
   if @survey.is_whole() { @whole_size = max(@whole_size else 0, @survey.listed.size) }
   @survey = Survey.new()
   @displaced.clear()
+  @links.clear()
   @edits = edits
 }
 
@@ -247,6 +251,42 @@ fn Table.placed_namesakes(self, page: Page) -> Map<Int, Int> {
   placed
 }
 
+// Returns the value that each of the page's entries was last seen with. A key alone doesn't settle
+// that, since its value may have come from a namesake in another page.
+pub fn Table.previous_values(self, page: Page, values: [Value]) -> List<Value?> {
+  require values.size == page.names.size
+
+  claim result.size == page.names.size
+
+  keys = @keys_of(page, values)
+  repeated = Set.of(keys.filter(key => key.namesake > 0).map(key => key.name))
+
+  // Two pages of nothing but one name may look alike without being the same entries.
+  ignores_paging = @is_sent_again(page.filter, keys, values)
+    and (keys.any(key => key.name != keys[0].name)
+      or keys.size > (page.window.count else keys.size))
+
+  List.filled_by(keys.size, offset => {
+    (key, now) = (keys[offset], page.place(offset))
+    if not ignores_paging
+        and @links.get((now.filter, now.position)) is some((name, value))
+        and name == key.name {
+      return some(value)
+    }
+
+    entry = try @entries.get(key)
+    if not @survey.listed.has(key) { return some(entry.value) }  // An edit may have moved it.
+    was = entry.place else panic("a listed entry has a place")
+
+    // An entry that was listed outside this page may still be there.
+    is_elsewhere =
+      was.filter == now.filter and not (0 <= was.position - page.window.start < keys.size)
+    may_be_namesake = is_elsewhere or @repeats(key.name) or repeated.has(key.name)
+    is_same = ignores_paging or (was.is_from_top and now.is_from_top) or not may_be_namesake
+    if is_same { some(entry.value) } else { none }
+  })
+}
+
 pub fn Table.repeats(self, name: Str) -> Bool { @entries.has(Key { name, namesake: 1 }) }
 
 // Returns the entry that a bare name means. Of shadowed locals, that's the last.
@@ -324,6 +364,9 @@ fn Table.merge(edit self, page: Page, keys: [Key], values: [Value]) {
       and known.place?.is_from_top == true
     @put(key, values[offset])
     if not is_settled { @entries[key].place = page.place(offset) }
+    if values[offset].contents is not none {
+      @links[(page.filter, page.window.start + offset)] = (key.name, values[offset])
+    }
   }
 
   if @displaced.is_empty() { return }
