@@ -319,3 +319,10 @@ test "an entry with a repeated name is changed, if it's counted from the top or 
   log.open(2, "i=1 i=5", start: each(0, 1))
   expect changes(log).has("changed t > i (#2): 2 -> 5")
 }
+
+test "strings that differ in half a surrogate pair are changed" {
+  var log = Recorder {}
+  log.pause(`packet=\udc80`)
+  log.pause(`packet=\udc81`)
+  expect changes(log) == [`changed packet: \udc80 -> \udc81`]
+}
