@@ -88,3 +88,19 @@ test "a byte that isn't UTF-8 is spelled out" {
   source[source.size - 4] = 0xFF
   expect parse(source) == :stopped(Stop { reason: `é\xff` })
 }
+
+test "any run of escapes is read without losing a difference" {
+  escapes = [`\ud83d`, `\uDBFF`, `\ude00`, `\udc80`, `\ufffd`, `\u0041`, `\\`, "d800", `\\ud801`]
+  var texts = Set<Text>()
+  for first in escapes {
+    for second in escapes {
+      for third in escapes {
+        source = "\"success\":false,\"message\":\"{first}{second}{third}\""
+        some(:refused(text)) = reply("next", source) else panic("{source} is readable")
+        texts.add(text)
+      }
+    }
+  }
+
+  expect texts.size == escapes.size.pow(3) and texts.has(`😀\udc80`) and texts.has(`\ud801AA`)
+}
