@@ -63,7 +63,11 @@ const resume_commands: List<Text> = [
 
 pub fn parse(source: [u8]) -> Message {
   if source.utf8() is none { return parse(escape_stray_bytes(source)) }
+  if json.has_lone_surrogate(source) { return parse_json(escape_lone_surrogates(source)) }
+  parse_json(source)
+}
 
+fn parse_json(source: [u8]) -> Message {
   document = json.parse(source) catch e {
     return :damaged(Damage { reason: "{e}", may_hide_resume: true })
   }
@@ -90,6 +94,30 @@ fn escape_stray_bytes(source: [u8]) -> Text {
   }
 
   escaped
+}
+
+// Others send them as halves of surrogate pairs, which would all be read as one character.
+fn escape_lone_surrogates(source: [u8]) -> List<u8> {
+  var escaped = List<u8>(), at = 0
+  while at < source.size {
+    var size = if source[at] == '\\' { 2 } else { 1 }
+    match (escaped_unit(source, at), escaped_unit(source, at + unit_size)) {
+      (some(0xD800..=0xDBFF), some(0xDC00..=0xDFFF)) => size = 2 * unit_size
+      (some(0xD800..=0xDFFF), _) => escaped.push('\\')
+      else => {}
+    }
+
+    escaped.extend(source[at..].first_items(size))
+    at += size
+  }
+
+  escaped
+}
+
+const unit_size = 6  // the bytes in an escape such as \u00e9
+
+fn escaped_unit(source: [u8], at: Int) -> Int? {
+  (try (try source.slice(at, at + unit_size)).strip_prefix(`\u`)).parse_digits(16)
 }
 
 fn is_resume(command: Str) -> Bool { resume_commands.has(command) }
