@@ -213,3 +213,11 @@ test "a debugger that ignores paging and gives new handles repeats no table" {
 
   expect tree(log, from: 6) == "id = 1\nid = 2"
 }
+
+test "another filter's page of a table that's already whole repeats no value" {
+  var log = Recorder {}
+  log.pause("t=table@2")
+  log.open(2, "i=1 i=2")
+  log.open_filtered(2, "named", "i=2", start: 1)
+  expect tree(log, from: 5) == "i = 1\ni (#2) = 2"
+}
