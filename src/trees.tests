@@ -221,3 +221,25 @@ test "another filter's page of a table that's already whole repeats no value" {
   log.open_filtered(2, "named", "i=2", start: 1)
   expect tree(log, from: 5) == "i = 1\ni (#2) = 2"
 }
+
+test "once a table is whole, no true page of it changes how it's printed" (seed: u32) {
+  var rng = random.new(seed), log = Recorder {}, whole = List<Text>()
+  for _ in 0..6 {
+    whole.push("{if rng.chance(0.6) { "i" } else { "j" }}={rng.below(4)}")
+  }
+
+  log.pause("t=table@2")
+  log.open(2, whole.join(" "))
+  printed = tree(log)
+  for _ in 0..3 {
+    (start, count) = (rng.below(6), 1 + rng.below(3))
+    sent = whole[start..].first_items(count).join(" ")
+    if rng.chance(0.3) {
+      log.open(2, sent, start, count)
+    } else {
+      log.open_filtered(2, "named", sent, start, count)
+    }
+
+    expect tree(log) == printed
+  }
+}
