@@ -382,7 +382,7 @@ fn Pause.add_page(
     }
   }
 
-  @tables[id].add_page(page, values)
+  if not @tables[id].is_better_without(page, values) { @tables[id].add_page(page, values) }
 }
 
 fn Pause.put(edit self, id: TableId, name: Str, reading: Reading, line: Int) {

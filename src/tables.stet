@@ -296,6 +296,38 @@ pub fn Table.innermost(self, name: Str) -> Key {
   Key { name, namesake }
 }
 
+spec fn Table.holds(self, name: Text, value: Value) -> Bool {
+  any key, entry in @entries { key.name == name and entry.value == value }
+}
+
+// Returns true if the table is whole, and the page only has values that it holds. Merging the page
+// could then do nothing but guess wrong about which entries of a repeated name it has.
+pub fn Table.is_better_without(self, page: Page, values: [Value]) -> Bool {
+  require values.size == page.names.size
+
+  claim if result {
+    every offset, name in page.names { @holds(name, values[offset]) }
+  }
+
+  if page.window.start == 0 or not @survey.is_whole() { return false }
+  if not page.names.any(name => @repeats(name)) { return false }
+  if page.window.start + page.names.size > @survey.listed.size { return false }
+  var held = Set<(Text, Value)>()
+  for name in Set.of(page.names) {
+    invariant every each in held { @holds(each.0, each.1) }
+
+    var key = Key { name }
+    while @entries.get(key) is some(entry) {
+      invariant key.name == name and every each in held { @holds(each.0, each.1) }
+
+      held.add((name, entry.value))
+      key.namesake += 1
+    }
+  }
+
+  every offset, name in page.names { held.has((name, values[offset])) }
+}
+
 pub fn Table.add_page(edit self, page: Page, values: [Value]) {
   require values.size == page.names.size
 
