@@ -11,7 +11,7 @@ spec fn pairs_same_functions(before: Stack, after: Stack, pairs: Map<Int, Int>) 
 // Returns, for each level of `after` that has a match, that frame's level in `before`. Frames match
 // by their function, and if it's on either stack more than once, by their depth as well.
 pub fn pair(before: Stack, after: Stack) -> Map<Int, Int> {
-  // The locals of two different functions are never compared.
+  // Frames are paired only if their functions have the same name and source file.
   claim pairs_same_functions(before, after, result)
 
   earlier_calls = levels_by_function(before)
