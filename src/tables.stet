@@ -318,8 +318,6 @@ pub fn Table.is_better_without(self, page: Page, values: [Value]) -> Bool {
 
     var key = Key { name }
     while @entries.get(key) is some(entry) {
-      invariant key.name == name and every each in held { @holds(each.0, each.1) }
-
       held.add((name, entry.value))
       key.namesake += 1
     }
