@@ -33,12 +33,13 @@ pub fn Recorder.exchange(edit self, command: Str, arguments: Str = "", body: Str
   @answer(call, body)
 }
 
-pub fn Recorder.stop(edit self, thread: Int = 1) {
-  @event("stopped", `"reason":"step","threadId":` + "{thread}")
+pub fn Recorder.stop(edit self, thread: Int = 1, reason: Str = "step") {
+  @event("stopped", "\"reason\":\"{reason}\",\"threadId\":{thread}")
 }
 
-// Fetches a stack, innermost first. A function is written "update" or "update@enemy.lua", and its
-// frame's id is 100 times its thread, plus its level.
+// Fetches a stack, innermost first. A function is written "update", "update@enemy.lua" or
+// "update@enemy.lua:20", with + for a space. Its frame's id is 100 times its thread, plus its
+// level.
 pub fn Recorder.stack(edit self, functions: Str, thread: Int = 1, levels: Int = 0) {
   @stack_page(functions, 100 * thread, thread, 0, levels)
 }
@@ -53,9 +54,13 @@ pub fn Recorder.stack_page(
 ) {
   var frames = List<Text>()
   for offset, function in functions.words().list() {
-    (name, source) = function.cut('@')
-    frame = json.object().put("id", first_id + offset).put("name", name).put("line", 7)
-    frames.push(frame.object("source", json.object().put("path", source else "a.lua")).finish())
+    (name, place) = function.cut('@')
+    (source, line) = (place else "a.lua").cut(':')
+    frame = json.object()
+      .put("id", first_id + offset)
+      .put("name", name.replace("+", " "))
+      .put("line", (line else "7").to_int() else panic("a line is a number"))
+    frames.push(frame.object("source", json.object().put("path", source)).finish())
   }
 
   arguments = "\"threadId\":{thread},\"startFrame\":{start},\"levels\":{levels}"

@@ -168,17 +168,20 @@ test "the report has each fetched value once, and exactly the differences that w
   }
 
   for (call, page) in game.late { game.log.send_page(call, page) }
+  expect printed_facts(report_of(game.log)).sorted() == expected.sorted()
+}
+
+fn report_of(log: Recorder) -> Text {
   var output = List<u8>()
-  write(session.rebuild(game.log.text()), piece => output.extend(piece))
-  expect printed_facts(output.utf8_lossy()).sorted() == expected.sorted()
+  write(session.rebuild(log.text()), piece => output.extend(piece))
+  output.utf8_lossy()
 }
 
 test "pauses in which nothing was fetched say so" {
-  var log = Recorder {}, output = List<u8>()
+  var log = Recorder {}
   log.stop()
   log.event("stopped", `"reason":"exception","text":"nil index"`)
-  write(session.rebuild(log.text()), piece => output.extend(piece))
-  expect output.utf8_lossy() == """
+  expect report_of(log) == """
     Pause 1 (log line 1): step in thread 1
       <unknown: no stack was fetched>
 
@@ -187,6 +190,134 @@ test "pauses in which nothing was fetched say so" {
 
     Changes from pause 1 to pause 2
       none seen
+
+    """
+}
+
+// Stops, and fetches the innermost frame's locals.
+fn stop_in(edit log: Recorder, reason: Str, functions: Str, locals: Str) {
+  log.stop(reason: reason)
+  log.stack(functions)
+  log.scopes(100, "Locals@1")
+  log.open(1, locals)
+}
+
+test "two anonymous functions in one file aren't compared" {
+  var log = Recorder {}
+  stop_in(edit log, "breakpoint", "?@hero.lua:10", "dt=0.016 hp=10")
+  log.exchange("continue")
+  stop_in(edit log, "breakpoint", "?@hero.lua:90", `item=\"key\" hp=3`)
+  expect report_of(log) == """
+    Pause 1 (log line 1): breakpoint in thread 1
+      Thread 1
+        #0 ? at hero.lua:10
+          Locals
+            dt = 0.016
+            hp = 10
+
+    Pause 2 (log line 10): breakpoint in thread 1
+      Thread 1
+        #0 ? at hero.lua:90
+          Locals
+            item = "key"
+            hp = 3
+
+    Changes from pause 1 to pause 2
+      unknown  #0 ?: no matching frame at the earlier pause
+      unknown  #0 ?: no matching frame at the later pause
+
+    """
+}
+
+test "an anonymous function is compared at the same line, or after a step at the same depth" {
+  var log = Recorder {}
+  stop_in(edit log, "breakpoint", "<lambda>@hero.lua:10", "hp=10")
+  log.exchange("continue")
+  stop_in(edit log, "breakpoint", "<lambda>@hero.lua:10", "hp=9")
+  log.exchange("next")
+  stop_in(edit log, "step", "<lambda>@hero.lua:11", "hp=8")
+  log.exchange("next")
+  stop_in(edit log, "step", "<lambda>@hero.lua:90 each@hero.lua:5", "hp=1")
+  expect report_of(log) == """
+    Pause 1 (log line 1): breakpoint in thread 1
+      Thread 1
+        #0 <lambda> at hero.lua:10
+          Locals
+            hp = 10
+
+    Pause 2 (log line 10): breakpoint in thread 1
+      Thread 1
+        #0 <lambda> at hero.lua:10
+          Locals
+            hp = 9
+
+    Changes from pause 1 to pause 2
+      changed  #0 <lambda> > Locals > hp: 10 -> 9
+
+    Pause 3 (log line 19): step in thread 1
+      Thread 1
+        #0 <lambda> at hero.lua:11
+          Locals
+            hp = 8
+
+    Changes from pause 2 to pause 3
+      changed  #0 <lambda> > Locals > hp: 9 -> 8
+
+    Pause 4 (log line 28): step in thread 1
+      Thread 1
+        #0 <lambda> at hero.lua:90
+          Locals
+            hp = 1
+        #1 each at hero.lua:5 <unknown: not fetched>
+
+    Changes from pause 3 to pause 4
+      unknown  #0 <lambda>: no matching frame at the earlier pause
+      unknown  #0 <lambda>: no matching frame at the later pause
+
+    """
+}
+
+test "the globals and the caller of two anonymous functions are still compared" {
+  var log = Recorder {}
+  for (line, tick) in [(10, 1), (90, 2)] {
+    log.stop(reason: "breakpoint")
+    log.stack("(Anonymous+Function)@hero.lua:{line} lambda_loop@hero.lua:{tick}")
+    log.scopes(100, "Locals@1 Globals@2")
+    log.open(1, "x={tick}")
+    log.open(2, "score={100 * tick}")
+    log.scopes(101, "Locals@3")
+    log.open(3, "tick={tick}")
+    log.exchange("continue")
+  }
+
+  expect report_of(log) == """
+    Pause 1 (log line 1): breakpoint in thread 1
+      Thread 1
+        #0 (Anonymous Function) at hero.lua:10
+          Locals
+            x = 1
+          Globals
+            score = 100
+        #1 lambda_loop at hero.lua:1
+          Locals
+            tick = 1
+
+    Pause 2 (log line 16): breakpoint in thread 1
+      Thread 1
+        #0 (Anonymous Function) at hero.lua:90
+          Locals
+            x = 2
+          Globals
+            score = 200
+        #1 lambda_loop at hero.lua:2
+          Locals
+            tick = 2
+
+    Changes from pause 1 to pause 2
+      changed  #0 (Anonymous Function) > Globals > score: 100 -> 200
+      changed  #1 lambda_loop > Locals > tick: 1 -> 2
+      unknown  #0 (Anonymous Function): no matching frame at the earlier pause
+      unknown  #0 (Anonymous Function): no matching frame at the later pause
 
     """
 }
