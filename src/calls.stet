@@ -8,11 +8,29 @@ spec fn pairs_same_functions(before: Stack, after: Stack, pairs: Map<Int, Int>) 
   }
 }
 
+spec fn ties_anonymous_frames(
+  before: Stack,
+  after: Stack,
+  has_stepped: Bool,
+  pairs: Map<Int, Int>,
+) -> Bool {
+  every level, earlier in pairs {
+    if after.frames.get(level) is some(now) and now.function.is_anonymous() {
+      (now.line > 0 and before.frames.get(earlier)?.line == now.line)
+        or (has_stepped and after.depth(level) is some(depth) and before.depth(earlier) == depth)
+    }
+  }
+}
+
 // Returns, for each level of `after` that has a match, that frame's level in `before`. Frames match
 // by their function, and if it's on either stack more than once, by their depth as well.
-pub fn pair(before: Stack, after: Stack) -> Map<Int, Int> {
+// `has_stepped` says whether the thread's later stop was at the end of a step.
+pub fn pair(before: Stack, after: Stack, has_stepped: Bool) -> Map<Int, Int> {
   // Frames are paired only if their functions have the same name and source file.
   claim pairs_same_functions(before, after, result)
+
+  // Two anonymous frames are never paired unless their line or a step ties them together.
+  claim ties_anonymous_frames(before, after, has_stepped, result)
 
   earlier_calls = levels_by_function(before)
   var pairs = Map<Int, Int>()

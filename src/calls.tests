@@ -4,7 +4,7 @@ import ./session
 // Lists each pair as the later level and then the earlier one.
 fn pairs_in(log: Str) -> Text {
   found = session.rebuild(log).pauses
-  pairs = pair(found[0].stacks[1], found[1].stacks[1])
+  pairs = pair(found[0].stacks[1], found[1].stacks[1], found[1].has_stepped(1))
   pairs.map((level, earlier) => "{level}={earlier}").sorted().join(" ")
 }
 
@@ -46,5 +46,27 @@ test "a total that's less than the frames that were sent gives no depth" {
     line = line.replace(`"stackFrames"`, "\"totalFrames\":{total},\"stackFrames\"")
   }
 
+  expect pairs_in(log.text()) == ""
+}
+
+test "a step ties anonymous frames only if their depths are known" {
+  (levels, pairs) = each((0, "0=0 1=1"), (2, "1=1"))
+  expect pairs_in(two_stacks("?@a.lua:1 main", "?@a.lua:2 main", levels).text()) == pairs
+}
+
+test "only the thread's own step at the later pause ties anonymous frames" {
+  var log = Recorder {}
+  log.stop(reason: "step")
+  log.stack("?@a.lua:1")
+  match each("breakpoint", "another thread", "no thread") {
+    "breakpoint" => log.stop(reason: "breakpoint")
+    "another thread" => {
+      log.exchange("next")
+      log.stop(thread: 2, reason: "step")
+    }
+    else => log.event("stopped", `"reason":"step"`)
+  }
+
+  log.stack("?@a.lua:2")
   expect pairs_in(log.text()) == ""
 }

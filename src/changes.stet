@@ -99,7 +99,7 @@ fn Walk.pair_frames(edit self) -> List<FramePair> {
   var pairs = List<FramePair>(), matched = Set<(Int, Int)>()
   for thread, stack in @after.stacks {
     levels = match @before.stacks.get(thread) {
-      some(earlier) => calls.pair(earlier, stack)
+      some(earlier) => calls.pair(earlier, stack, @after.has_stepped(thread))
       none => Map<Int, Int>()
     }
 

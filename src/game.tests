@@ -36,6 +36,8 @@ pub data Frame {
   level: Int,
   depth: Int,
   name: Text,
+  line: Int,  // Below 1, the debugger doesn't know it.
+  stop_reason: Text,
   id: Int,
   scopes: Int,
   watches: Int,
@@ -190,7 +192,13 @@ fn Game.send(edit self, reply: Late) {
 }
 
 fn Game.stop(edit self, thread: Int) {
-  stack = @pick(["main", "main", "hit main", "walk main", "walk walk main", "walk hit walk main"])
+  stack = if @rng.chance(0.7) {
+    @pick(["main", "main", "hit main", "walk main", "walk walk main", "walk hit walk main"])
+  } else {
+    @pick(["?", "? main", "? ? main", "hit ? main", "? hit main"])
+  }
+
+  stop_reason = @pick(["step", "breakpoint"])
   functions = stack.words().list()
   first_id = (@seen.frames.last()?.id else 0) + @rng.between(1, 2)
   for level, name in functions {
@@ -200,11 +208,12 @@ fn Game.stop(edit self, thread: Int) {
     watched = @new_table()
     watches = @new_view(watched)
     depth = functions.size - level
-    @seen.frames.push(Frame { thread, level, depth, name, id: first_id + level, scopes, watches })
+    (line, id) = (@rng.between(-1, 2), first_id + level)
+    @seen.frames.push(Frame { thread, level, depth, name, line, stop_reason, id, scopes, watches })
   }
 
   // The editor waits for the whole stack, in two pages that may overlap.
-  @log.stop(thread)
+  @log.stop(thread, stop_reason)
   split = @rng.below(functions.size)
   for (start, count) in [(split, 0), (0, split + @rng.below(2))] {
     (call, body) = @ask_stack(thread, start, count)
@@ -218,7 +227,9 @@ fn window<T: Copy>(items: [T], start: Int, count: Int) -> List<T> {
 
 fn Game.ask_stack(edit self, thread: Int, start: Int, count: Int) -> (Call, Text) {
   sent = window(@seen.frames.filter(frame => frame.thread == thread), start, count)
-  frames = sent.map(frame => "\{\"id\":{frame.id},\"name\":\"{frame.name}\"}").join(",")
+  frames = sent
+    .map(frame => "\{\"id\":{frame.id},\"name\":\"{frame.name}\",\"line\":{frame.line}}")
+    .join(",")
   call = @ask("stackTrace", "\"threadId\":{thread},\"startFrame\":{start},\"levels\":{count}")
   (call, "\"stackFrames\":[{frames}]")
 }

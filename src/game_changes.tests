@@ -11,7 +11,12 @@ fn Comparison.is_same_call(self, was: Frame, now: Frame) -> Bool {
     seen.frames.count(frame => frame.thread == was.thread and frame.name == was.name) > 1
   })
 
-  was.thread == now.thread and was.name == now.name and (was.depth == now.depth or not is_recursive)
+  is_tied = (was.line == now.line and was.line >= 1)
+    or (now.stop_reason == "step" and was.depth == now.depth)
+  was.thread == now.thread
+    and was.name == now.name
+    and (was.depth == now.depth or not is_recursive)
+    and (was.name != "?" or is_tied)
 }
 
 // Where paths begin.
@@ -84,13 +89,14 @@ fn Comparison.expected_facts(self, relinked: [Pair]) -> List<Text> {
     }
   }
 
-  facts + @unmatched(@before, @after, "later") + @unmatched(@after, @before, "earlier")
+  ended = @before.frames.filter(was => not @after.frames.any(now => @is_same_call(was, now)))
+  begun = @after.frames.filter(now => not @before.frames.any(was => @is_same_call(was, now)))
+  facts + unmatched(@before, ended, "later") + unmatched(@after, begun, "earlier")
 }
 
-fn Comparison.unmatched(self, seen: Seen, other: Seen, which: Str) -> List<Text> {
-  seen.frames
+fn unmatched(seen: Seen, frames: [Frame], which: Str) -> List<Text> {
+  frames
     .filter(frame => seen.views[frame.scopes].is_opened or seen.views[frame.watches].is_opened)
-    .filter(frame => not other.frames.any(each => @is_same_call(frame, each)))
     .map(frame => "{seen.label(frame)} unknown no matching frame at the {which} pause")
 }
 
@@ -141,6 +147,8 @@ const kinds_of_line: List<Text> = [
   "relinked ",
   "-> <unknown>",
   "no matching frame",
+  "?: no matching frame",
+  "changed  #0 ? > Locals",
   "(earlier) = table\n",
   "cycle back",
   "same table",

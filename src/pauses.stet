@@ -106,6 +106,10 @@ pub fn Pause.can_include(self, stop: Stop) -> Bool {
 
 pub fn Pause.include(edit self, take stop: Stop) { @stops.push(stop) }
 
+pub fn Pause.has_stepped(self, thread: Int) -> Bool {
+  @stops.any(stop => stop.thread == thread and stop.reason == "step")
+}
+
 // Records that any of the game's tables may have changed.
 pub fn Pause.note_edit(edit self) {
   @edits += 1

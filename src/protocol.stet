@@ -50,6 +50,14 @@ pub data StackFrame { id: Int, function: Function, line: Int }
 pub data Function { name: Text, source: Text? }
 pub data Variable { name: Text, reading: Reading }
 
+// Returns true for the names that debuggers give to any function that has none.
+pub fn Function.is_anonymous(self) -> Bool {
+  bare = @name.strip_prefix("(")?.strip_suffix(")")
+    else @name.strip_prefix("<")?.strip_suffix(">")
+    else @name[..]
+  bare.lower_ascii() is "" | "?" | "anonymous" | "anonymous function" | "lambda"
+}
+
 // A value as the debugger sent it.
 pub data Reading { text: Text, type_name: Text?, handle: Handle?, sizes: Sizes }
 

@@ -104,3 +104,23 @@ test "any run of escapes is read without losing a difference" {
 
   expect texts.size == escapes.size.pow(3) and texts.has(`😀\udc80`) and texts.has(`\ud801AA`)
 }
+
+fn is_anonymous(name: Str) -> Bool { Function { name, source: none }.is_anonymous() }
+
+test "a placeholder for a name is anonymous in any letter case, and in one pair of brackets" {
+  name = each("", "?", "anonymous", "Anonymous Function", "LAMBDA")
+  expect [name, "({name})", "<{name}>"].all(written => is_anonymous(written))
+  expect not [
+    "(({name}))",
+    "<({name})>",
+    "({name}>",
+    "<{name}",
+    "{name})",
+    "[{name}]",
+    " {name}",
+  ].any(written => is_anonymous(written))
+}
+
+test "a name that only contains a placeholder is a real name" {
+  expect not is_anonymous(each("lambda_loop", "<module>", "(main)", "alive?", "??", "function"))
+}
