@@ -22,8 +22,7 @@ spec fn ties_anonymous_frames(
   }
 }
 
-// Returns, for each level of `after` that has a match, that frame's level in `before`. Frames match
-// by their function, and if it's on either stack more than once, by their depth as well.
+// Returns, for each level of `after` that has a match, that frame's level in `before`.
 // `has_stepped` says whether the thread's later stop was at the end of a step.
 pub fn pair(before: Stack, after: Stack, has_stepped: Bool) -> Map<Int, Int> {
   // Frames are paired only if their functions have the same name and source file.
@@ -31,6 +30,20 @@ pub fn pair(before: Stack, after: Stack, has_stepped: Bool) -> Map<Int, Int> {
 
   // Two anonymous frames are never paired unless their line or a step ties them together.
   claim ties_anonymous_frames(before, after, has_stepped, result)
+
+  var pairs = pair_by_function(before, after)
+  pairs.retain((level, earlier) => {
+    (was, now) = (before.frames[earlier], after.frames[level])
+    if not now.function.is_anonymous() or (now.line > 0 and now.line == was.line) { return true }
+    has_stepped and after.depth(level) is some(depth) and before.depth(earlier) == depth
+  })
+
+  pairs
+}
+
+// Frames match by their function, and if it's on either stack more than once, by their depth too.
+fn pair_by_function(before: Stack, after: Stack) -> Map<Int, Int> {
+  claim pairs_same_functions(before, after, result)
 
   earlier_calls = levels_by_function(before)
   var pairs = Map<Int, Int>()
