@@ -84,8 +84,13 @@ pub fn fields(written: Str) -> Text {
   text
 }
 
+pub fn Recorder.ask_scopes(edit self, frame_id: Int) -> Call {
+  @ask("scopes", `"frameId":` + "{frame_id}")
+}
+
 pub fn Recorder.scopes(edit self, frame_id: Int, written: Str) {
-  @exchange("scopes", `"frameId":` + "{frame_id}", `"scopes":` + listed(written))
+  call = @ask_scopes(frame_id)
+  @answer(call, `"scopes":` + listed(written))
 }
 
 pub fn Recorder.ask_page(edit self, handle: Int, start: Int = 0, count: Int = 0) -> Call {

@@ -321,3 +321,121 @@ test "the globals and the caller of two anonymous functions are still compared" 
 
     """
 }
+
+const hit_stack: Str = "on_hit@hero.lua:4 update@hero.lua:20"
+
+test "two frames whose locals have one handle keep their own" {
+  var log = Recorder {}
+  stop_in(edit log, "breakpoint", hit_stack, "damage=3 i=1")
+  log.scopes(101, "Locals@1")
+  log.open(1, "dt=0.016 i=7")
+  log.exchange("continue")
+  stop_in(edit log, "breakpoint", hit_stack, "damage=3 i=1")
+  log.exchange("continue")
+  expect report_of(log) == """
+    Pause 1 (log line 1): breakpoint in thread 1
+      Thread 1
+        #0 on_hit at hero.lua:4
+          Locals
+            damage = 3
+            i = 1
+        #1 update at hero.lua:20
+          Locals
+            dt = 0.016
+            i = 7
+
+    Pause 2 (log line 14): breakpoint in thread 1
+      Thread 1
+        #0 on_hit at hero.lua:4
+          Locals
+            damage = 3
+            i = 1
+        #1 update at hero.lua:20 <unknown: not fetched>
+
+    Changes from pause 1 to pause 2
+      unknown  #1 update: contents not fetched at the later pause
+
+    """
+}
+
+test "a late page and a second visit add to their frame's scope, and globals stay shared" {
+  var log = Recorder {}
+  scopes = "Locals@1 Upvalues@2 Globals@3"
+  log.stop(reason: "breakpoint")
+  log.stack(hit_stack)
+  log.scopes(100, scopes)
+  late = log.ask_page(1, count: 2)
+  log.scopes(101, scopes)
+  log.open(1, "dt=0.016")
+  log.open(2, `world=\"cave\"`)
+  log.open(3, "score=100")
+  log.send_page(late, "damage=3 hero=table@10")
+  log.scopes(100, scopes)
+  log.open(1, "i=1", start: 2, count: 2)
+  log.open(10, "hp=10")
+  expect report_of(log) == """
+    Pause 1 (log line 1): breakpoint in thread 1
+      Thread 1
+        #0 on_hit at hero.lua:4
+          Locals
+            damage = 3
+            hero = table
+              hp = 10
+            i = 1
+          Upvalues <unknown: not fetched>
+          Globals
+            score = 100
+        #1 update at hero.lua:20
+          Locals
+            dt = 0.016
+          Upvalues
+            world = "cave"
+          Globals [same table as #0 on_hit > Globals]
+
+    """
+}
+
+test "an assignment stays in its frame when another frame's scopes are refused" {
+  var log = Recorder {}
+  stop_in(edit log, "breakpoint", hit_stack, "i=1")
+  log.scopes(101, "Locals@1")
+  log.open(1, "i=7")
+  refused = log.ask_scopes(100)
+  log.refuse(refused)
+  log.assign(1, "i=8")
+  expect report_of(log) == """
+    Pause 1 (log line 1): breakpoint in thread 1
+      Thread 1
+        #0 on_hit at hero.lua:4
+          Locals
+            i = 1
+        #1 update at hero.lua:20
+          Locals
+            i = 8
+            i (earlier) = 7
+
+    Left out
+      log line 12: scopes request 12 failed: busy
+
+    """
+}
+
+test "the locals of a frame whose stack was lost aren't shown under another frame" {
+  var log = Recorder {}
+  stop_in(edit log, "breakpoint", hit_stack, "i=1")
+  log.scopes(200, "Locals@1")
+  log.open(1, "i=7")
+  expect report_of(log) == """
+    Pause 1 (log line 1): breakpoint in thread 1
+      Thread 1
+        #0 on_hit at hero.lua:4
+          Locals
+            i = 1
+        #1 update at hero.lua:20 <unknown: not fetched>
+
+    Left out
+      log line 8: scopes request 8 used a handle that its pause hadn't issued
+      log line 10: variables request 10 used a handle that its pause hadn't issued
+
+    """
+}
