@@ -56,6 +56,7 @@ pub data Played { pauses: List<Seen>, left_out: List<Int>, report: Text }
 pub fn play(seed: Int) -> Played {
   var game = Game { rng: random.new(seed) }, pauses = List<Seen>()
   game.has_fresh_handles = game.rng.chance(0.4)
+  game.has_one_locals_handle = game.rng.chance(0.4)
   for _ in 0..3 { pauses.push(game.pause()) }
   while not game.late.is_empty() { game.deliver() }
 
@@ -64,22 +65,24 @@ pub fn play(seed: Int) -> Played {
   Played { pauses, left_out: game.left_out, report: output.utf8_lossy() }
 }
 
-// A reply that's on its way, with the handles in it and their views. With no body, it's a refusal.
-data Late { call: Call, body: Text?, handles: List<(Int, Int)> = [] }
+// A reply that's on its way, with the handles in it. With no body, it's a refusal.
+data Late { call: Call, body: Text?, handles: List<Int> = [] }
 
 data Game {
   rng: random.Rng,
   has_fresh_handles: Bool = false,
+  has_one_locals_handle: Bool = false,
   log: Recorder = Recorder {},
   late: List<Late> = [],
   left_out: List<Int> = [],  // the lines of the requests that can't be used
   tables: List<Map<Text, Slot>> = [],
   seen: Seen = Seen {},
-  handles: List<Int> = [],        // the view of each handle, counting from 1 in every pause
-  unsent: List<(Int, Int)> = [],  // the handles in the reply that's being written
-  known: Map<Int, Int> = Map(),   // the handles that have reached the editor
-  edits: List<Call> = [],         // this pause's assignments and console commands
-  was_editing: Bool = false,      // whether one was running at the last request
+  handles: List<Int> = [],     // the view of each handle, counting from 1 in every pause
+  locals_handle: Int? = none,  // the one that all frames have, if they do
+  unsent: List<Int> = [],      // the handles in the reply that's being written
+  known: Set<Int> = Set(),     // the handles that have reached the editor
+  edits: List<Call> = [],      // this pause's assignments and console commands
+  was_editing: Bool = false,   // whether one was running at the last request
 }
 
 const shared_tables = 3  // These come first, and any link may lead to any of them.
@@ -165,7 +168,8 @@ fn Game.pause(edit self) -> Seen {
   }
 
   for edit reply in @late { reply.handles.clear() }
-  (@tables, @handles, @known, @edits, @was_editing) = ([], [], Map(), [], false)
+  (@tables, @handles, @known, @edits, @was_editing) = ([], [], Set(), [], false)
+  @locals_handle = none
   replace(edit @seen, Seen {})
 }
 
@@ -188,7 +192,7 @@ fn Game.deliver(edit self) {
 
 fn Game.send(edit self, reply: Late) {
   if reply.body is some(body) { @log.answer(reply.call, body) } else { @log.refuse(reply.call) }
-  for (handle, view) in reply.handles { @known[handle] = view }
+  @known.extend(reply.handles)
 }
 
 fn Game.stop(edit self, thread: Int) {
@@ -252,8 +256,8 @@ fn Game.fetch_page(edit self) {
   var arguments = "\"variablesReference\":{handle},\"start\":{start},\"count\":{count}"
   if filter != :unfiltered { arguments.add(",\"filter\":\"{filter.name}\"") }
   call = @ask("variables", arguments)
-  if @rng.chance(0.95) and @known.get(handle) is some(view) {
-    page = @page(view, filter, start, count)
+  if @rng.chance(0.95) and @known.has(handle) {
+    page = @page(@handles[handle - 1], filter, start, count)
     return @reply(call, `"variables":` + page)
   }
 
@@ -303,9 +307,8 @@ fn Game.show(edit self, view: Int, name: Str) -> Text {
   var written = "{name}={slot.text}", seen = Slot { text: slot.text }
   if slot.link is some(target) {
     inner = @view_of(name, target, @seen.views[view].latest(name)?.link)
-    if @has_fresh_handles or not @handles.has(inner) { @handles.push(inner) }
-    handle = 1 + (@handles.find_last_where(each => each == inner) else panic("it has a handle"))
-    @unsent.push((handle, inner))
+    handle = @handle_for(name, inner)
+    @unsent.push(handle)
     (named, indexed) = (@announce(inner, :named), @announce(inner, :indexed))
     written.add("@{handle}:{named}+{indexed}")
     seen.link = inner
@@ -315,6 +318,18 @@ fn Game.show(edit self, view: Int, name: Str) -> Text {
   edit history = @seen.views[view].history.get_or_insert(name, [])
   if history.last() != seen { history.push(seen) }
   written
+}
+
+fn Game.handle_for(edit self, name: Str, view: Int) -> Int {
+  if name == "Locals" and @locals_handle is some(handle) {
+    @handles[handle - 1] = view
+    return handle
+  }
+
+  if @has_fresh_handles or not @handles.has(view) { @handles.push(view) }
+  handle = 1 + (@handles.find_last_where(each => each == view) else panic("it has a handle"))
+  if name == "Locals" and @has_one_locals_handle { @locals_handle = handle }
+  handle
 }
 
 // With fresh handles, only the same entry is known to be the same table, and only until an edit.
@@ -357,7 +372,7 @@ fn Game.rewrite_table(edit self) {
 // The name may be new to the table.
 fn Game.assign(edit self) {
   handle = @rng.choice(@known.keys()) else return
-  (view, name) = (@known[handle], @pick(names))
+  (view, name) = (@handles[handle - 1], @pick(names))
   call = @ask("setVariable", "\"variablesReference\":{handle},\"name\":\"{name}\"")
   @edits.push(call)
   @begin_edit()

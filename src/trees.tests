@@ -243,3 +243,31 @@ test "once a table is whole, no true page of it changes how it's printed" (seed:
     expect tree(log) == printed
   }
 }
+
+test "a handle that only one frame's scopes have is one table, whatever else has it" {
+  var log = Recorder {}
+  log.stop()
+  log.stack("hit main")
+  log.scopes(100, "Locals@1 Arguments@1")
+  log.open(1, "env=table@1 world=table@2")
+  log.open(2, "tick=5")
+  log.scopes(101, each("Module@2", "Globals@2"))
+  expect tree(log, from: 3).replace("Globals", "Module") == """
+    Locals
+      env = table [cycle back to #0 hit > Locals]
+      world = table [same table as #1 main > Module]
+    Arguments [same table as #0 hit > Locals]
+    Module
+      tick = 5
+    """
+}
+
+test "a frame's locals may be the globals that other frames share" {
+  var log = Recorder {}
+  log.stop()
+  log.stack("hit main")
+  log.scopes(100, "Globals@1")
+  log.scopes(101, each("Locals@1 Globals@1", "Globals@1 Locals@1"))
+  log.open(1, "score=1")
+  expect tree(log, from: 3).count("[same table as #0 hit > Globals]") == 2
+}
