@@ -138,13 +138,11 @@ fn unmatched(pause: Pause, thread: Int, level: Int, other: Str) -> Change? {
   }
 }
 
-// Returns the frame's scope of globals, if it was opened. Only its name marks it out.
+// Returns the frame's scope of globals, if it was opened.
 fn globals_of(pause: Pause, frame: Frame) -> (Text, TableId)? {
   for key, scope in pause.tables[frame.scopes].entries {
     id = scope.value.contents else continue
-    if key.name.lower_ascii() is "global" | "globals" and is_opened(pause, id) {
-      return (key.name, id)
-    }
+    if pauses.is_globals(key.name) and is_opened(pause, id) { return (key.name, id) }
   }
 
   none

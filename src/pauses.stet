@@ -23,19 +23,22 @@ pub type Stack {
 // What a handle or a frame's id stands for, and the line of the log at which that was first known.
 type Issued<T> { target: T, line: Int }
 
+// Whose scope a handle stands for. A frame is known by the table that lists its scopes.
+type Owner = frame(TableId) | unknown_frame | every_frame
+
 pub type Pause {
   pub readonly line: Int,
   pub readonly stops: List<Stop>,
   pub readonly stacks: Map<Int, Stack>,             // by thread
   pub readonly earlier_stacks: List<(Int, Stack)>,  // those that were replaced, with their threads
   pub readonly tables: List<Table>,
-  handles: Map<Handle, Issued<TableId>>,
+  handles: Map<Handle, Issued<TableId?>>,  // none while it stands for an unknown frame's scope
   frame_ids: Map<Int, Issued<Frame>>,
-  scope_lists: Set<TableId>,  // the tables whose entries are a frame's scopes
-  edits: Int,                 // how many times the game's tables may have changed
+  scopes: Map<Handle, Map<Owner, TableId>>,  // all the scopes that have had each handle
+  edits: Int,  // how many times the game's tables may have changed
   first_since_edit: TableId,  // the tables before this one were seen before the latest edit
-  editing_until: Int,         // the line of the last reply to an edit
-  was_editing: Bool,          // whether the previous request was sent before that
+  editing_until: Int,  // the line of the last reply to an edit
+  was_editing: Bool,  // whether the previous request was sent before that
 }
 
 // The table of the expressions that were evaluated in no frame.
@@ -90,7 +93,7 @@ pub fn Pause.new(line: Int, take stop: Stop) -> Pause {
     tables: [Table.new()],
     handles: Map(),
     frame_ids: Map(),
-    scope_lists: Set(),
+    scopes: Map(),
     edits: 0,
     first_since_edit: 0,
     editing_until: 0,
@@ -135,6 +138,12 @@ pub spec fn Pause.has_issued(self, query: Query, asked_at: Int) -> Bool {
   }
 }
 
+// Whether this pause has a place for the query's reply.
+pub spec fn Pause.accepts(self, query: Query, asked_at: Int) -> Bool {
+  query is :stack(_, _) | :evaluate(_, none, _)
+    or (@has_issued(query, asked_at) and @table_of(query) is not none)
+}
+
 spec fn has_handle(reply: Reply, handle: Handle) -> Bool {
   match reply {
     :variables(variables) => any variable in variables { variable.reading.handle == handle }
@@ -165,6 +174,42 @@ spec fn is_issued_at<T: Equal + Copy>(line: Int, before: Issued<T>?, after: Issu
   now.target == was.target and now.line == min(was.line, line)
 }
 
+// A scope's handle leads to its owner's table. The first scope to have it keeps any meaning that it
+// had as an entry's handle.
+spec fn Pause.gives_scope(self, before: Pause, handle: Handle, owner: Owner, line: Int) -> Bool {
+  now = @handles.get(handle) else return false
+  id = now.target else return false
+  @scope(handle, owner) == id and match before.handles.get(handle) {
+    some(was) => now.line == min(was.line, line)
+      and (before.scopes.has(handle) or was.target is none or was.target == id)
+    none => now.line == line
+  }
+}
+
+spec fn Pause.scope(self, handle: Handle, owner: Owner) -> TableId? {
+  (try @scopes.get(handle)).get(owner)
+}
+
+spec fn Pause.keeps_scopes(self, before: Pause) -> Bool {
+  every handle: Handle {
+    every owner: Owner {
+      before.scope(handle, owner) is none or @scope(handle, owner) == before.scope(handle, owner)
+    }
+  }
+}
+
+spec fn Pause.gives_handle(self, before: Pause, handle: Handle, owner: Owner?, line: Int) -> Bool {
+  match owner {
+    some(whose) => @gives_scope(before, handle, whose, line)
+    none => is_issued_at(line, before.handles.get(handle), @handles.get(handle))
+  }
+}
+
+spec fn owner_in(scopes: [Variable], handle: Handle, frame: Owner) -> Owner {
+  is_shared = any scope in scopes { scope.reading.handle == handle and is_globals(scope.name) }
+  if is_shared { :every_frame } else { frame }
+}
+
 // A frame's id may also be given to another frame, and then it's good only from that line on.
 spec fn is_frame_issued_at(line: Int, before: Issued<Frame>?, after: Issued<Frame>?) -> Bool {
   is_issued_at(line, before, after) or after?.line == line
@@ -182,7 +227,7 @@ spec fn Pause.ids_stand_for(self, frames: [StackFrame]) -> Bool {
 // The table in which the query's reply belongs.
 spec fn Pause.table_of(self, query: Query) -> TableId? {
   match query {
-    :variables(handle, _, _) | :set_variable(handle, _) => @handles.get(handle)?.target
+    :variables(handle, _, _) | :set_variable(handle, _) => (try @handles.get(handle)).target
     :scopes(id) => @frame_ids.get(id)?.target.scopes
     :evaluate(_, some(id), _) => @frame_ids.get(id)?.target.evaluated
     :evaluate(_, none, _) => evaluated_globally
@@ -205,18 +250,30 @@ spec fn shows(tables: [Table], id: TableId?, name: Text, reading: Reading) -> Bo
 
 pub fn Pause.record(edit self, query: Query, asked_at: Int, answer: Answer) {
   // A reply is refused exactly when its request used a handle from elsewhere, and leaves no trace.
-  claim succeeds
-    == (query is :stack(_, _) | :evaluate(_, none, _) or (old self).has_issued(query, asked_at))
+  claim succeeds == (old self).accepts(query, asked_at)
   claim if fails { identical(self, old self) }
 
   // A reply issues the handles and frame ids that it holds, as of its own line, and no others.
+  // Only a list of scopes can change what a handle means, and it gives it to the frame that was
+  // asked about.
   claim every handle: Handle {
-    if succeeds and has_handle(answer.reply, handle) {
-      is_issued_at(answer.line, (old @handles).get(handle), @handles.get(handle))
-    } else {
+    if fails or not has_handle(answer.reply, handle) {
       @handles.get(handle) == (old @handles).get(handle)
+    } else if query is :scopes(id) and answer.reply is :variables(scopes) {
+      @frame_ids.get(id) is some(frame)
+        and @gives_scope(
+          old self,
+          handle,
+          owner_in(scopes, handle, :frame(frame.target.scopes)),
+          answer.line,
+        )
+    } else {
+      is_issued_at(answer.line, (old @handles).get(handle), @handles.get(handle))
     }
   }
+
+  // Going back to a frame finds the tables that its scopes had.
+  claim @keeps_scopes(old self)
 
   claim every id: Int {
     if succeeds and has_frame(answer.reply, id) {
@@ -247,15 +304,14 @@ pub fn Pause.record(edit self, query: Query, asked_at: Int, answer: Answer) {
       @add_frames(thread, window, frames, total, answer.line)
     (:scopes(frame_id), :variables(scopes)) => {
       id = resolve(@frame_ids.get(frame_id), asked_at).scopes
-      @scope_lists.add(id)
-      @add_page(id, :unfiltered, Window {}, scopes, answer.line)
+      @add_page(id, :unfiltered, Window {}, scopes, answer.line, owners_of(scopes, :frame(id)))
     }
     (:variables(handle, filter, window), :variables(variables)) => {
-      id = resolve(@handles.get(handle), asked_at)
-      @add_page(id, filter, window, variables, answer.line)
+      id = resolve(@handles.get(handle), asked_at) else fail NotIssued {}
+      @add_page(id, filter, window, variables, answer.line, Map())
     }
     (:set_variable(handle, name), :value(reading)) => {
-      id = resolve(@handles.get(handle), asked_at)
+      id = resolve(@handles.get(handle), asked_at) else fail NotIssued {}
       @put(id, name, reading, answer.line)
     }
     (:evaluate(expression, frame_id, _), :value(reading)) => {
@@ -267,6 +323,37 @@ pub fn Pause.record(edit self, query: Query, asked_at: Int, answer: Answer) {
       @put(id, expression, reading, answer.line)
     }
     else => panic("a reply has the same command as its request")
+  }
+}
+
+// Only its name marks a scope as the globals.
+pub fn is_globals(scope: Str) -> Bool { scope.lower_ascii() is "global" | "globals" }
+
+fn owners_of(scopes: [Variable], frame: Owner) -> Map<Handle, Owner> {
+  claim every handle: Handle {
+    if any scope in scopes { scope.reading.handle == handle } {
+      result.get(handle) == owner_in(scopes, handle, frame)
+    } else {
+      not result.has(handle)
+    }
+  }
+
+  var owners = Map<Handle, Owner>()
+  for scope in scopes {
+    handle = scope.reading.handle else continue
+    if is_globals(scope.name) { owners[handle] = :every_frame }
+    if not owners.has(handle) { owners[handle] = frame }
+  }
+
+  owners
+}
+
+// The debugger listed these scopes for a frame id that this pause hadn't issued. It now answers for
+// that frame, so what's fetched by their handles mustn't go to the frame that last had them.
+pub fn Pause.note_unknown_frame(edit self, scopes: [Variable]) {
+  for handle, owner in owners_of(scopes, :unknown_frame) {
+    owned = @scopes.get(handle) else continue
+    @handles[handle].target = owned.get(owner)
   }
 }
 
@@ -362,15 +449,17 @@ fn Pause.add_page(
   window: Window,
   variables: [Variable],
   line: Int,
+  owners: Map<Handle, Owner>,  // empty, unless the page lists scopes
 ) {
   claim every handle: Handle {
     if any variable in variables { variable.reading.handle == handle } {
-      is_issued_at(line, (old @handles).get(handle), @handles.get(handle))
+      @gives_handle(old self, handle, owners.get(handle), line)
     } else {
       @handles.get(handle) == (old @handles).get(handle)
     }
   }
 
+  claim @keeps_scopes(old self)
   claim keeps_entries(old @tables, @tables, id)
   claim every sent in variables { shows(@tables, id, sent.name, sent.reading) }
 
@@ -381,8 +470,16 @@ fn Pause.add_page(
     for offset, previous in @tables[id].previous_values(page, values) {
       invariant values.size == variables.size
         and every i, value in values { value.text == variables[i].reading.text }
+      invariant every handle: Handle {
+        if any i in 0..offset { variables[i].reading.handle == handle } {
+          @gives_handle(old self, handle, owners.get(handle), line)
+        } else {
+          @handles.get(handle) == (old @handles).get(handle)
+            and @scopes.has(handle) == (old @scopes).has(handle)
+        }
+      }
 
-      values[offset].contents = @issue(id, previous, variables[offset].reading, line)
+      values[offset].contents = @issue(previous, variables[offset].reading, line, owners)
     }
   }
 
@@ -392,7 +489,7 @@ fn Pause.add_page(
 fn Pause.put(edit self, id: TableId, name: Str, reading: Reading, line: Int) {
   key = @tables[id].innermost(name)
   previous = @tables[id].entries.get(key)?.value
-  contents = @issue(id, previous, reading, line)
+  contents = @issue(previous, reading, line, Map())
   @tables[id].put(key, Value { ..bare_value(reading), contents })
 }
 
@@ -400,44 +497,67 @@ fn bare_value(reading: Reading) -> Value {
   Value { text: reading.text, type_name: reading.type_name }
 }
 
-// Issues the reading's handle, if it has one, for an entry of the table `parent` that was last
-// seen as `previous`. Returns the table that it leads to.
+// Issues the reading's handle, if it has one, for an entry that was last seen as `previous`.
+// Returns the table that it leads to.
 fn Pause.issue(
   edit self,
-  parent: TableId,
   previous: Value?,
   reading: Reading,
   line: Int,
+  owners: Map<Handle, Owner>,
 ) -> TableId? {
   claim every handle: Handle {
     if reading.handle == handle {
-      is_issued_at(line, (old @handles).get(handle), @handles.get(handle))
+      @gives_handle(old self, handle, owners.get(handle), line)
     } else {
       @handles.get(handle) == (old @handles).get(handle)
+        and @scopes.has(handle) == (old @scopes).has(handle)
     }
   }
 
+  claim @keeps_scopes(old self)
   claim keeps_entries(old @tables, @tables, none)
 
   handle = try reading.handle
+  owner = owners.get(handle)
   if not @handles.has(handle) {
-    target = @listed_before(parent, previous, bare_value(reading)) else add_table(edit @tables)
+    target = @table_for(previous, reading, is_scope: owner is not none)
     @handles[handle] = Issued { target, line }
   }
 
+  if owner is some(whose) { @hand_over(handle, whose, previous, reading) }
   edit issued = @handles[handle]
   issued.line = min(issued.line, line)
-  @tables[issued.target].catch_up(@edits)
-  @tables[issued.target].announce(reading.sizes)
-  issued.target
+  id = try issued.target
+  @tables[id].catch_up(@edits)
+  @tables[id].announce(reading.sizes)
+  id
+}
+
+// Some debuggers give one handle to a scope of every frame, and answer for the frame that they were
+// last asked about. Replies are recorded in their requests' order, so that's the latest owner.
+fn Pause.hand_over(edit self, handle: Handle, owner: Owner, previous: Value?, reading: Reading) {
+  known = if @scopes.get(handle) is some(owned) {
+    owned.get(owner)
+  } else {
+    @handles[handle].target
+  }
+
+  id = known else @table_for(previous, reading, is_scope: true)
+  @scopes.get_or_insert(handle, Map())[owner] = id
+  @handles[handle].target = id
 }
 
 // Many debuggers issue a new handle each time they list an entry, as in overlapping pages. It's
 // still the same table, unless it looks different or an edit may have put another in its place.
-fn Pause.listed_before(self, parent: TableId, previous: Value?, value: Value) -> TableId? {
-  was = try previous
-  contents = try was.contents
-  if not was.looks_like(value) { return none }
-  is_scope = @scope_lists.has(parent)  // No edit can replace one.
-  if is_scope or contents >= @first_since_edit { contents } else { none }
+// No edit can replace a scope.
+fn Pause.table_for(edit self, previous: Value?, reading: Reading, is_scope: Bool) -> TableId {
+  if previous is some(was)
+      and was.contents is some(id)
+      and was.looks_like(bare_value(reading))
+      and (is_scope or id >= @first_since_edit) {
+    return id
+  }
+
+  add_table(edit @tables)
 }

@@ -40,8 +40,8 @@ spec fn Session.can_use(self, query: Query, step: Step) -> Bool {
   @is_paused
     and step.answer is some(answer)
     and answer.reply is not :refused(_)
-    and (query is :stack(_, _) | :evaluate(_, none, _)
-      or (@pauses.last() is some(pause) and pause.has_issued(query, step.line)))
+    and @pauses.last() is some(pause)
+    and pause.accepts(query, step.line)
 }
 
 fn Session.follow(edit self, step: Step) {
@@ -118,6 +118,9 @@ fn Session.inspect(edit self, id: CallId, query: Query, step: Step) {
   if not @is_paused { return @omit(step, :not_paused(id)) }
   @pauses[@pauses.size - 1].record(query, step.line, answer) catch pauses.NotIssued(_) {
     @omit(step, :not_issued(id))
+    if query is :scopes(_) and answer.reply is :variables(scopes) {
+      @pauses[@pauses.size - 1].note_unknown_frame(scopes)
+    }
   }
 }
 
