@@ -1,7 +1,7 @@
 // Writes logs for tests, as an editor and a debugger would.
 import json
 
-pub data Recorder { lines: List<Text> = [] }
+pub data Recorder { lines: List<Text> = [], session_start: Int = 0 }
 pub data Call { seq: Int, command: Text }
 
 pub fn Recorder.text(self) -> Text { @lines.join("\n") }
@@ -11,7 +11,7 @@ pub fn Recorder.event(edit self, name: Str, body: Str = "") {
 }
 
 pub fn Recorder.ask(edit self, command: Str, arguments: Str = "") -> Call {
-  seq = @lines.size + 1
+  seq = @lines.size + 1 - @session_start
   head = `{"type":"request","seq":` + "{seq}" + `,"command":"` + command
   @lines.push(head + `","arguments":{` + arguments + "}}")
   Call { seq, command }
@@ -31,6 +31,12 @@ pub fn Recorder.refuse(edit self, call: Call) { @respond(call, `"success":false,
 pub fn Recorder.exchange(edit self, command: Str, arguments: Str = "", body: Str = "") {
   call = @ask(command, arguments)
   @answer(call, body)
+}
+
+// Begins a session, whose requests are numbered afresh.
+pub fn Recorder.initialize(edit self) {
+  @session_start = @lines.size
+  @exchange("initialize")
 }
 
 pub fn Recorder.stop(edit self, thread: Int = 1, reason: Str = "step") {

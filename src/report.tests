@@ -439,3 +439,36 @@ test "the locals of a frame whose stack was lost aren't shown under another fram
 
     """
 }
+
+test "a reply whose request was lost doesn't answer one from an earlier session" {
+  var log = Recorder {}
+  for function in ["f@a.lua:1", "g@b.lua:1"] {
+    log.initialize()
+    log.stop(reason: "breakpoint")
+    log.stack(function)
+    log.scopes(100, "Locals@1")
+    if function.starts_with("f") { _ = log.ask_page(1) }
+  }
+
+  log.send_page(Call { seq: 8, command: "variables" }, "y=2")
+  expect report_of(log) == """
+    Pause 1 (log line 3): breakpoint in thread 1
+      Thread 1
+        #0 f at a.lua:1
+          Locals <unknown: not fetched>
+
+    Pause 2 (log line 11): breakpoint in thread 1
+      Thread 1
+        #0 g at b.lua:1
+          Locals <unknown: not fetched>
+
+    Changes from pause 1 to pause 2
+      unknown  #0 g: no matching frame at the earlier pause
+      unknown  #0 f: no matching frame at the later pause
+
+    Left out
+      log line 8: variables request 8 got no readable reply
+      log line 16: reply to variables request 8, which wasn't waiting for one
+
+    """
+}
