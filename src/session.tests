@@ -85,3 +85,19 @@ test "refused, missing, damaged and stray replies are noted, and the pause goes 
   expect values(log) == ["gold=5"]
   expect causes(log) is [:refused(_, "busy"), :no_request(_), :no_reply(_), :damaged(_, false)]
 }
+
+test "a value is only shown in its own session, whichever requests and replies are lost" (
+  losses: List<(Bool, Bool)>,
+) {
+  var log = Recorder {}, expected = List<Text>()
+  for number, (loses_request, loses_reply) in losses {
+    log.initialize()
+    log.pause("")
+    call = log.ask_page(1)
+    if loses_request { _ = log.lines.pop() }
+    if not loses_reply { log.send_page(call, "session={number}") }
+    expected.push(if loses_request or loses_reply { "" } else { "session={number}" })
+  }
+
+  expect values(log) == expected
+}

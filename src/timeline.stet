@@ -28,6 +28,15 @@ spec fn id_of(message: Message) -> CallId? {
   }
 }
 
+spec fn starts_session(message: Message) -> Bool {
+  message is :request(id, _) and id.command == "initialize"
+}
+
+spec fn in_one_session(messages: [Logged], first: Int, end: Int) -> Bool {
+  0 <= first < end <= messages.size
+    and every at in first + 1..end { not starts_session(messages[at].message) }
+}
+
 // The message at `asked` is a request, and none from there to `end` has its number and command.
 spec fn waits_until(messages: [Logged], asked: Int, end: Int) -> Bool {
   0 <= asked < end <= messages.size
@@ -60,6 +69,15 @@ pub fn Timeline.of(take messages: List<Logged>) -> Timeline {
     every asked in 0..at {
       if answers(log, asked, at) {
         any step in result.steps { step.is_for(log[asked]) and step.is_answered_by(log[at]) }
+      }
+    }
+  }
+
+  // No request has a reply from another session.
+  claim every step in result.steps {
+    step.answer is none or any at in 0..log.size {
+      any asked in 0..at {
+        step.is_for(log[asked]) and step.is_answered_by(log[at]) and in_one_session(log, asked, at)
       }
     }
   }
