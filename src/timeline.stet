@@ -37,9 +37,10 @@ spec fn in_one_session(messages: [Logged], first: Int, end: Int) -> Bool {
     and every at in first + 1..end { not starts_session(messages[at].message) }
 }
 
-// The message at `asked` is a request, and none from there to `end` has its number and command.
+// The message at `asked` is a request, and none from there to `end` has its number and command, or
+// starts a session.
 spec fn waits_until(messages: [Logged], asked: Int, end: Int) -> Bool {
-  0 <= asked < end <= messages.size
+  in_one_session(messages, asked, end)
     and messages[asked].message is :request(_, _)
     and every at in asked + 1..end {
       id_of(messages[at].message) != id_of(messages[asked].message)
@@ -61,10 +62,19 @@ spec fn Step.is_answered_by(self, logged: Logged) -> Bool {
   logged.message is :reply(id, reply) and @answer == Answer { line: logged.line, id, reply }
 }
 
+spec fn Step.is_within_session(self, log: [Logged]) -> Bool {
+  @answer is none or any at in 0..log.size {
+    any asked in 0..at {
+      @is_for(log[asked]) and @is_answered_by(log[at]) and in_one_session(log, asked, at)
+    }
+  }
+}
+
 pub fn Timeline.of(take messages: List<Logged>) -> Timeline {
   spec log = old messages
 
-  // Every reply finds the request that's waiting for it, whatever came between them.
+  // Every reply finds the request that's waiting for it, whatever came between them in their
+  // session.
   claim every at in 0..log.size {
     every asked in 0..at {
       if answers(log, asked, at) {
@@ -74,16 +84,11 @@ pub fn Timeline.of(take messages: List<Logged>) -> Timeline {
   }
 
   // No request has a reply from another session.
-  claim every step in result.steps {
-    step.answer is none or any at in 0..log.size {
-      any asked in 0..at {
-        step.is_for(log[asked]) and step.is_answered_by(log[at]) and in_one_session(log, asked, at)
-      }
-    }
-  }
+  claim every step in result.steps { step.is_within_session(log) }
 
   var timeline = Timeline { steps: [], waiting: Map() }
-  spec var places = List<Int>()  // where each request is in `steps`
+  spec var places = List<Int>()   // where each request is in `steps`
+  spec var origins = List<Int>()  // where each step is in the log
   for done, logged in take messages {
     invariant places.size == done
     invariant every asked in 0..done {
@@ -105,8 +110,18 @@ pub fn Timeline.of(take messages: List<Logged>) -> Timeline {
       }
     }
 
+    invariant origins.size == timeline.steps.size
+    invariant every at, step in timeline.steps {
+      0 <= origins[at] < done and step.is_for(log[origins[at]])
+    }
+
+    invariant every _, at in timeline.waiting { in_one_session(log, origins[at], done) }
+    invariant every step in timeline.steps { step.is_within_session(log) }
+
     spec places = places + [timeline.steps.size]
+    spec size = timeline.steps.size
     timeline.add(logged.line, logged.message)
+    spec origins = if timeline.steps.size > size { origins + [done] } else { origins }
   }
 
   timeline
@@ -131,11 +146,11 @@ fn Timeline.add(edit self, line: Int, take message: Message) {
     @steps == old @steps + [Step { line, message: logged.message }]
   }
 
-  // A request waits until its reply comes, or another request takes its number.
+  // A request waits until its reply comes, another request takes its number, or a session starts.
   claim every id: CallId {
     @waiting.get(id)
       == if id_of(logged.message) != id {
-        (old @waiting).get(id)
+        if starts_session(logged.message) { none } else { (old @waiting).get(id) }
       } else if logged.message is :request(_, _) {
         (old @steps).size
       } else {
@@ -148,7 +163,10 @@ fn Timeline.add(edit self, line: Int, take message: Message) {
     return
   }
 
-  // Numbers start again in a new session, so the latest request with a number gets its reply.
-  if message is :request(id, _) { @waiting[id] = @steps.size }
+  if message is :request(id, _) {
+    if id.command == "initialize" { @waiting = Map() }  // Numbers start again in a new session.
+    @waiting[id] = @steps.size
+  }
+
   @steps.push(Step { line, message })
 }

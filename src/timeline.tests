@@ -27,3 +27,7 @@ test "a reply that comes before its request, or twice, stands alone" {
 test "a number that's used again belongs to the later request" {
   expect matched([ask(1), ask(1), answer(1)]) == "1 2<3"
 }
+
+test "no request waits past an initialize, though that one does" {
+  expect matched([ask(2), ask(1, "initialize"), answer(2), answer(1, "initialize")]) == "1 2<4 3"
+}
