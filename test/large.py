@@ -73,6 +73,23 @@ def deep(links):
     assert report.count("cycle back to") == 2 and report.count("relinked") == 1
 
 
+def tall(depth):
+    """A stack of anonymous frames whose locals all have one handle. Only one frame's change."""
+    log = Log()
+    for changed in (None, 77):
+        log.exchange("initialize", {}, {})
+        log.add(type="event", event="stopped", body={"reason": "breakpoint", "threadId": 1})
+        frames = [{"id": level, "name": "?", "line": 4} for level in range(depth)]
+        log.exchange("stackTrace", {"threadId": 1}, {"stackFrames": frames})
+        for level in range(depth):
+            log.exchange("scopes", {"frameId": level}, {"scopes": [variable("Locals", "", 1)]})
+            log.page(1, [variable("hit", level == changed)])
+    report = log.report("tall")
+    assert report.count(" = ") == 2 * depth and "unknown" not in report
+    assert report.endswith("pause 2\n  changed  #77 ? > Locals > hit: False -> True\n")
+
+
 wide(500_000)
 long(50_000)
 deep(5_000)
+tall(50_000)
