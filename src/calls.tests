@@ -4,7 +4,7 @@ import ./session
 // Lists each pair as the later level and then the earlier one.
 fn pairs_in(log: Str) -> Text {
   found = session.rebuild(log).pauses
-  pairs = pair(found[0].stacks[1], found[1].stacks[1], found[1].has_stepped(1))
+  pairs = pair(found[0].stacks[1], found[1].stacks[1], found[1].stepped_threads().has(1))
   pairs.map((level, earlier) => "{level}={earlier}").sorted().join(" ")
 }
 

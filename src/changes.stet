@@ -97,9 +97,10 @@ pub fn between(before: Pause, after: Pause) -> List<Change> {
 
 fn Walk.pair_frames(edit self) -> List<FramePair> {
   var pairs = List<FramePair>(), matched = Set<(Int, Int)>()
+  stepped = @after.stepped_threads()
   for thread, stack in @after.stacks {
     levels = match @before.stacks.get(thread) {
-      some(earlier) => calls.pair(earlier, stack, @after.has_stepped(thread))
+      some(earlier) => calls.pair(earlier, stack, stepped.has(thread))
       none => Map<Int, Int>()
     }
 

@@ -109,8 +109,8 @@ pub fn Pause.can_include(self, stop: Stop) -> Bool {
 
 pub fn Pause.include(edit self, take stop: Stop) { @stops.push(stop) }
 
-pub fn Pause.has_stepped(self, thread: Int) -> Bool {
-  @stops.any(stop => stop.thread == thread and stop.reason == "step")
+pub fn Pause.stepped_threads(self) -> Set<Int> {
+  Set.of(@stops.filter_map(stop => if stop.reason == "step" { stop.thread } else { none }))
 }
 
 // Records that any of the game's tables may have changed.
@@ -249,7 +249,8 @@ spec fn shows(tables: [Table], id: TableId?, name: Text, reading: Reading) -> Bo
 }
 
 pub fn Pause.record(edit self, query: Query, asked_at: Int, answer: Answer) {
-  // A reply is refused exactly when its request used a handle from elsewhere, and leaves no trace.
+  // A reply is refused exactly when its request used a handle from elsewhere, or from an unknown
+  // frame, and leaves no trace.
   claim succeeds == (old self).accepts(query, asked_at)
   claim if fails { identical(self, old self) }
 
