@@ -1,7 +1,7 @@
 # Notes
 
 ## Open questions
-None.
+- Should a history say `<absent>` when its frame no longer lists the scope, as after leaving a block? The changes list that scope as removed. For now the row is `<unknown>`, since no scope or table on the path was seen to lack a name.
 
 ## Rules that must always hold
 1. A handle means something only in the pause that issued it.
@@ -10,9 +10,11 @@ None.
 4. Overlapping pages never duplicate a table entry.
 5. Everything that I inspected is in the report, and a table that refers to itself is printed once.
 6. A value that I saw at two successive pauses is listed as changed if it differs, and not otherwise. If it differs because a link moved between two tables that are compared elsewhere, the link is listed in its place.
-7. Two anonymous frames are never compared unless their line or a step ties them together.
+7. Two anonymous frames are never compared unless their line or a step ties them together. In a history, each is tied in that way to the one before it.
 8. A frame's locals hold only what was fetched from that frame.
 9. No reply from one session shows up in a pause of another.
+10. A history never shows a value at a pause that didn't fetch it, and never calls it absent for not being fetched.
+11. If two known rows of a history differ in text, a mark comes after the first and no later than the second, however many pauses lie between.
 
 README.md lists the limits of these, where a log can't settle the answer.
 
@@ -46,3 +48,15 @@ README.md lists the limits of these, where a log can't settle the answer.
 - Globals are compared across functions, even those with no match, but only within one source file and thread.
 - A change in a shared table is listed once, at its shortest path. Frame numbers in a change are the later pause's, unless only the earlier one has the frame.
 - Control characters are printed as escapes, a byte that isn't UTF-8 as in `\xff`, and half a surrogate pair as in `\udc80`.
+
+### Histories
+- A path never passes through an `(earlier)` value, scope or stack.
+- A name in a path is matched as it's printed, escapes and all, and isn't trimmed. Two entries whose names only print alike each have a history.
+- A frame continues the history whose latest frame, inspected or not, it would be compared with, however many pauses ago that was. If several match, the most recent wins. A step ties only successive pauses. A frame with no match starts its own.
+- Globals have one history for each source file and thread, however their scope's name is spelled. If a frame has a second scope of globals, that has its own. With no source file, they stay with their function.
+- A row of the globals comes from the innermost frame that saw the value or its absence. Failing that, it's from the innermost that saw a value with no handle on the way.
+- A heading leaves out a missing source file, and a row leaves out a line below 1. An expression that was evaluated in no frame has no function, file, thread or line.
+- A value with no handle on the way is shown by its own name, without the path to it.
+- Each known row is compared with the last known row, as two successive pauses are. So a type that one of them lacks is no difference, and only the path's last name can make a change `perhaps changed`.
+- A path's histories are ordered by the first pause that saw the value, and then as that pause's tree runs. One that passes through a shared table goes where its path is, and not where the table is printed.
+- Following a path takes about as long as the full report, even with thousands of pauses, or `*` over a table of 200,000 entries.
