@@ -74,7 +74,7 @@ fn pair_by_function(before: Stack, after: Stack) -> Map<Int, Int> {
   pairs
 }
 
-fn levels_by_function(stack: Stack) -> Map<Function, List<Int>> {
+pub fn levels_by_function(stack: Stack) -> Map<Function, List<Int>> {
   claim every function, levels in result {
     every level in levels { stack.frames.get(level)?.function == function }
   }
