@@ -20,7 +20,7 @@ fn is_ambiguous(before: Table, after: Table, key: Key) -> Bool {
 }
 
 // Judges an entry that at least one of the pauses saw. Returns none if it's the same at both.
-fn judge(before: Table, after: Table, key: Key) -> Verdict? {
+pub fn judge(before: Table, after: Table, key: Key) -> Verdict? {
   require before.entries.has(key) or after.entries.has(key)
 
   claim (result == :removed) == (not after.entries.has(key) and after.is_complete())
@@ -53,8 +53,7 @@ fn judge(before: Table, after: Table, key: Key) -> Verdict? {
 fn sighting(seen: Table, key: Key) -> Text {
   entry = seen.entries.get(key)
     else return if seen.is_complete() { "<absent>" } else { "<unknown>" }
-  text = labels.of_value(entry.value)
-  if text.is_empty() { "<blank>" } else { text }
+  labels.of_lone_value(entry.value)
 }
 
 data FramePair { thread: Int, before: Frame, after: Frame, label: Text }

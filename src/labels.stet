@@ -31,6 +31,12 @@ pub fn of_value(value: Value) -> Text {
   parts.join(" ")
 }
 
+// With no name beside it, an empty value would be missed.
+pub fn of_lone_value(value: Value) -> Text {
+  text = of_value(value)
+  if text.is_empty() { "<blank>" } else { text }
+}
+
 pub fn of_frame(pause: Pause, thread: Int, level: Int) -> Text {
   frame = of_level(pause.stacks[thread], level)
   if pause.stacks.size > 1 { "thread {thread} {frame}" } else { frame }

@@ -113,9 +113,19 @@ fn rows(pause: Pause, parent: TableId) -> List<Row> {
   for key in pause.tables[parent].ordered_keys() {
     entry = pause.tables[parent].entries[key]
     found.push(Row { parent, key, value: entry.value, is_earlier: false })
-    for at, value in reverse entry.earlier {
-      if tells_more(pause, entry, at) { found.push(Row { parent, key, value, is_earlier: true }) }
+    for value in earlier_values(pause, entry) {
+      found.push(Row { parent, key, value, is_earlier: true })
     }
+  }
+
+  found
+}
+
+// Returns the values that are shown as `(earlier)`, latest first.
+pub fn earlier_values(pause: Pause, entry: Entry) -> List<Value> {
+  var found = List<Value>()
+  for at, value in reverse entry.earlier {
+    if tells_more(pause, entry, at) { found.push(value) }
   }
 
   found

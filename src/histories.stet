@@ -1,0 +1,139 @@
+// What each pause of the session saw at one path from one scope.
+import ./changes
+import ./labels
+import ./origins { Origin }
+import ./pauses { Pause }
+import ./sightings { Sighting }
+import ./tables { Key, Value }
+import ./trees
+
+pub table Difference | words: Str {
+  changed            | "changed"
+  perhaps_changed    | "perhaps changed"
+  added              | "added"
+  removed            | "removed"
+}
+
+pub data Mark { difference: Difference, since: Size }
+
+// A row is for the pauses from `first` up to `end`, counting from 0.
+pub data Row { first: Size, end: Size, sighting: Sighting, line: Int?, mark: Mark? }
+
+// The text of a known row's value, or none for an absence.
+spec fn text_of(sighting: Sighting) -> Text? {
+  if sighting is :value(value, _) { value.text } else { none }
+}
+
+spec fn differ_in_text(was: Row, now: Row) -> Bool {
+  was.sighting.is_known()
+    and now.sighting.is_known()
+    and text_of(was.sighting) != text_of(now.sighting)
+}
+
+spec fn marks_every_difference(rows: [Row]) -> Bool {
+  every later in 0..rows.size {
+    every earlier in 0..later {
+      if differ_in_text(rows[earlier], rows[later]) {
+        any at in earlier + 1..later + 1 { rows[at].mark is not none }
+      }
+    }
+  }
+}
+
+spec fn Row.is_borne_out(self, all: [Pause], origin: Origin, keys: [Key]) -> Bool {
+  not @sighting.is_known()
+    or (@end == @first + 1
+      and all.get(@first) is some(pause)
+      and origin.starts.get(@first) is some(starts)
+      and origins.bear_out(starts, pause.tables, keys, @sighting))
+}
+
+spec fn cover(rows: [Row], count: Int) -> Bool {
+  (rows.last()?.end else 0) == count and every at, row in rows {
+    row.first < row.end and row.first == if at == 0 { 0 } else { rows[at - 1].end }
+  }
+}
+
+pub fn rows_of(all: [Pause], origin: Origin, keys: [Key]) -> List<Row> {
+  require keys.size > 0
+
+  // Every pause is in one row, in order.
+  claim cover(result, all.size)
+
+  // A value is shown only at a pause that fetched it, and an absence only at one that saw it.
+  claim every row in result { row.is_borne_out(all, origin, keys) }
+
+  // No difference goes unmarked, however many pauses lie between.
+  claim marks_every_difference(result)
+
+  var rows = List<Row>(), last_known: Size? = none, first = 0
+  while first < all.size {
+    (sighting, line) = match origin.starts.get(first) {
+      some(starts) => origins.look(starts, all[first].tables, keys)
+      none => (:unknown(none), none)
+    }
+
+    var row = Row { first, end: first + 1, sighting, line, mark: none }
+    first = row.end
+    if row.sighting.is_known() {
+      if last_known is some(at) { row.mark = compare(all, keys[keys.size - 1], rows[at], row) }
+      last_known = rows.size
+    } else if edit rows.last() is some(previous)
+        and not previous.sighting.is_known()
+        and describe(previous.sighting) == describe(row.sighting) {
+      previous.end = row.end
+      continue
+    }
+
+    rows.push(row)
+  }
+
+  rows
+}
+
+// Compares two known rows, whose path ends in `key`.
+fn compare(all: [Pause], key: Key, was: Row, now: Row) -> Mark? {
+  difference: Difference = match (was.sighting, now.sighting) {
+    (:value(_, before), :value(_, after)) => {
+      verdict = try changes.judge(all[was.first].tables[before], all[now.first].tables[after], key)
+      if verdict == :unknown { :perhaps_changed } else { :changed }
+    }
+    (:value(_, _), _) => :removed
+    (_, :value(_, _)) => :added
+    else => return none
+  }
+
+  Mark { difference, since: was.first }
+}
+
+fn describe(sighting: Sighting) -> Text {
+  match sighting {
+    :value(value, _) => labels.of_lone_value(value)
+    :absent => "<absent>"
+    :unknown(none) => "<unknown>"
+    :unknown(some(end)) => "<unknown: {labels.of_key(end.key)} = {labels.of_lone_value(end.value)}>"
+  }
+}
+
+fn Row.text(self) -> Text {
+  var text = if @end == @first + 1 { "pause {@end}" } else { "pauses {@first + 1}-{@end}" }
+  if @line is some(line) { text.add(", line {line}") }
+  text.add(": {describe(@sighting)}")
+  if @mark is some(mark) {
+    text.add(" [{mark.difference.words} since pause {mark.since + 1}]")
+  }
+
+  text
+}
+
+fn Row.earlier_values(self, all: [Pause], key: Key) -> List<Value> {
+  :value(_, holder) = @sighting else return []
+  trees.earlier_values(all[@first], all[@first].tables[holder].entries[key])
+}
+
+pub fn print<E>(all: [Pause], key: Key, rows: [Row], emit: fn(Int, Str) fails E) {
+  for row in rows {
+    emit(1, row.text())
+    for value in row.earlier_values(all, key) { emit(2, "earlier: {labels.of_lone_value(value)}") }
+  }
+}
