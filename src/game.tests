@@ -61,7 +61,7 @@ pub fn play(seed: Int) -> Played {
   while not game.late.is_empty() { game.deliver() }
 
   var output = List<u8>()
-  report.write(session.rebuild(game.log.text()), piece => output.extend(piece))
+  report.write(session.rebuild(game.log.text()), [], piece => output.extend(piece))
   Played { pauses, left_out: game.left_out, report: output.utf8_lossy() }
 }
 

@@ -131,6 +131,10 @@ fn Row.earlier_values(self, all: [Pause], key: Key) -> List<Value> {
   trees.earlier_values(all[@first], all[@first].tables[holder].entries[key])
 }
 
+pub fn is_eventful(all: [Pause], key: Key, rows: [Row]) -> Bool {
+  rows.any(row => row.mark is not none or not row.earlier_values(all, key).is_empty())
+}
+
 pub fn print<E>(all: [Pause], key: Key, rows: [Row], emit: fn(Int, Str) fails E) {
   for row in rows {
     emit(1, row.text())

@@ -98,7 +98,7 @@ fn most_recent(edit visits: Visits, latest: [Size], ties: [Tie]) -> Visit? {
 }
 
 // Two frames of one function share a tie exactly when they match.
-proof fn ties_are_matches(was: Activation, now: Activation, has_stepped: Bool) {
+pub proof fn ties_are_matches(was: Activation, now: Activation, has_stepped: Bool) {
   require was.is_anonymous == now.is_anonymous
 
   spec is_level = was.depth is not none and was.depth == now.depth

@@ -92,7 +92,7 @@ test "damaged input doesn't hang or crash the program" (position: u16, new_byte:
   if new_byte is some(byte) { input[index] = byte } else { input.truncate(index) }
   tasks.isolated(
     limits: tasks.Limits { cpu: :total(1s), memory: 1 << 28 },
-    () => report.write(session.rebuild(input), _ => {}),
+    () => report.write(session.rebuild(input), [], _ => {}),
   )
 }
 
@@ -117,5 +117,55 @@ test "the README's sample gives its report, as lines or as it was on the wire" w
   with_tool(() => {
     expect run_command("", input: log) == CommandResult { stdout: hit_report.utf8_lossy() }
     expect run_command("", input: framed) == CommandResult { stdout: framed_report }
+  })
+}
+
+test "--follow prints histories in place of the pauses, in the order given" with scenarios {
+  stdout = """
+    -hp: never seen
+
+    History of update > Locals > hp (a.lua, thread 1)
+      pause 1, line 7: 3
+
+    *: no change seen
+
+    """
+  with_tool(() => {
+    expect run_command("--follow -hp in --follow hp --follow '*'") == CommandResult { stdout }
+    expect run_command("--follow hp", input: "") == CommandResult { stdout: "hp: never seen\n" }
+  })
+}
+
+test "a wrong path exits with 2" with scenarios {
+  with_tool(() => {
+    outcome = run_command("in --follow hp --follow " + each("'hero > '", "''", "'* > * > * > *'"))
+    expect outcome.exit_code == 2 and outcome.stdout == "" and outcome.stderr.contains("--follow")
+  })
+}
+
+test "--follow keeps what's left out, and the exit code" with scenarios {
+  var log = Recorder {}
+  log.pause("hp=10 mp=4")
+  log.pause("hp=7 mp=4")
+  log.assign(1, "hp=10")
+  log.stop()
+  log.stack("update")
+  log.open(1, "hp=0 mp=0")
+  log.lines.push("[1]")
+  stdout = """
+    History of update > Locals > hp (a.lua, thread 1)
+      pause 1, line 7: 10
+      pause 2, line 7: 10
+        earlier: 7
+      pause 3: <unknown>
+
+    Left out
+      log line 24: variables request 24 used a handle that its pause hadn't issued
+      log line 26: unreadable message, taken to end the pause (must be an object)
+
+    """
+  with_tool(() => {
+    outcome = run_command("--follow '*'", input: log.text())
+    expect (outcome.exit_code, outcome.stdout) == (1, stdout)
   })
 }

@@ -1,23 +1,22 @@
 // Puts the report together.
 import ./changes { Change }
+import ./follow
 import ./labels
+import ./patterns { Pattern }
 import ./protocol { CallId }
 import ./session { Cause, Session }
 import ./trees
 
 // Every line passes through here, so no text from the log reaches the output unescaped.
-pub fn write<E>(rebuilt: Session, add: fn([u8]) fails E) {
-  print(rebuilt, (depth, text) => add("{"  ".repeat(depth)}{labels.printable(text)}\n"))
+pub fn write<E>(rebuilt: Session, followed: [Pattern], add: fn([u8]) fails E) {
+  print(rebuilt, followed, (depth, text) => add("{"  ".repeat(depth)}{labels.printable(text)}\n"))
 }
 
-fn print<E>(rebuilt: Session, emit: fn(Int, Str) fails E) {
-  if rebuilt.pauses.is_empty() { emit(0, "The log has no pauses.") }
-  for at, pause in rebuilt.pauses {
-    if at > 0 { emit(0, "") }
-    trees.print(at + 1, pause, emit)
-    if at > 0 {
-      print_changes(at + 1, changes.between(rebuilt.pauses[at - 1], pause), emit)
-    }
+fn print<E>(rebuilt: Session, followed: [Pattern], emit: fn(Int, Str) fails E) {
+  if followed.is_empty() {
+    print_pauses(rebuilt, emit)
+  } else {
+    follow.print(rebuilt.pauses, followed, emit)
   }
 
   if rebuilt.omissions.is_empty() { return }
@@ -25,6 +24,17 @@ fn print<E>(rebuilt: Session, emit: fn(Int, Str) fails E) {
   emit(0, "Left out")
   for omission in rebuilt.omissions {
     emit(1, "log line {omission.line}: {explain(omission.cause)}")
+  }
+}
+
+fn print_pauses<E>(rebuilt: Session, emit: fn(Int, Str) fails E) {
+  if rebuilt.pauses.is_empty() { emit(0, "The log has no pauses.") }
+  for at, pause in rebuilt.pauses {
+    if at > 0 { emit(0, "") }
+    trees.print(at + 1, pause, emit)
+    if at > 0 {
+      print_changes(at + 1, changes.between(rebuilt.pauses[at - 1], pause), emit)
+    }
   }
 }
 

@@ -87,7 +87,7 @@ test "each value is printed once, in the scope that it was fetched from" (seed: 
   debugger.log.exchange("continue")
   while not debugger.late.is_empty() { debugger.deliver() }
   rebuilt = session.rebuild(debugger.log.text())
-  report.write(rebuilt, piece => output.extend(piece))
+  report.write(rebuilt, [], piece => output.extend(piece))
 
   var function = "", scope = "", shown = List<Text>()
   for line in output.utf8_lossy().lines() {

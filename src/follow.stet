@@ -1,0 +1,30 @@
+// Prints the histories of the paths that were given to --follow.
+import ./histories
+import ./origins { Origin }
+import ./patterns { Pattern }
+import ./pauses { Pause }
+import ./search
+
+pub fn print<E>(all: [Pause], followed: [Pattern], emit: fn(Int, Str) fails E) {
+  known = origins.gather(all)
+  for at, pattern in followed {
+    if at > 0 { emit(0, "") }
+    print_path(all, known, pattern, emit)
+  }
+}
+
+fn print_path<E>(all: [Pause], known: [Origin], pattern: Pattern, emit: fn(Int, Str) fails E) {
+  found = search.find(all, known, pattern)
+  if found.is_empty() { return emit(0, "{pattern.text()}: never seen") }
+  var has_printed = false
+  for each in found {
+    (origin, key) = (known[each.origin], each.keys[each.keys.size - 1])
+    rows = histories.rows_of(all, origin, each.keys)
+    if pattern.has_star() and not histories.is_eventful(all, key, rows) { continue }
+    if replace(edit has_printed, true) { emit(0, "") }
+    emit(0, origin.heading(each.start, each.keys))
+    histories.print(all, key, rows, emit)
+  }
+
+  if not has_printed { emit(0, "{pattern.text()}: no change seen") }
+}
