@@ -3,7 +3,7 @@ import ./histories
 import ./origins { Origin }
 import ./patterns { Pattern }
 import ./pauses { Pause }
-import ./search
+import ./search { Search }
 
 pub fn print<E>(all: [Pause], followed: [Pattern], emit: fn(Int, Str) fails E) {
   known = origins.gather(all)
@@ -14,15 +14,17 @@ pub fn print<E>(all: [Pause], followed: [Pattern], emit: fn(Int, Str) fails E) {
 }
 
 fn print_path<E>(all: [Pause], known: [Origin], pattern: Pattern, emit: fn(Int, Str) fails E) {
-  found = search.find(all, known, pattern)
-  if found.is_empty() { return emit(0, "{pattern.text()}: never seen") }
+  found = Search.new(all, known, pattern)
+  if not found.saw_any() { return emit(0, "{pattern.text()}: never seen") }
   var has_printed = false
-  for each in found {
-    (origin, key) = (known[each.origin], each.keys[each.keys.size - 1])
-    rows = histories.rows_of(all, origin, each.keys)
+  for trail in found.trails(known, only_eventful: pattern.has_star()) {
+    origin = known[trail.origin]
+    keys = found.keys(trail)
+    key = keys[keys.size - 1]
+    rows = histories.rows_of(all, origin, keys, found.turns(trail))
     if pattern.has_star() and not histories.is_eventful(all, key, rows) { continue }
     if replace(edit has_printed, true) { emit(0, "") }
-    emit(0, origin.heading(each.start, each.keys))
+    emit(0, origin.heading(trail.start, keys))
     histories.print(all, key, rows, emit)
   }
 

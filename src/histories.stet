@@ -54,7 +54,9 @@ spec fn cover(rows: [Row], count: Int) -> Bool {
   }
 }
 
-pub fn rows_of(all: [Pause], origin: Origin, keys: [Key]) -> List<Row> {
+// An unknown row lasts until the next of `turns`, which are in order, so that the pauses between
+// cost nothing.
+pub fn rows_of(all: [Pause], origin: Origin, keys: [Key], turns: [Size]) -> List<Row> {
   require keys.size > 0
 
   // Every pause is in one row, in order.
@@ -73,7 +75,8 @@ pub fn rows_of(all: [Pause], origin: Origin, keys: [Key]) -> List<Row> {
       none => (:unknown(none), none)
     }
 
-    var row = Row { first, end: first + 1, sighting, line, mark: none }
+    end = if sighting.is_known() { first + 1 } else { next_turn(turns, first, all.size) }
+    var row = Row { first, end, sighting, line, mark: none }
     first = row.end
     if row.sighting.is_known() {
       if last_known is some(at) { row.mark = compare(all, keys[keys.size - 1], rows[at], row) }
@@ -89,6 +92,10 @@ pub fn rows_of(all: [Pause], origin: Origin, keys: [Key]) -> List<Row> {
   }
 
   rows
+}
+
+fn next_turn(turns: [Size], after: Size, count: Size) -> Size {
+  turns.get(turns.partition_point(turn => turn <= after)) else count
 }
 
 // Compares two known rows, whose path ends in `key`.

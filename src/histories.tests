@@ -6,7 +6,8 @@ fn history(log: Recorder, names: Str) -> List<Text> {
   all = session.rebuild(log.text()).pauses
   keys = names.words().map(name => Key { name })
   var lines = List<Text>()
-  print(all, keys[keys.size - 1], rows_of(all, origins.gather(all)[0], keys), (depth, text) => {
+  rows = rows_of(all, origins.gather(all)[0], keys, List.filled_by(all.size, at => at))
+  print(all, keys[keys.size - 1], rows, (depth, text) => {
     lines.push("  ".repeat(depth - 1) + text.replace(", line 7", ""))
   })
 
