@@ -3,7 +3,6 @@
 import json
 import os
 import subprocess
-import time
 
 
 class Log:
@@ -18,22 +17,40 @@ class Log:
     def add(self, **message):
         self.lines.append(json.dumps(message))
 
-    def pause(self):
+    def pause(self, frames=({"id": 1, "name": "f"},), reason="step"):
         self.exchange("continue", {}, {})
-        self.add(type="event", event="stopped", body={"reason": "step", "threadId": 1})
-        self.exchange("stackTrace", {"threadId": 1}, {"stackFrames": [{"id": 1, "name": "f"}]})
+        self.add(type="event", event="stopped", body={"reason": reason, "threadId": 1})
+        self.exchange("stackTrace", {"threadId": 1}, {"stackFrames": frames})
         self.exchange("scopes", {"frameId": 1}, {"scopes": [variable("Locals", "", 1)]})
 
     def page(self, handle, variables, **window):
         self.exchange("variables", {"variablesReference": handle, **window}, {"variables": variables})
 
-    def report(self, name):
+    def run(self, name, *options):
+        """Returns the output, and the processor time that it took."""
         log = "\n".join(self.lines).encode()
-        started = time.monotonic()
-        run = subprocess.run([os.environ["PROGRAM"]], input=log, capture_output=True, timeout=120)
-        print(f"{name}: {len(log) // 10**6} MB in {time.monotonic() - started:.1f} s")
+        started = children_time()
+        command = [os.environ["PROGRAM"], *options]
+        run = subprocess.run(command, input=log, capture_output=True, timeout=120)
+        seconds = children_time() - started
+        print(f"{name}: {len(log) // 10**6} MB in {seconds:.1f} s")
         assert (run.returncode, run.stderr) == (0, b""), run.stderr
-        return run.stdout.decode()
+        return run.stdout.decode(), seconds
+
+    def report(self, name):
+        output, self.report_seconds = self.run(name)
+        return output
+
+    def follow(self, path):
+        """Comes after `report`. The bound allows for a noisy machine, but not for quadratic work."""
+        output, seconds = self.run(f"  following {path[:30]}", "--follow", path)
+        assert seconds < 4 * self.report_seconds + 2
+        return output
+
+
+def children_time():
+    times = os.times()
+    return times.children_user + times.children_system
 
 
 def variable(name, value, handle=0):
@@ -51,6 +68,11 @@ def wide(size):
     report = log.report("wide")
     assert report.count(" = ") == 2 * size and "unknown" not in report
     assert report.endswith("pause 2\n  changed  #0 f > Locals > [77]: False -> True\n")
+    assert log.follow("*") == (
+        "History of f > Locals > [77] (thread 1)\n"
+        "  pause 1: False\n"
+        "  pause 2: True [changed since pause 1]\n"
+    )
 
 
 def long(pauses):
@@ -59,6 +81,7 @@ def long(pauses):
         log.pause()
         log.page(1, [variable("tick", tick), variable("hp", 3)])
     assert log.report("long").count("  changed ") == pauses - 1
+    assert log.follow("tick").count("[changed ") == pauses - 1
 
 
 def deep(links):
@@ -71,6 +94,7 @@ def deep(links):
     report = log.report("deep")
     assert report.count("next = table") == 2 * links + 1
     assert report.count("cycle back to") == 2 and report.count("relinked") == 1
+    assert log.follow(" > ".join(["next"] * 15_000)).endswith("pause 1: table\n  pause 2: table\n")
 
 
 def tall(depth):
@@ -87,9 +111,56 @@ def tall(depth):
     report = log.report("tall")
     assert report.count(" = ") == 2 * depth and "unknown" not in report
     assert report.endswith("pause 2\n  changed  #77 ? > Locals > hit: False -> True\n")
+    assert log.follow("hit").count("History of ") == depth
+
+
+def sparse(size, pauses):
+    """A huge table that's opened only at the first pause and the last. Half its entries change."""
+    log = Log()
+    for at in range(pauses):
+        log.pause()
+        is_nil = 1 <= at < pauses // 2
+        log.page(1, [variable("big", "nil") if is_nil else variable("big", "table", 2)])
+        if at in (0, pauses - 1):
+            log.page(2, [variable(f"[{i}]", at * (i % 2)) for i in range(size)])
+    log.report("sparse")
+    histories = log.follow("big > *")
+    assert histories.count("History of ") == size // 2
+    assert histories.endswith(
+        f"  pause 1: 0\n  pauses 2-{pauses // 2}: <unknown: big = nil>\n"
+        f"  pauses {pauses // 2 + 1}-{pauses - 1}: <unknown>\n"
+        f"  pause {pauses}: {pauses - 1} [changed since pause 1]\n"
+    )
+
+
+def knotted(size):
+    """Every entry of a huge table leads back to it, so the paths through it are beyond counting."""
+    log = Log()
+    for hp in (3, 2):
+        log.pause()
+        log.page(1, [variable("all", "table", 2)])
+        links = [variable(f"[{i}]", "table", 2) for i in range(size)]
+        log.page(2, links + [variable("hp", hp), variable("mp", 1)])
+    log.report("knotted")
+    assert log.follow("all > * > * > * > mp") == "all > * > * > * > mp: no change seen\n"
+    assert log.follow("all > * > hp").count("[changed ") == size
+
+
+def scattered(pauses):
+    """No pause's anonymous frame matches another's, so each starts a history."""
+    log = Log()
+    for at in range(pauses):
+        log.pause([{"id": 1, "name": "?", "line": at + 1}], "breakpoint")
+        log.page(1, [variable("n", at)])
+    log.report("scattered")
+    histories = log.follow("n")
+    assert histories.count("History of ") == pauses and "changed" not in histories
 
 
 wide(500_000)
 long(50_000)
 deep(5_000)
 tall(50_000)
+sparse(200_000, 5_000)
+knotted(200_000)
+scattered(50_000)
