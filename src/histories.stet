@@ -30,11 +30,30 @@ spec fn differ_in_text(was: Row, now: Row) -> Bool {
     and text_of(was.sighting) != text_of(now.sighting)
 }
 
+spec fn differ_in_type(was: Row, now: Row) -> Bool {
+  was.sighting is :value(before, _)
+    and now.sighting is :value(after, _)
+    and before.type_name is some(a)
+    and after.type_name is some(b)
+    and a != b
+}
+
 spec fn marks_every_difference(rows: [Row]) -> Bool {
   every later in 0..rows.size {
     every earlier in 0..later {
       if differ_in_text(rows[earlier], rows[later]) {
         any at in earlier + 1..later + 1 { rows[at].mark is not none }
+      }
+    }
+  }
+}
+
+spec fn marks_only_differences(rows: [Row]) -> Bool {
+  every later, now in rows {
+    if now.mark is some(mark) {
+      any earlier in 0..later {
+        rows[earlier].first == mark.since
+          and (differ_in_text(rows[earlier], now) or differ_in_type(rows[earlier], now))
       }
     }
   }
@@ -48,16 +67,23 @@ spec fn Row.is_borne_out(self, all: [Pause], origin: Origin, keys: [Key]) -> Boo
       and origins.bear_out(starts, pause.tables, keys, @sighting))
 }
 
+spec fn Row.is_known_at(self, all: [Pause], key: Key) -> Bool {
+  :value(value, holder) = @sighting else return @sighting is :absent
+  all.get(@first) is some(pause)
+    and pause.tables.get(holder) is some(seen)
+    and seen.entries.get(key)?.value == value
+}
+
 spec fn cover(rows: [Row], count: Int) -> Bool {
   (rows.last()?.end else 0) == count and every at, row in rows {
     row.first < row.end and row.first == if at == 0 { 0 } else { rows[at - 1].end }
   }
 }
 
-// An unknown row lasts until the next of `turns`, which are in order, so that the pauses between
-// cost nothing.
+// An unknown row lasts until the next of `turns`, so that the pauses between cost nothing.
 pub fn rows_of(all: [Pause], origin: Origin, keys: [Key], turns: [Size]) -> List<Row> {
   require keys.size > 0
+  require turns.is_sorted() and every turn in turns { turn <= all.size }
 
   // Every pause is in one row, in order.
   claim cover(result, all.size)
@@ -68,8 +94,21 @@ pub fn rows_of(all: [Pause], origin: Origin, keys: [Key], turns: [Size]) -> List
   // No difference goes unmarked, however many pauses lie between.
   claim marks_every_difference(result)
 
+  // A mark names an earlier known row, whose value or absence really was another.
+  claim marks_only_differences(result)
+
   var rows = List<Row>(), last_known: Size? = none, first = 0
   while first < all.size {
+    invariant first <= all.size and cover(rows, first)
+    invariant every row in rows { row.is_borne_out(all, origin, keys) }
+    invariant last_known is none
+      or last_known is some(at) and at < rows.size and rows[at].sighting.is_known()
+    invariant every at, row in rows {
+      if row.sighting.is_known() { last_known is some(latest) and at <= latest }
+    }
+
+    invariant marks_every_difference(rows) and marks_only_differences(rows)
+
     (sighting, line) = match origin.starts.get(first) {
       some(starts) => origins.look(starts, all[first].tables, keys)
       none => (:unknown(none), none)
@@ -100,6 +139,10 @@ fn next_turn(turns: [Size], after: Size, count: Size) -> Size {
 
 // Compares two known rows, whose path ends in `key`.
 fn compare(all: [Pause], key: Key, was: Row, now: Row) -> Mark? {
+  claim if was.is_known_at(all, key) and now.is_known_at(all, key) {
+    (result is not none) == (differ_in_text(was, now) or differ_in_type(was, now))
+  }
+
   difference: Difference = match (was.sighting, now.sighting) {
     (:value(_, before), :value(_, after)) => {
       verdict = try changes.judge(all[was.first].tables[before], all[now.first].tables[after], key)
