@@ -1,6 +1,7 @@
 // A made-up game with threads, frames and linked tables, under a careless editor. It writes a log,
 // and keeps its own account of what each pause saw, without any of the program's code.
 import random
+import ./patterns { Pattern }
 import ./protocol { Filter }
 import ./recorder { Call, Recorder }
 import ./report
@@ -53,7 +54,7 @@ pub fn Seen.label(self, frame: Frame) -> Text {
 
 pub data Played { pauses: List<Seen>, left_out: List<Int>, report: Text }
 
-pub fn play(seed: Int) -> Played {
+pub fn play(seed: Int, followed: [Pattern] = []) -> Played {
   var game = Game { rng: random.new(seed) }, pauses = List<Seen>()
   game.has_fresh_handles = game.rng.chance(0.4)
   game.has_one_locals_handle = game.rng.chance(0.4)
@@ -61,7 +62,7 @@ pub fn play(seed: Int) -> Played {
   while not game.late.is_empty() { game.deliver() }
 
   var output = List<u8>()
-  report.write(session.rebuild(game.log.text()), [], piece => output.extend(piece))
+  report.write(session.rebuild(game.log.text()), followed, piece => output.extend(piece))
   Played { pauses, left_out: game.left_out, report: output.utf8_lossy() }
 }
 

@@ -90,10 +90,11 @@ test "damaged input doesn't hang or crash the program" (position: u16, new_byte:
   var input = concat(["Content-Length: {log.lines[0].size}\r\n\r\n", log.text()])
   index = Int(position) % input.size
   if new_byte is some(byte) { input[index] = byte } else { input.truncate(index) }
-  tasks.isolated(
-    limits: tasks.Limits { cpu: :total(1s), memory: 1 << 28 },
-    () => report.write(session.rebuild(input), [], _ => {}),
-  )
+  tasks.isolated(limits: tasks.Limits { cpu: :total(1s), memory: 1 << 28 }, () => {
+    rebuilt = session.rebuild(input)
+    report.write(rebuilt, [], _ => {})
+    report.write(rebuilt, [patterns.parse("*"), patterns.parse("me > *")], _ => {})
+  })
 }
 
 test "a reader that goes away ends the tool with 141" with scenarios {
