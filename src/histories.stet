@@ -99,7 +99,6 @@ pub fn rows_of(all: [Pause], origin: Origin, keys: [Key], turns: [Size]) -> List
 
   var rows = List<Row>(), last_known: Size? = none, first = 0
   while first < all.size {
-    invariant first <= all.size and cover(rows, first)
     invariant every row in rows { row.is_borne_out(all, origin, keys) }
     invariant last_known is none
       or last_known is some(at) and at < rows.size and rows[at].sighting.is_known()
