@@ -1,20 +1,22 @@
 # Notes
 
 ## Open questions
-- Should a history say `<absent>` when its frame no longer lists the scope, as after leaving a block? The changes list that scope as removed. For now the row is `<unknown>`, since no scope or table on the path was seen to lack a name.
+- Should the heading `Evaluated` go when all its expressions are hidden? For now it stays, as a scope does, and so does a line such as `Evaluated: contents not fetched at the earlier pause`.
 
 ## Rules that must always hold
 1. A handle means something only in the pause that issued it.
 2. A reply counts for the request that it answers, and for that request's pause, however late in that session it arrives.
 3. A value that I never fetched is shown as unknown, and never as deleted or added.
 4. Overlapping pages never duplicate a table entry.
-5. Everything that I inspected is in the report, and a table that refers to itself is printed once.
-6. A value that I saw at two successive pauses is listed as changed if it differs, and not otherwise. If it differs because a link moved between two tables that are compared elsewhere, the link is listed in its place.
+5. Everything that I inspected is in the report, unless every path to it has a name that I hid. A table that refers to itself is printed once.
+6. A value that I saw at two successive pauses, by a path with no hidden name, is listed as changed if it differs, and not otherwise. If it differs because a link moved between two tables that are compared elsewhere, the link is listed in its place.
 7. Two anonymous frames are never compared unless their line or a step ties them together. In a history, each is tied in that way to the one before it.
 8. A frame's locals hold only what was fetched from that frame.
 9. No reply from one session shows up in a pause of another.
 10. A history never shows a value at a pause that didn't fetch it, and never calls it absent for not being fetched.
 11. If two known rows of a history differ in text, a mark comes after the first and no later than the second, however many pauses lie between.
+12. No line of a tree or of the changes is for an entry whose name I hid.
+13. Without `--hide`, nothing is hidden, and the report has no `Hidden` line.
 
 README.md lists the limits of these, where a log can't settle the answer.
 
@@ -49,7 +51,14 @@ README.md lists the limits of these, where a log can't settle the answer.
 - A change in a shared table is listed once, at its shortest path. Frame numbers in a change are the later pause's, unless only the earlier one has the frame.
 - Control characters are printed as escapes, a byte that isn't UTF-8 as in `\xff`, and half a surrogate pair as in `\udc80`.
 
+### Hidden names
+- A table that's shared with a hidden entry is printed, and its changes are listed, at its shortest path that has no hidden name. No `same table as`, `cycle back to` or `relinked` names a hidden path. If a link moves to or from a table that's otherwise hidden, the values under the link are compared.
+- NAME is matched as it's printed, escapes and all, and isn't trimmed. Names that print alike are one name, in the `Hidden` line too.
+- `--hide 'x (#2)'` is accepted and listed, but hides only an entry that the debugger itself gave that name.
+- Hidden entries count as fetched, so a table is as complete as it was, and keeps its remark on what wasn't fetched.
+
 ### Histories
+- When a frame no longer lists a scope, the row is `<unknown>`, though the changes list that scope as removed.
 - A path never passes through an `(earlier)` value, scope or stack.
 - A name in a path is matched as it's printed, escapes and all, and isn't trimmed. Two entries whose names only print alike each have a history.
 - A frame continues the history whose latest frame, inspected or not, it would be compared with, however many pauses ago that was. If several match, the most recent wins. A step ties only successive pauses. A frame with no match starts its own.
