@@ -426,7 +426,7 @@ fn Pause.add_frames(
       stack.frames[level] = Frame {
         function: sent.function,
         line: sent.line,
-        scopes: add_table(edit @tables),
+        scopes: add_table(edit @tables, lists_scopes: true),
         evaluated: add_table(edit @tables),
       }
     }
@@ -438,8 +438,8 @@ fn Pause.add_frames(
   }
 }
 
-fn add_table(edit tables: List<Table>) -> TableId {
-  tables.push(Table.new())
+fn add_table(edit tables: List<Table>, lists_scopes: Bool = false) -> TableId {
+  tables.push(Table.new(lists_scopes))
   tables.size - 1
 }
 

@@ -26,6 +26,7 @@ fn Page.place(self, offset: Size) -> Place {
 }
 
 pub type Table {
+  pub readonly lists_scopes: Bool,  // whether its entries are a frame's scopes
   pub readonly entries: Map<Key, Entry>,
   positions: Map<Filter, Map<Key, Int>>,  // where each entry was last listed
   announced: Sizes,
@@ -51,7 +52,7 @@ pub fn Value.looks_like(self, other: Value) -> Bool {
     and (@type_name is none or other.type_name is none or @type_name == other.type_name)
 }
 
-pub fn Table.new() -> Table {
+pub fn Table.new(lists_scopes: Bool = false) -> Table {
   claim result.is_unopened()
   claim every truth: Truth { result.fits_in(truth) }
   claim every truth: Truth {
@@ -59,6 +60,7 @@ pub fn Table.new() -> Table {
   }
 
   Table {
+    lists_scopes,
     entries: Map(),
     positions: Map(),
     announced: Sizes {},
