@@ -1,5 +1,6 @@
 // Compares what two successive pauses saw. Values are matched by their path, and never by handle.
 import ./calls
+import ./hiding { Hidden }
 import ./labels { PathId, Paths }
 import ./pauses { Frame, Pause, evaluated_globally }
 import ./tables { Key, Table, TableId }
@@ -59,10 +60,12 @@ fn sighting(seen: Table, key: Key) -> Text {
 data FramePair { thread: Int, before: Frame, after: Frame, label: Text }
 data TablePair { before: TableId, after: TableId, path: PathId }
 
-// A breadth-first walk over both pauses at once.
+// A breadth-first walk over both pauses at once. It never enters a hidden entry, so a change in a
+// table that one shares is listed under a name that's shown.
 type Walk {
   before: read Pause,
   after: read Pause,
+  hidden: read Hidden,
   changes: List<Change> = [],
   paths: Paths = Paths.new(),
   queue: Deque<TablePair> = Deque(),
@@ -73,8 +76,8 @@ type Walk {
 }
 
 // What's known comes first, so that it isn't lost among the unknowns.
-pub fn between(before: Pause, after: Pause) -> List<Change> {
-  var walk = Walk { before, after }
+pub fn between(before: Pause, after: Pause, hidden: Hidden) -> List<Change> {
+  var walk = Walk { before, after, hidden }
   frames = walk.pair_frames()
   walk.visit_globals(frames)
   for pair in frames {
@@ -222,8 +225,8 @@ fn Walk.note_one_sided(edit self, before: TableId?, after: TableId?, path: PathI
 
 fn Walk.finish(edit self) {
   while @queue.pop_front() is some(pair) {
-    var keys = Set.of(@before.tables[pair.before].ordered_keys())
-    keys.extend(@after.tables[pair.after].ordered_keys())
+    var keys = Set.of(@hidden.shown_keys(@before.tables[pair.before]))
+    keys.extend(@hidden.shown_keys(@after.tables[pair.after]))
     for key in keys { @compare_entry(pair, key) }
   }
 }

@@ -4,7 +4,7 @@ import ./session
 
 fn changes(log: Recorder) -> List<Text> {
   found = session.rebuild(log.text()).pauses
-  between(found[0], found[1]).map(change => {
+  between(found[0], found[1], Hidden.nothing()).map(change => {
     "{change.verdict.name} {change.path}: {change.detail}".replace("#0 update > Locals > ", "")
   })
 }

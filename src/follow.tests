@@ -1,4 +1,5 @@
 // The first six tests are the owner's cases. Two more are in main.tests.
+import ./hiding { Hidden }
 import ./recorder { Recorder }
 import ./report
 import ./session
@@ -6,7 +7,7 @@ import ./session
 fn followed(log: Recorder, paths: [Str]) -> Text {
   var output = List<u8>()
   wanted = paths.map(path => patterns.parse(path))
-  report.write(session.rebuild(log.text()), wanted, piece => output.extend(piece))
+  report.write(session.rebuild(log.text()), wanted, Hidden.nothing(), piece => output.extend(piece))
   output.utf8_lossy().trim_end()
 }
 

@@ -3,6 +3,7 @@
 import random
 import ./calls
 import ./changes
+import ./hiding { Hidden }
 import ./labels
 import ./patterns
 import ./pauses { Pause }
@@ -227,7 +228,12 @@ fn check(seed: Int) -> Text {
     paths.push(names.join(" > "))
   }
 
-  report.write(rebuilt, paths.map(path => patterns.parse(path)), piece => output.extend(piece))
+  report.write(
+    rebuilt,
+    paths.map(path => patterns.parse(path)),
+    Hidden.nothing(),
+    piece => output.extend(piece),
+  )
   printed = output.utf8_lossy().cut_text("\nLeft out").0
   expect printed == paths.map(path => model(rebuilt.pauses, path) + "\n").join("\n")
   printed

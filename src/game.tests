@@ -1,6 +1,7 @@
 // A made-up game with threads, frames and linked tables, under a careless editor. It writes a log,
 // and keeps its own account of what each pause saw, without any of the program's code.
 import random
+import ./hiding { Hidden }
 import ./patterns { Pattern }
 import ./protocol { Filter }
 import ./recorder { Call, Recorder }
@@ -62,7 +63,12 @@ pub fn play(seed: Int, followed: [Pattern] = []) -> Played {
   while not game.late.is_empty() { game.deliver() }
 
   var output = List<u8>()
-  report.write(session.rebuild(game.log.text()), followed, piece => output.extend(piece))
+  report.write(
+    session.rebuild(game.log.text()),
+    followed,
+    Hidden.nothing(),
+    piece => output.extend(piece),
+  )
   Played { pauses, left_out: game.left_out, report: output.utf8_lossy() }
 }
 

@@ -1,4 +1,5 @@
 import ./recorder { Recorder }
+import ./report
 import ./session
 
 expect parse(["x", "b", "x", "a\tb", `a\tb`, " "]).names.keys() == ["x", "b", `a\tb`, " "]
@@ -27,4 +28,149 @@ test "a name is given as it's printed" {
   }
 
   expect shown(log, [each(`a\tb`, "a\tb"), `\udc80`, "hp > 0", "hp (#2)", "*"]) == ["Locals", "hp"]
+}
+
+fn report_without(log: Recorder, names: [Text]) -> Text {
+  var output = List<u8>()
+  report.write(session.rebuild(log.text()), [], parse(names), piece => output.extend(piece))
+  output.utf8_lossy().trim_end()
+}
+
+// Stops in `f`, and fetches its locals.
+fn Recorder.visit(edit self, locals: Str) {
+  if not @lines.is_empty() { @exchange("continue") }
+  @stop(reason: "breakpoint")
+  @stack("f@a.lua:1")
+  @scopes(100, "Locals@1")
+  @open(1, locals)
+}
+
+fn cluttered() -> Recorder {
+  var log = Recorder {}
+  for (dt, hp, count) in [("0.016", 10, 1), ("0.017", 7, 2)] {
+    log.visit("dt={dt} hero=table@2")
+    log.open(2, "__index=table@3 hp={hp} dt={dt}")
+    log.open(3, "new=function count={count}")
+  }
+
+  log
+}
+
+test "a hidden name is left out of the trees and the changes, at any depth" {
+  expect report_without(cluttered(), ["dt", "__index"]) == """
+    Hidden: dt, __index
+
+    Pause 1 (log line 1): breakpoint in thread 1
+      Thread 1
+        #0 f at a.lua:1
+          Locals
+            hero = table
+              hp = 10
+
+    Pause 2 (log line 14): breakpoint in thread 1
+      Thread 1
+        #0 f at a.lua:1
+          Locals
+            hero = table
+              hp = 7
+
+    Changes from pause 1 to pause 2
+      changed  #0 f > Locals > hero > hp: 10 -> 7
+    """
+}
+
+test "only whole names are hidden, and each is listed once" {
+  var log = Recorder {}
+  log.visit("x=1 X=2 x=3 xp=4 f=function Locals=5 axis=x")
+  expect report_without(log, ["x", "Locals", "f", "x", "*", "zz"]) == """
+    Hidden: x, Locals, f, *, zz
+
+    Pause 1 (log line 1): breakpoint in thread 1
+      Thread 1
+        #0 f at a.lua:1
+          Locals
+            X = 2
+            xp = 4
+            axis = x
+    """
+}
+
+test "a table of hidden entries isn't empty, and hidden changes are none seen" {
+  var log = Recorder {}
+  for dt, last in ["(*temporary)=1", "dt=5"] {
+    log.visit("clock=table@2 bag=table@3 {last}")
+    log.open(2, "dt={dt + 1}")
+    log.open(3, "")
+  }
+
+  expect report_without(log, ["dt", "(*temporary)"]) == """
+    Hidden: dt, (*temporary)
+
+    Pause 1 (log line 1): breakpoint in thread 1
+      Thread 1
+        #0 f at a.lua:1
+          Locals
+            clock = table
+            bag = table <empty>
+
+    Pause 2 (log line 14): breakpoint in thread 1
+      Thread 1
+        #0 f at a.lua:1
+          Locals
+            clock = table
+            bag = table <empty>
+
+    Changes from pause 1 to pause 2
+      none seen
+    """
+}
+
+// The value is written as in "2" or "table@7".
+fn Recorder.watch(edit self, expression: Str, value: Str) {
+  body = recorder.fields("={value}").replace(`"value"`, `"result"`)
+  @exchange(
+    "evaluate",
+    "\"expression\":\"{expression}\",\"frameId\":100,\"context\":\"watch\"",
+    body,
+  )
+}
+
+test "earlier values and expressions are hidden too" {
+  var log = Recorder {}
+  log.visit("dt=1 hp=10")
+  log.assign(1, "dt=2")
+  log.assign(1, "hp=99")
+  log.watch("dt", "2")
+  log.watch("dt * 2", "4")
+  expect report_without(log, ["dt"]) == """
+    Hidden: dt
+
+    Pause 1 (log line 1): breakpoint in thread 1
+      Thread 1
+        #0 f at a.lua:1
+          Locals
+            hp = 99
+            hp (earlier) = 10
+          Evaluated
+            dt * 2 = 4
+    """
+}
+
+test "a failed request for a hidden table is still listed as left out" {
+  var log = Recorder {}
+  log.visit("__index=table@2 bag=table@3")
+  call = log.ask_page(2)
+  log.refuse(call)
+  expect report_without(log, ["__index"]) == """
+    Hidden: __index
+
+    Pause 1 (log line 1): breakpoint in thread 1
+      Thread 1
+        #0 f at a.lua:1
+          Locals
+            bag = table <unknown: not fetched>
+
+    Left out
+      log line 8: variables request 8 failed: busy
+    """
 }

@@ -92,8 +92,13 @@ test "damaged input doesn't hang or crash the program" (position: u16, new_byte:
   if new_byte is some(byte) { input[index] = byte } else { input.truncate(index) }
   tasks.isolated(limits: tasks.Limits { cpu: :total(1s), memory: 1 << 28 }, () => {
     rebuilt = session.rebuild(input)
-    report.write(rebuilt, [], _ => {})
-    report.write(rebuilt, [patterns.parse("*"), patterns.parse("me > *")], _ => {})
+    report.write(rebuilt, [], hiding.Hidden.nothing(), _ => {})
+    report.write(
+      rebuilt,
+      [patterns.parse("*"), patterns.parse("me > *")],
+      hiding.Hidden.nothing(),
+      _ => {},
+    )
   })
 }
 
@@ -168,5 +173,22 @@ test "--follow keeps what's left out, and the exit code" with scenarios {
   with_tool(() => {
     outcome = run_command("--follow '*'", input: log.text())
     expect (outcome.exit_code, outcome.stdout) == (1, stdout)
+  })
+}
+
+test "--hide lists its names first, even if the log has no pauses" with scenarios {
+  stdout = "Hidden: hp, -hp\n\n" + sample_report.replace("        hp = 3\n", "")
+  with_tool(() => {
+    expect run_command("--hide hp in --hide -hp") == CommandResult { stdout }
+    expect run_command("--hide hp", input: "")
+      == CommandResult { stdout: "Hidden: hp\n\nThe log has no pauses.\n" }
+    expect run_command("--hide hp", input: "[1]").exit_code == 1
+  })
+}
+
+test "an empty name to hide exits with 2" with scenarios {
+  with_tool(() => {
+    outcome = run_command(each("in --hide ''", "in --hide hp --hide=", "in --hide"))
+    expect outcome.exit_code == 2 and outcome.stdout == "" and outcome.stderr.contains("--hide")
   })
 }

@@ -1,6 +1,7 @@
 // Puts the report together.
 import ./changes { Change }
 import ./follow
+import ./hiding { Hidden }
 import ./labels
 import ./patterns { Pattern }
 import ./protocol { CallId }
@@ -8,13 +9,20 @@ import ./session { Cause, Session }
 import ./trees
 
 // Every line passes through here, so no text from the log reaches the output unescaped.
-pub fn write<E>(rebuilt: Session, followed: [Pattern], add: fn([u8]) fails E) {
-  print(rebuilt, followed, (depth, text) => add("{"  ".repeat(depth)}{labels.printable(text)}\n"))
+pub fn write<E>(rebuilt: Session, followed: [Pattern], hidden: Hidden, add: fn([u8]) fails E) {
+  print(rebuilt, followed, hidden, (depth, text) => {
+    add("{"  ".repeat(depth)}{labels.printable(text)}\n")
+  })
 }
 
-fn print<E>(rebuilt: Session, followed: [Pattern], emit: fn(Int, Str) fails E) {
+fn print<E>(rebuilt: Session, followed: [Pattern], hidden: Hidden, emit: fn(Int, Str) fails E) {
+  if not hidden.names.is_empty() {
+    emit(0, "Hidden: {hidden.names.keys().join(", ")}")
+    emit(0, "")
+  }
+
   if followed.is_empty() {
-    print_pauses(rebuilt, emit)
+    print_pauses(rebuilt, hidden, emit)
   } else {
     follow.print(rebuilt.pauses, followed, emit)
   }
@@ -27,13 +35,13 @@ fn print<E>(rebuilt: Session, followed: [Pattern], emit: fn(Int, Str) fails E) {
   }
 }
 
-fn print_pauses<E>(rebuilt: Session, emit: fn(Int, Str) fails E) {
+fn print_pauses<E>(rebuilt: Session, hidden: Hidden, emit: fn(Int, Str) fails E) {
   if rebuilt.pauses.is_empty() { emit(0, "The log has no pauses.") }
   for at, pause in rebuilt.pauses {
     if at > 0 { emit(0, "") }
-    trees.print(at + 1, pause, emit)
+    trees.print(at + 1, pause, hidden, emit)
     if at > 0 {
-      print_changes(at + 1, changes.between(rebuilt.pauses[at - 1], pause), emit)
+      print_changes(at + 1, changes.between(rebuilt.pauses[at - 1], pause, hidden), emit)
     }
   }
 }

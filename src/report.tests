@@ -173,7 +173,7 @@ test "the report has each fetched value once, and exactly the differences that w
 
 fn report_of(log: Recorder) -> Text {
   var output = List<u8>()
-  write(session.rebuild(log.text()), [], piece => output.extend(piece))
+  write(session.rebuild(log.text()), [], Hidden.nothing(), piece => output.extend(piece))
   output.utf8_lossy()
 }
 

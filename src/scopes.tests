@@ -1,6 +1,7 @@
 // Plays a debugger that numbers each frame's scopes from 1, and answers for the frame that it was
 // last asked about. Each value is named after the scope that it's really in.
 import random
+import ./hiding { Hidden }
 import ./recorder { Call, Recorder }
 import ./report
 import ./session
@@ -87,7 +88,7 @@ test "each value is printed once, in the scope that it was fetched from" (seed: 
   debugger.log.exchange("continue")
   while not debugger.late.is_empty() { debugger.deliver() }
   rebuilt = session.rebuild(debugger.log.text())
-  report.write(rebuilt, [], piece => output.extend(piece))
+  report.write(rebuilt, [], Hidden.nothing(), piece => output.extend(piece))
 
   var function = "", scope = "", shown = List<Text>()
   for line in output.utf8_lossy().lines() {

@@ -1,4 +1,5 @@
 // Prints what one pause saw. It doesn't recurse, since a log can nest tables to any depth.
+import ./hiding { Hidden }
 import ./labels { PathId, Paths }
 import ./pauses { Frame, Pause, Stack, evaluated_globally }
 import ./protocol { Stop }
@@ -6,16 +7,16 @@ import ./tables { Entry, Key, TableId, Unfetched, Value }
 
 // The one entry under which a table's contents are printed.
 data Home { parent: TableId, key: Key, path: PathId, depth: Int }
-data Layout { homes: Map<TableId, Home> = Map(), paths: Paths = Paths.new() }
+data Layout { hidden: read Hidden, homes: Map<TableId, Home> = Map(), paths: Paths = Paths.new() }
 
 data Row { parent: TableId, key: Key, value: Value, is_earlier: Bool }
 type Work = row(Row) | close(TableId)
 
-pub fn print<E>(number: Int, pause: Pause, emit: fn(Int, Str) fails E) {
+pub fn print<E>(number: Int, pause: Pause, hidden: Hidden, emit: fn(Int, Str) fails E) {
   stops = pause.stops.map(stop => describe(stop)).join("; ")
   emit(0, "Pause {number} (log line {pause.line}): {stops}")
 
-  layout = lay_out(pause)
+  layout = lay_out(pause, hidden)
   for thread, stack in pause.stacks {
     emit(1, "Thread {thread}")
     print_stack(pause, layout, stack, emit)
@@ -57,9 +58,10 @@ fn heading(level: Int, frame: Frame) -> Text {
   text
 }
 
-// The search is breadth first, so each table is printed at the shortest path that leads to it.
-fn lay_out(pause: Pause) -> Layout {
-  var layout = Layout {}, queue = Deque<(TableId, PathId, Int)>()
+// The search is breadth first, so each table is printed at the shortest path that leads to it. It
+// skips hidden entries, so a table that they share is printed under a name that's shown.
+fn lay_out(pause: Pause, hidden: Hidden) -> Layout {
+  var layout = Layout { hidden }, queue = Deque<(TableId, PathId, Int)>()
   frames = labeled_frames(pause)
   for (label, frame) in frames {
     queue.push_back((frame.scopes, layout.paths.add(none, label), 0))
@@ -98,7 +100,7 @@ fn labeled_frames(pause: Pause) -> List<(Text, Frame)> {
 
 fn Layout.search(edit self, pause: Pause, edit queue: Deque<(TableId, PathId, Int)>) {
   while queue.pop_front() is some((parent, parent_path, depth)) {
-    for row in rows(pause, parent) {
+    for row in rows(pause, @hidden, parent) {
       id = row.value.contents else continue
       if @homes.has(id) { continue }
       path = @paths.add(parent_path, row.name())
@@ -108,9 +110,9 @@ fn Layout.search(edit self, pause: Pause, edit queue: Deque<(TableId, PathId, In
   }
 }
 
-fn rows(pause: Pause, parent: TableId) -> List<Row> {
+fn rows(pause: Pause, hidden: Hidden, parent: TableId) -> List<Row> {
   var found = List<Row>()
-  for key in pause.tables[parent].ordered_keys() {
+  for key in hidden.shown_keys(pause.tables[parent]) {
     entry = pause.tables[parent].entries[key]
     found.push(Row { parent, key, value: entry.value, is_earlier: false })
     for value in earlier_values(pause, entry) {
@@ -168,7 +170,7 @@ fn print_entries<E>(
   emit: fn(Int, Str) fails E,
 ) {
   var work = List<Work>(), open = List<TableId>(), printed = Set<TableId>()
-  for row in reverse rows(pause, root) { work.push(:row(row)) }
+  for row in reverse rows(pause, layout.hidden, root) { work.push(:row(row)) }
   while work.pop() is some(next) {
     depth = indent + open.size
     match next {
@@ -195,7 +197,7 @@ fn print_entries<E>(
           printed.add(id)
           open.push(id)
           work.push(:close(id))
-          for inner in reverse rows(pause, id) { work.push(:row(inner)) }
+          for inner in reverse rows(pause, layout.hidden, id) { work.push(:row(inner)) }
         }
       }
     }

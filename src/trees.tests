@@ -5,7 +5,7 @@ import ./session
 // Returns the lines of the first pause that are indented by at least `from`.
 fn tree(log: Recorder, from: Int = 4) -> Text {
   var lines = List<Text>()
-  print(1, session.rebuild(log.text()).pauses[0], (depth, text) => {
+  print(1, session.rebuild(log.text()).pauses[0], Hidden.nothing(), (depth, text) => {
     if depth >= from { lines.push("  ".repeat(depth - from) + text) }
   })
 
