@@ -1,20 +1,27 @@
 // Prints the histories of the paths that were given to --follow.
+import ./hiding { Hidden }
 import ./histories
 import ./origins { Origin }
 import ./patterns { Pattern }
 import ./pauses { Pause }
 import ./search { Search }
 
-pub fn print<E>(all: [Pause], followed: [Pattern], emit: fn(Int, Str) fails E) {
+pub fn print<E>(all: [Pause], followed: [Pattern], hidden: Hidden, emit: fn(Int, Str) fails E) {
   known = origins.gather(all)
   for at, pattern in followed {
     if at > 0 { emit(0, "") }
-    print_path(all, known, pattern, emit)
+    print_path(all, known, pattern, hidden, emit)
   }
 }
 
-fn print_path<E>(all: [Pause], known: [Origin], pattern: Pattern, emit: fn(Int, Str) fails E) {
-  found = Search.new(all, known, pattern)
+fn print_path<E>(
+  all: [Pause],
+  known: [Origin],
+  pattern: Pattern,
+  hidden: Hidden,
+  emit: fn(Int, Str) fails E,
+) {
+  found = Search.new(all, known, pattern, hidden)
   if not found.saw_any() { return emit(0, "{pattern.text()}: never seen") }
   var has_printed = false
   for trail in found.trails(known, only_eventful: pattern.has_star()) {

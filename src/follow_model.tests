@@ -3,7 +3,7 @@
 import random
 import ./calls
 import ./changes
-import ./hiding { Hidden }
+import ./hiding
 import ./labels
 import ./patterns
 import ./pauses { Pause }
@@ -125,13 +125,14 @@ fn roots_of(all: [Pause]) -> List<Root> {
   roots
 }
 
-fn full_paths(pause: Pause, contents: TableId?, names: [Str]) -> List<List<Key>> {
+fn full_paths(pause: Pause, contents: TableId?, names: [Str], hidden: [Text]) -> List<List<Key>> {
   if names.is_empty() { return [[]] }
   seen = pause.tables[contents else return []]
   var found = List<List<Key>>()
-  for key in seen.ordered_keys()
-      .filter(each => names[0] == "*" or names[0] == labels.of_key(each)) {
-    for rest in full_paths(pause, seen.entries[key].value.contents, names[1..]) {
+  for key in seen.ordered_keys().filter(
+    each => (names[0] == "*" and not hidden.has(each.name)) or names[0] == labels.of_key(each)
+  ) {
+    for rest in full_paths(pause, seen.entries[key].value.contents, names[1..], hidden) {
       found.push([key] + rest)
     }
   }
@@ -194,11 +195,11 @@ fn rows(all: [Pause], roots: [Root], keys: [Key]) -> List<Text> {
   lines
 }
 
-fn model(all: [Pause], path: Str) -> Text {
+fn model(all: [Pause], path: Str, hidden: [Text]) -> Text {
   var blocks = List<Text>(), seen = Set<(Text, List<Key>)>()
   roots = roots_of(all)
   for root in roots {
-    for keys in full_paths(all[root.pause], root.contents, path.split_text(" > ")) {
+    for keys in full_paths(all[root.pause], root.contents, path.split_text(" > "), hidden) {
       if seen.has((root.owner, keys)) { continue }
       seen.add((root.owner, keys))
       body = rows(all, roots.filter(each => each.owner == root.owner), keys).join("\n")
@@ -215,7 +216,7 @@ fn model(all: [Pause], path: Str) -> Text {
   if blocks.is_empty() { "{path}: no change seen" } else { blocks.join("\n\n") }
 }
 
-fn check(seed: Int) -> Text {
+fn check(seed: Int, hidden: [Text] = []) -> Text {
   var rng = random.new(seed), paths = List<Text>(), output = List<u8>()
   rebuilt = session.rebuild(random_log(edit rng))
   expect not rebuilt.is_damaged()
@@ -231,15 +232,22 @@ fn check(seed: Int) -> Text {
   report.write(
     rebuilt,
     paths.map(path => patterns.parse(path)),
-    Hidden.nothing(),
+    hiding.parse(hidden),
     piece => output.extend(piece),
   )
   printed = output.utf8_lossy().cut_text("\nLeft out").0
-  expect printed == paths.map(path => model(rebuilt.pauses, path) + "\n").join("\n")
+  heading = if hidden.is_empty() { "" } else { "Hidden: {hidden.join(", ")}\n\n" }
+  expect printed
+    == heading + paths.map(path => model(rebuilt.pauses, path, hidden) + "\n").join("\n")
   printed
 }
 
 test "--follow prints what the model does" (seed: u32) { _ = check(seed) }
+
+test "so it does with hidden names" (seed: u32) {
+  _ = check(seed, ["a"])
+  _ = check(seed, ["c", "b", "a (#2)", "Locals", "Globals", "Evaluated"])
+}
 
 const kinds_of_line: List<Text> = [
   "[changed",

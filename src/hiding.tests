@@ -1,3 +1,4 @@
+import ./patterns
 import ./recorder { Recorder }
 import ./report
 import ./session
@@ -30,9 +31,10 @@ test "a name is given as it's printed" {
   expect shown(log, [each(`a\tb`, "a\tb"), `\udc80`, "hp > 0", "hp (#2)", "*"]) == ["Locals", "hp"]
 }
 
-fn report_without(log: Recorder, names: [Text]) -> Text {
+fn report_without(log: Recorder, names: [Text], paths: [Str] = []) -> Text {
   var output = List<u8>()
-  report.write(session.rebuild(log.text()), [], parse(names), piece => output.extend(piece))
+  followed = paths.map(path => patterns.parse(path))
+  report.write(session.rebuild(log.text()), followed, parse(names), piece => output.extend(piece))
   output.utf8_lossy().trim_end()
 }
 
@@ -76,6 +78,27 @@ test "a hidden name is left out of the trees and the changes, at any depth" {
 
     Changes from pause 1 to pause 2
       changed  #0 f > Locals > hero > hp: 10 -> 7
+    """
+}
+
+test "a star skips hidden names, but a path may spell one out" {
+  paths = ["hero > *", "dt", "hero > * > count", "hero > __index > *"]
+  expect report_without(cluttered(), ["dt", "__index"], paths) == """
+    Hidden: dt, __index
+
+    History of f > Locals > hero > hp (a.lua, thread 1)
+      pause 1, line 1: 10
+      pause 2, line 1: 7 [changed since pause 1]
+
+    History of f > Locals > dt (a.lua, thread 1)
+      pause 1, line 1: 0.016
+      pause 2, line 1: 0.017 [changed since pause 1]
+
+    hero > * > count: never seen
+
+    History of f > Locals > hero > __index > count (a.lua, thread 1)
+      pause 1, line 1: 1
+      pause 2, line 1: 2 [changed since pause 1]
     """
 }
 

@@ -1,4 +1,5 @@
 // The paths that are given to --follow.
+import ./hiding { Hidden }
 import ./labels
 import ./tables { Key, Table }
 
@@ -22,14 +23,13 @@ pub fn Pattern.text(self) -> Text { @names.join(" > ") }
 
 pub fn Pattern.has_star(self) -> Bool { @names.has("*") }
 
-// Returns the table's keys that the name at `depth` stands for, in the tree's order.
-pub fn Pattern.keys_in(self, depth: Size, seen: Table) -> List<Key> {
-  var keys = seen.ordered_keys()
+// Returns the table's keys that the name at `depth` stands for, in the tree's order. Only a star
+// skips the hidden ones.
+pub fn Pattern.keys_in(self, depth: Size, seen: Table, hidden: Hidden) -> List<Key> {
   name = @names[depth]
-  if name != "*" {
-    keys.retain(key => labels.printable(labels.of_key(key)) == name)
-  }
-
+  if name == "*" { return hidden.shown_keys(seen) }
+  var keys = seen.ordered_keys()
+  keys.retain(key => labels.printable(labels.of_key(key)) == name)
   keys
 }
 

@@ -24,7 +24,7 @@ fn print<E>(rebuilt: Session, followed: [Pattern], hidden: Hidden, emit: fn(Int,
   if followed.is_empty() {
     print_pauses(rebuilt, hidden, emit)
   } else {
-    follow.print(rebuilt.pauses, followed, emit)
+    follow.print(rebuilt.pauses, followed, hidden, emit)
   }
 
   if rebuilt.omissions.is_empty() { return }

@@ -2,6 +2,7 @@
 //
 // It walks all the pauses at once, so that a path costs nothing at a pause that didn't reach it.
 // Paths that lead to the same tables share the rest of the walk.
+import ./hiding { Hidden }
 import ./labels
 import ./origins { Origin, Start }
 import ./patterns { Pattern }
@@ -57,7 +58,7 @@ data Layer {
   next_forks: Map<List<Reach>, ForkId> = Map(),
 }
 
-pub fn Search.new(all: [Pause], known: [Origin], pattern: Pattern) -> Search {
+pub fn Search.new(all: [Pause], known: [Origin], pattern: Pattern, hidden: Hidden) -> Search {
   var search = Search { all }, done = 0
   for origin in known {
     var reached = List<Reach>()
@@ -73,7 +74,7 @@ pub fn Search.new(all: [Pause], known: [Origin], pattern: Pattern) -> Search {
   for depth in 0..pattern.names.size {
     var layer = Layer { depth }
     end = search.forks.size
-    for fork in done..end { search.branch_out(fork, pattern, edit layer) }
+    for fork in done..end { search.branch_out(fork, pattern, hidden, edit layer) }
     done = end
   }
 
@@ -86,12 +87,12 @@ fn Search.add_fork(edit self, take reached: List<Reach>) -> ForkId {
   @forks.size - 1
 }
 
-fn Search.branch_out(edit self, fork: ForkId, pattern: Pattern, edit layer: Layer) {
+fn Search.branch_out(edit self, fork: ForkId, pattern: Pattern, hidden: Hidden, edit layer: Layer) {
   var by_key = Map<Key, List<Holder>>()
   for reach in @forks[fork].reached {
     keys = layer.keys.get_or_insert_by(
       (reach.pause, reach.contents),
-      () => pattern.keys_in(layer.depth, reach.seen(@all)),
+      () => pattern.keys_in(layer.depth, reach.seen(@all), hidden),
     )
 
     for position, key in keys {
