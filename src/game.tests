@@ -1,7 +1,7 @@
 // A made-up game with threads, frames and linked tables, under a careless editor. It writes a log,
 // and keeps its own account of what each pause saw, without any of the program's code.
 import random
-import ./hiding { Hidden }
+import ./hiding
 import ./patterns { Pattern }
 import ./protocol { Filter }
 import ./recorder { Call, Recorder }
@@ -55,7 +55,7 @@ pub fn Seen.label(self, frame: Frame) -> Text {
 
 pub data Played { pauses: List<Seen>, left_out: List<Int>, report: Text }
 
-pub fn play(seed: Int, followed: [Pattern] = []) -> Played {
+pub fn play(seed: Int, followed: [Pattern] = [], hidden: [Text] = []) -> Played {
   var game = Game { rng: random.new(seed) }, pauses = List<Seen>()
   game.has_fresh_handles = game.rng.chance(0.4)
   game.has_one_locals_handle = game.rng.chance(0.4)
@@ -66,7 +66,7 @@ pub fn play(seed: Int, followed: [Pattern] = []) -> Played {
   report.write(
     session.rebuild(game.log.text()),
     followed,
-    Hidden.nothing(),
+    hiding.parse(hidden),
     piece => output.extend(piece),
   )
   Played { pauses, left_out: game.left_out, report: output.utf8_lossy() }
@@ -94,6 +94,9 @@ data Game {
 
 const shared_tables = 3  // These come first, and any link may lead to any of them.
 const names: List<Text> = ["a", "p", "q", "[1]", "[2]"]
+
+// Returns one of the names that most links have, and perhaps another name.
+pub fn names_to_hide(seed: Size) -> List<Text> { ["p", names[seed % names.size]] }
 
 fn Game.pick<T: Copy>(edit self, choices: [T]) -> T {
   @rng.choice(choices) else panic("there's a choice")

@@ -4,7 +4,7 @@ import ./game { Frame, Played, Seen, View }
 // The views that one path leads to at two pauses.
 data Pair { before: Int, after: Int }
 
-data Comparison { before: Seen, after: Seen }
+data Comparison { before: Seen, after: Seen, hidden: [Text] }
 
 fn Comparison.is_same_call(self, was: Frame, now: Frame) -> Bool {
   is_recursive = [@before, @after].any(seen => {
@@ -33,6 +33,7 @@ fn Comparison.roots(self) -> Map<Text, Pair> {
 }
 
 fn Comparison.follow(self, pair: Pair, name: Str) -> Pair? {
+  if @hidden.any(each => each == name) { return none }
   Pair {
     before: try @before.views[pair.before].latest(name)?.link,
     after: try @after.views[pair.after].latest(name)?.link,
@@ -80,6 +81,7 @@ fn Comparison.expected_facts(self, relinked: [Pair]) -> List<Text> {
     }
 
     for name in Set.of(before.history.keys() + after.history.keys()) {
+      if @hidden.has(name) { continue }
       (was, now) = (sighting(before, name), sighting(after, name))
       if was != now {
         facts.push("{pair} {name} {verdict(was, now)} {was} -> {now}")
@@ -129,15 +131,20 @@ fn Comparison.check(self, lines: [Text]) {
 
 fn Comparison.at(self, path: Str) -> Pair { @find(path) else panic("no table at {path}") }
 
-fn check_changes(played: Played) {
+fn check_changes(played: Played, hidden: [Text] = []) {
   for at in 1..played.pauses.size {
-    comparison = Comparison { before: played.pauses[at - 1], after: played.pauses[at] }
+    comparison = Comparison { before: played.pauses[at - 1], after: played.pauses[at], hidden }
     comparison.check(played.section("Changes from pause {at} to pause {at + 1}"))
   }
 }
 
 test "exactly the differences that were seen are listed" (seed: u32) {
   check_changes(game.play(seed))
+}
+
+test "so are those that a path with no hidden name leads to" (seed: u32) {
+  hidden = game.names_to_hide(seed)
+  check_changes(game.play(seed, hidden: hidden), hidden)
 }
 
 const kinds_of_line: List<Text> = [

@@ -15,10 +15,27 @@ fn shown(seen: Seen, history: [Slot]) -> List<Slot> {
   slots
 }
 
-fn expected_facts(seen: Seen) -> List<Text> {
+// Returns the views that a path leads to without passing a hidden name.
+fn reachable(seen: Seen, hidden: [Text]) -> List<Int> {
+  var reached = seen.frames.flat_map(frame => [frame.scopes, frame.watches]) + [0], next = 0
+  while reached.get(next) is some(id) {
+    next += 1
+    for name, history in seen.views[id].history {
+      if hidden.has(name) { continue }
+      for slot in history { reached.push_unique(slot.link else continue) }
+    }
+  }
+
+  reached
+}
+
+fn expected_facts(seen: Seen, hidden: [Text] = []) -> List<Text> {
+  cut_off = Set.of(reachable(seen, [])).difference(Set.of(reachable(seen, hidden)))
   var facts = seen.frames.map(frame => seen.label(frame))
   for id, view in seen.views {
+    if cut_off.has(id) { continue }
     for name, history in view.history {
+      if hidden.has(name) { continue }
       for age, slot in shown(seen, history) {
         label = if age == 0 { name } else { "{name} (earlier)" }
         facts.push(
@@ -122,4 +139,15 @@ test "each pause prints what it fetched, once, and marks the rest as unknown" (s
   expect not played.report.contains("Pause {played.pauses.size + 1} ")
   expect played.section("Left out").map(line => copy line.cut(':').0)
     == played.left_out.map(line => "  log line {line}")
+}
+
+test "hiding a name takes away just its entries, and what only they lead to" (seed: u32) {
+  hidden = game.names_to_hide(seed)
+  played = game.play(seed, hidden: hidden)
+  for at, seen in played.pauses {
+    expect printed_facts(seen, played.section("Pause {at + 1} ")).sorted()
+      == expected_facts(seen, hidden).sorted()
+  }
+
+  expect played.section("Left out") == game.play(seed).section("Left out")
 }

@@ -197,3 +197,52 @@ test "a failed request for a hidden table is still listed as left out" {
       log line 8: variables request 8 failed: busy
     """
 }
+
+test "a table that a hidden entry shares is printed and compared under its other name" {
+  var log = Recorder {}
+  for count in [1, 2] {
+    log.visit("__index=table@2 hero=table@3")
+    log.open(2, "count={count} me=table@2")
+    log.open(3, "class=table@2")
+  }
+
+  expect report_without(log, ["__index"]).ends_with("""
+            hero = table
+              class = table
+                count = 2
+                me = table [cycle back to #0 f > Locals > hero > class]
+
+    Changes from pause 1 to pause 2
+      changed  #0 f > Locals > hero > class > count: 1 -> 2
+    """)
+}
+
+test "a link that leaves a hidden table has its values compared" {
+  var log = Recorder {}
+  for target in [2, 3] {
+    log.visit("bat=table@2 orc=table@3 target=table@{target}")
+    log.open(2, "hp=1")
+    log.open(3, "hp=9")
+  }
+
+  expect report_without(log, [each("bat", "orc")])
+    .ends_with("to pause 2\n  changed  #0 f > Locals > target > hp: 1 -> 9")
+}
+
+test "a scope is compared, and may be removed, though its name is hidden" {
+  var log = Recorder {}
+  log.visit("hp=1")
+  log.scopes(100, "Locals@1 Block@2")
+  log.visit("hp=2")
+  expect report_without(log, ["Locals", "Block"])
+    == "Hidden: Locals, Block\n\n" + report_without(log, [])
+}
+
+test "headings and remarks stay when every entry under them is hidden" {
+  var log = Recorder {}
+  log.visit("clock=table@2:3+0")
+  log.open(2, "dt=1", count: 1)
+  log.watch("dt", "1")
+  expect report_without(log, ["dt"]).lines().last_items(3).map(line => line.trim())
+    == ["clock = table", "<unknown: at least 2 more not fetched>", "Evaluated"]
+}
