@@ -47,6 +47,12 @@ class Log:
         assert seconds < 4 * self.report_seconds + 2
         return output
 
+    def hide(self, names):
+        """Comes after `report`, and has the same bound as `follow`."""
+        output, seconds = self.run(f"  hiding {len(names)}", *(f"--hide={name}" for name in names))
+        assert seconds < 4 * self.report_seconds + 2
+        return output
+
 
 def children_time():
     times = os.times()
@@ -68,6 +74,8 @@ def wide(size):
     report = log.report("wide")
     assert report.count(" = ") == 2 * size and "unknown" not in report
     assert report.endswith("pause 2\n  changed  #0 f > Locals > [77]: False -> True\n")
+    report = log.hide([f"[{i}]" for i in range(10_000)])
+    assert report.count(" = ") == 2 * (size - 10_000) and report.endswith("pause 2\n  none seen\n")
     assert log.follow("*") == (
         "History of f > Locals > [77] (thread 1)\n"
         "  pause 1: False\n"
