@@ -232,6 +232,10 @@ fn Walk.finish(edit self) {
 }
 
 fn Walk.compare_entry(edit self, pair: TablePair, key: Key) {
+  // A hidden entry is never compared or entered.
+  proved require not @hidden.hides(@before.tables[pair.before], key)
+    or not @hidden.hides(@after.tables[pair.after], key)
+
   before = @before.tables[pair.before]
   after = @after.tables[pair.after]
   path = @paths.add(pair.path, labels.of_key(key))

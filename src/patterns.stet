@@ -26,6 +26,10 @@ pub fn Pattern.has_star(self) -> Bool { @names.has("*") }
 // Returns the table's keys that the name at `depth` stands for, in the tree's order. Only a star
 // skips the hidden ones.
 pub fn Pattern.keys_in(self, depth: Size, seen: Table, hidden: Hidden) -> List<Key> {
+  claim if @names[depth] == "*" {
+    every key in result { not hidden.hides(seen, key) }
+  }
+
   name = @names[depth]
   if name == "*" { return hidden.shown_keys(seen) }
   var keys = seen.ordered_keys()

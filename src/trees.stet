@@ -12,6 +12,10 @@ data Layout { hidden: read Hidden, homes: Map<TableId, Home> = Map(), paths: Pat
 data Row { parent: TableId, key: Key, value: Value, is_earlier: Bool }
 type Work = row(Row) | close(TableId)
 
+spec fn is_shown(pause: Pause, hidden: Hidden, parent: TableId, key: Key) -> Bool {
+  pause.tables.get(parent) is some(seen) and not hidden.hides(seen, key)
+}
+
 pub fn print<E>(number: Int, pause: Pause, hidden: Hidden, emit: fn(Int, Str) fails E) {
   stops = pause.stops.map(stop => describe(stop)).join("; ")
   emit(0, "Pause {number} (log line {pause.line}): {stops}")
@@ -111,6 +115,8 @@ fn Layout.search(edit self, pause: Pause, edit queue: Deque<(TableId, PathId, In
 }
 
 fn rows(pause: Pause, hidden: Hidden, parent: TableId) -> List<Row> {
+  claim every row in result { is_shown(pause, hidden, row.parent, row.key) }
+
   var found = List<Row>()
   for key in hidden.shown_keys(pause.tables[parent]) {
     entry = pause.tables[parent].entries[key]
@@ -169,9 +175,16 @@ fn print_entries<E>(
   indent: Int,
   emit: fn(Int, Str) fails E,
 ) {
+  // No line is made for a hidden entry, at any depth.
+  claim before Row.text(row) { is_shown(pause, layout.hidden, row.parent, row.key) }
+
   var work = List<Work>(), open = List<TableId>(), printed = Set<TableId>()
   for row in reverse rows(pause, layout.hidden, root) { work.push(:row(row)) }
   while work.pop() is some(next) {
+    invariant every each in work {
+      if each is :row(row) { is_shown(pause, layout.hidden, row.parent, row.key) }
+    }
+
     depth = indent + open.size
     match next {
       :close(id) => {
