@@ -139,7 +139,7 @@ The documents allow these or don't settle them, but they could mislead. Only the
 
 ### What else was tried, and held
 - 20,000 random pairs of pauses, checked against a game that was written for this review: shared tables and cycles, globals, watches, fresh and stable handles, refetched stacks, console commands, and debuggers that ignore paging or filters. No name was repeated. No fetched value was lost, and no false change was listed.
-- In 47 of those, a table got a needless `(earlier)` copy, and in 2 a change went unlisted. All had a debugger that ignores paging. In the three that I read, a list of one entry was asked for from past its end, which an editor is unlikely to do.
+- The half with no console commands were also checked for a needless `(earlier)` copy of a table, which 47 had, and for a change that went unlisted, which 2 had. All had a debugger that ignores paging. In the three that I read, a list of one entry was asked for from past its end, which an editor is unlikely to do.
 - 10,000 more with repeated names. No value was lost and none panicked. Some listed false changes: of the four that I read, two were README.md's limit on separate pages, one was bug 5, and one had a debugger that ignores paging.
 - Pretty-printed messages after headers, lengths counted in characters, CRLF, `null` for optional fields, emoji and right-to-left controls. UTF-16, a raw tab and a repeated JSON key are each reported as unreadable.
 - 2,000 console commands in one pause, each followed by a new fetch, took half a second.
