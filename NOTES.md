@@ -1,7 +1,7 @@
 # Notes
 
 ## Open questions
-- Should the heading `Evaluated` go when all its expressions are hidden? For now it stays, as a scope does, and so does a line such as `Evaluated: contents not fetched at the earlier pause`.
+None.
 
 ## Rules that must always hold
 1. A handle means something only in the pause that issued it.
@@ -55,6 +55,7 @@ README.md lists the limits of these, where a log can't settle the answer.
 - A table that's shared with a hidden entry is printed, and its changes are listed, at its shortest path that has no hidden name. No `same table as`, `cycle back to` or `relinked` names a hidden path. If a link moves to or from a table that's otherwise hidden, the values under the link are compared.
 - NAME is matched as it's printed, escapes and all, and isn't trimmed. Names that print alike are one name, in the `Hidden` line too.
 - `--hide 'x (#2)'` is accepted and listed, but hides only an entry that the debugger itself gave that name.
+- The heading `Evaluated` stays when all its expressions are hidden, as a scope does. So does a line such as `Evaluated: contents not fetched at the earlier pause`.
 - Hidden entries count as fetched, so a table is as complete as it was, and keeps its remark on what wasn't fetched.
 
 ### Histories
