@@ -472,3 +472,50 @@ test "a reply whose request was lost doesn't answer one from an earlier session"
 
     """
 }
+
+test "an empty path or type counts as missing" {
+  var log = Recorder {}
+  for (place, locals) in [
+    ("hero.lua:4", "hp=10 shield=2"),
+    ("door.lua:9", "hp=99~ open=true"),
+    ("door.lua:10", "hp=99~number open=false"),
+  ] {
+    stop_in(edit log, "breakpoint", "update@{place}", locals)
+    log.exchange("next")
+  }
+
+  for edit line in log.lines {
+    line = line.replace(`"path":`, `"path":"","name":`).replace("~", `","type":"`)
+  }
+
+  expect report_of(log) == """
+    Pause 1 (log line 1): breakpoint in thread 1
+      Thread 1
+        #0 update at hero.lua:4
+          Locals
+            hp = 10
+            shield = 2
+
+    Pause 2 (log line 10): breakpoint in thread 1
+      Thread 1
+        #0 update at door.lua:9
+          Locals
+            hp = 99
+            open = true
+
+    Changes from pause 1 to pause 2
+      unknown  #0 update: no matching frame at the earlier pause
+      unknown  #0 update: no matching frame at the later pause
+
+    Pause 3 (log line 19): breakpoint in thread 1
+      Thread 1
+        #0 update at door.lua:10
+          Locals
+            hp = 99 (number)
+            open = false
+
+    Changes from pause 2 to pause 3
+      changed  #0 update > Locals > open: true -> false
+
+    """
+}
