@@ -46,8 +46,12 @@ pub type Reply =
   | refused(Text)
   | done
 
+// The name of a file or a type. Two that are missing mustn't pass for the same, nor one that's
+// missing for another, so there's only one way to be missing.
+pub type Name = Text where not it.is_empty()
+
 pub data StackFrame { id: Int, function: Function, line: Int }
-pub data Function { name: Text, source: Text? }
+pub data Function { name: Text, source: Name? }
 pub data Variable { name: Text, reading: Reading }
 
 // Returns true for the names that debuggers give to any function that has none.
@@ -59,7 +63,7 @@ pub fn Function.is_anonymous(self) -> Bool {
 }
 
 // A value as the debugger sent it.
-pub data Reading { text: Text, type_name: Text?, handle: Handle?, sizes: Sizes }
+pub data Reading { text: Text, type_name: Name?, handle: Handle?, sizes: Sizes }
 
 // How many entries the debugger says that a table has.
 pub data Sizes { named: Count? = none, indexed: Count? = none }

@@ -1,6 +1,6 @@
 // What one pause saw of one table, merged from its pages. A frame's scopes and its evaluated
 // expressions are kept as tables too.
-import ./protocol { Count, Filter, Sizes, Window }
+import ./protocol { Count, Filter, Name, Sizes, Window }
 import ./surveys { Survey }
 import ./truths { Truth, is_numbered }
 
@@ -11,7 +11,7 @@ pub type TableId = Size
 // shadowed local, `namesake` counts the entries of that name that come before this one.
 pub data Key { name: Text, namesake: Int = 0 }
 
-pub data Value { text: Text, type_name: Text? = none, contents: TableId? = none }
+pub data Value { text: Text, type_name: Name? = none, contents: TableId? = none }
 
 // `earlier` has the values that `value` replaced during the pause, oldest first.
 pub data Entry { value: Value, earlier: List<Value> = [], place: Place? = none }
