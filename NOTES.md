@@ -46,6 +46,7 @@ README.md lists the limits of these, where a log can't settle the answer.
 - `setExpression` is shown among the evaluated expressions, since its target isn't known.
 - Frames are compared if they have the same thread, function name and source file, even if they're two calls, or two functions with one real name. If that function is on either stack twice, their depths have to be known and equal too. A `totalFrames` that's less than the frames sent gives no depth.
 - Two anonymous frames also need the same line, or else equal, known depths and the reason `step` for their thread's stop at the later pause. Otherwise they have no match. A line below 1 is no line, and a stop that names no thread is no thread's.
+- A frame's source file is its `path`, or else its source's `name`. An empty one counts as missing, and so does an empty `type`.
 - A function is anonymous if its name, in any letter case and without one pair of round or angle brackets around it, is empty, `?`, `anonymous`, `anonymous function` or `lambda`.
 - Globals are compared across functions, even those with no match, but only within one source file and thread.
 - A change in a shared table is listed once, at its shortest path. Frame numbers in a change are the later pause's, unless only the earlier one has the frame.

@@ -27,7 +27,7 @@ pub fn of_key(key: Key) -> Text {
 pub fn of_value(value: Value) -> Text {
   var parts = List<Text>()
   if not value.text.is_empty() { parts.push(value.text) }
-  if value.type_name is some(name) and not name.is_empty() { parts.push("({name})") }
+  if value.type_name is some(name) { parts.push("({name})") }
   parts.join(" ")
 }
 

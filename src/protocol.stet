@@ -228,7 +228,7 @@ fn read_reply(command: Str, message: json.Node) -> Reply {
 }
 
 fn read_frame(frame: json.Node) -> StackFrame {
-  source = frame.at("source").at("path").opt_text() else frame.at("source").at("name").opt_text()
+  source = read_name(frame.at("source").at("path")) else read_name(frame.at("source").at("name"))
   StackFrame {
     id: frame.at("id").int(),
     function: Function { name: frame.at("name").text(), source },
@@ -243,7 +243,7 @@ fn read_variable(variable: json.Node, text: Str) -> Variable {
 fn read_value(value: json.Node, text: Str) -> Reading {
   Reading {
     text,
-    type_name: value.at("type").opt_text(),
+    type_name: read_name(value.at("type")),
     handle: Handle.of(value.at("variablesReference").opt_int() else 0),
     sizes: Sizes {
       named: read_size(value.at("namedVariables")),
@@ -251,6 +251,9 @@ fn read_value(value: json.Node, text: Str) -> Reading {
     },
   }
 }
+
+// Some debuggers write an empty text for a name that they haven't got.
+fn read_name(name: json.Node) -> Name? { Name.of(try name.opt_text()) }
 
 // A negative size is a debugger's way to say that it doesn't know.
 fn read_size(size: json.Node) -> Count? { Count.of(try size.opt_int(max: max_count)) }

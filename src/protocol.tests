@@ -59,8 +59,10 @@ test "a reference of 0 is no handle, and a negative size is no size" {
     == :value(Reading { text: "3", type_name: none, handle: none, sizes: Sizes {} })
 }
 
-test "a frame needs no source" {
-  body = `"success":true,"body":{"stackFrames":[{"id":0,"name":"pcall","line":0}]}`
+test "a frame needs no source, and an empty one is none" {
+  source =
+    each("", `,"source":{"path":""}`, `,"source":{"name":""}`, `,"source":{"path":"","name":""}`)
+  body = `"success":true,"body":{"stackFrames":[{"id":0,"name":"pcall","line":0` + source + "}]}"
   frame = StackFrame { id: 0, function: Function { name: "pcall", source: none }, line: 0 }
   expect reply("stackTrace", body) == :frames([frame], none)
 }
