@@ -326,3 +326,34 @@ test "strings that differ in half a surrogate pair are changed" {
   log.pause(`packet=\udc81`)
   expect changes(log) == [`changed packet: \udc80 -> \udc81`]
 }
+
+test "two recursive calls aren't compared by a total that grows with each page" {
+  var log = Recorder {}
+  for n in [25, 26] {
+    log.stop()
+    log.stack_page("fill@a.lua:3", 100, levels: 1, total: 11)
+    log.stack_page("fill@a.lua:5 fill@a.lua:5", 101, start: 1, levels: 2, total: 13)
+    log.scopes(100, "Locals@1")
+    log.open(1, "n={n}")
+  }
+
+  expect changes(log) == [
+    "unknown #0 fill: no matching frame at the earlier pause",
+    "unknown #0 fill: no matching frame at the later pause",
+  ]
+}
+
+test "two anonymous functions aren't compared by a total that's one more than was fetched" {
+  var log = Recorder {}
+  for (line, locals) in [(10, "a=1"), (50, "b=1")] {
+    log.stop()
+    log.stack_page("?@a.lua:{line}", 100, levels: 1, total: 2)
+    log.scopes(100, "Locals@1")
+    log.open(1, locals)
+  }
+
+  expect changes(log) == [
+    "unknown #0 ?: no matching frame at the earlier pause",
+    "unknown #0 ?: no matching frame at the later pause",
+  ]
+}

@@ -57,6 +57,7 @@ pub fn Recorder.stack_page(
   thread: Int = 1,
   start: Int = 0,
   levels: Int = 0,
+  total: Int? = none,
 ) {
   var frames = List<Text>()
   for offset, function in functions.words().list() {
@@ -70,7 +71,8 @@ pub fn Recorder.stack_page(
   }
 
   arguments = "\"threadId\":{thread},\"startFrame\":{start},\"levels\":{levels}"
-  @exchange("stackTrace", arguments, `"stackFrames":[` + frames.join(",") + "]")
+  announced = total.map(size => ",\"totalFrames\":{size}") else ""
+  @exchange("stackTrace", arguments, `"stackFrames":[` + frames.join(",") + "]" + announced)
 }
 
 // Entries are written as in "hp=3 bag=table@7", where 7 is a handle. "bag=table@7:2+5" also
