@@ -70,3 +70,43 @@ test "only the thread's own step at the later pause ties anonymous frames" {
   log.stack("?@a.lua:2")
   expect pairs_in(log.text()) == ""
 }
+
+// Fetches pages from the top of a stack, until it ends. With a `lead`, the debugger gives the true
+// total only then, and before that one that's so many more than it has sent.
+fn paged_stack(height: Int, pages: [Int], lead: Int?) -> Stack {
+  var log = Recorder {}, start = 0
+  log.stop()
+  for levels in pages {
+    end = min(start + levels, height)
+    total = if end < height and lead is some(extra) { end + extra } else { height }
+    log.stack_page("f ".repeat(end - start), start, start: start, levels: levels, total: total)
+    if end == height { break }
+    start = end
+  }
+
+  session.rebuild(log.text()).pauses[0].stacks[1]
+}
+
+type Few = Int where 1 <= it <= 9
+
+test "a frame's depth is its real one or none, however the total is overstated" (
+  height: Few,
+  pages: List<Few>,
+  first: Few,
+  lead: Few,
+) {
+  // A larger lead in a lone reply looks just like a true total.
+  stack = paged_stack(height, [first] + pages, if pages.is_empty() { 1 } else { lead })
+  for level in stack.levels() {
+    expect stack.depth(level) == if stack.frames.size == height { height - level } else { none }
+  }
+}
+
+test "a true total gives the depth, unless just one frame wasn't fetched" (
+  height: Few,
+  pages: List<Few>,
+  first: Few,
+) {
+  stack = paged_stack(height, [first] + pages, none)
+  expect stack.depth(0) == if stack.frames.size == height - 1 { none } else { height }
+}
