@@ -44,7 +44,8 @@ README.md lists the limits of these, where a log can't settle the answer.
 - A new handle for an entry that looks the same is the same table, unless an edit came between, or the entry may be a namesake from another page. What was fetched before is then shown as `(earlier)` and isn't compared, so a change in it is unknown unless it's opened again. A scope stays the same table across edits.
 - If a thread's stack has another function or line at some level when it's fetched again, the old stack is shown as `(earlier)`, and only the latest is compared.
 - `setExpression` is shown among the evaluated expressions, since its target isn't known.
-- Frames are compared if they have the same thread, function name and source file, even if they're two calls, or two functions with one real name. If that function is on either stack twice, their depths have to be known and equal too. A `totalFrames` that's less than the frames sent gives no depth.
+- Frames are compared if they have the same thread, function name and source file, even if they're two calls, or two functions with one real name. If that function is on either stack twice, their depths have to be known and equal too.
+- A `totalFrames` that's less than the frames sent gives no depth. Until the frame that it makes the last is fetched, nor does one that changed during the pause, or is just one more than the frames fetched. The totals of an `(earlier)` stack don't count.
 - Two anonymous frames also need the same line, or else equal, known depths and the reason `step` for their thread's stop at the later pause. Otherwise they have no match. A line below 1 is no line, and a stop that names no thread is no thread's.
 - A frame's source file is its `path`, or else its source's `name`. An empty one counts as missing, and so does an empty `type`.
 - A function is anonymous if its name, in any letter case and without one pair of round or angle brackets around it, is empty, `?`, `anonymous`, `anonymous function` or `lambda`.

@@ -110,3 +110,13 @@ test "a true total gives the depth, unless just one frame wasn't fetched" (
   stack = paged_stack(height, [first] + pages, none)
   expect stack.depth(0) == if stack.frames.size == height - 1 { none } else { height }
 }
+
+test "a total that changed stays in doubt until the last frame is fetched, even past a gap" {
+  var log = Recorder {}
+  log.stop()
+  totals: [Int?; 4] = [4, 5, 5, none]
+  for total in totals { log.stack_page("f", 0, levels: 1, total: total) }
+  expect session.rebuild(log.text()).pauses[0].stacks[1].depth(0) is none
+  log.stack_page("f", 4, start: 4, levels: 1, total: 5)
+  expect session.rebuild(log.text()).pauses[0].stacks[1].depth(0) == 5
+}

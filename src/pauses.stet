@@ -18,6 +18,7 @@ pub type Stack {
   pub readonly frames: Map<Int, Frame> = Map(),
   coverage: Coverage = Coverage.new(),
   total: Count? = none,
+  has_total_changed: Bool = false,
 }
 
 // What a handle or a frame's id stands for, and the line of the log at which that was first known.
@@ -60,8 +61,13 @@ pub fn Stack.depth(self, level: Int) -> Int? {
   // A stack is never taken to have fewer frames than were seen in it.
   claim if result is some(depth) { level + depth >= @frames.size }
 
-  total = if @is_complete() { @frames.size } else { Int(try @total) }
-  if total >= @frames.size { total - level } else { none }
+  if @is_complete() { return @frames.size - level }
+  total = try @total
+
+  // A debugger may keep its total ahead of what it has sent, so that editors page on.
+  may_be_overstated = @has_total_changed or total == @frames.size + 1
+  if total < @frames.size or (may_be_overstated and not @frames.has(total - 1)) { return none }
+  total - level
 }
 
 // Returns true unless the stack has another frame at one of the levels from `start` on.
@@ -409,6 +415,10 @@ fn Pause.add_frames(
   }
 
   stack.coverage.add(Window { ..window, start }, frames.size)
+  if stack.total is some(was) and total is some(now) and now != was {
+    stack.has_total_changed = true
+  }
+
   stack.total = total else stack.total
   for offset, sent in frames {
     invariant every i, each in frames {
