@@ -519,3 +519,23 @@ test "an empty path or type counts as missing" {
 
     """
 }
+
+test "the entries past a cut are unknown, and its mark is only in the tree" {
+  var log = Recorder {}
+  log.pause("t=table@2")
+  log.open(2, "a=1 b=2", count: 2)
+  log.open(2, "c=3", start: 2, count: 2)
+  log.pause("t=table@2")
+  log.open(2, "a=1 b=2 more=...@5")
+  expect report_of(log).ends_with("""
+            t = table
+              a = 1
+              b = 2
+              more = ... <unknown: not fetched>
+              <unknown: any other entries>
+
+    Changes from pause 1 to pause 2
+      unknown  #0 update > Locals > t > c: 3 -> <unknown>
+
+    """)
+}
