@@ -357,3 +357,33 @@ test "two anonymous functions aren't compared by a total that's one more than wa
     "unknown #0 ?: no matching frame at the later pause",
   ]
 }
+
+// Fetches a page from a debugger that sends at most `cap` entries, and then a mark if it had more.
+// Returns the entries that were sent.
+fn open_capped(edit log: Recorder, whole: [Text], start: Int, count: Int, cap: Int) -> List<Text> {
+  asked = whole[min(start, whole.size)..].first_items(if count == 0 { whole.size } else { count })
+  mark = if asked.size > cap { " more=...@9" } else { "" }
+  log.open(2, asked.first_items(cap).join(" ") + mark, start, count)
+  copy asked.first_items(cap)
+}
+
+test "however its replies are cut, a table that stays the same differs only in what was fetched" (
+  seed: u32,
+) {
+  var rng = random.new(seed), log = Recorder {}, fetched = List<Set<Text>>()
+  whole = List.filled_by(rng.between(1, 5), at => "n{at}=0")
+  for _ in 0..2 {
+    var sent = Set<Text>()
+    log.pause(if rng.chance(0.5) { "t=table@2" } else { "t=table@2:{whole.size}+0" })
+    for _ in 0..=rng.below(3) {
+      start = max(rng.between(-3, 4), 0)
+      sent.extend(open_capped(edit log, whole, start, rng.below(5), rng.below(6)))
+    }
+
+    fetched.push(sent)
+  }
+
+  lost = fetched[0].difference(fetched[1]).map(each => "unknown t > {each[..2]}: 0 -> <unknown>")
+  found = fetched[1].difference(fetched[0]).map(each => "unknown t > {each[..2]}: <unknown> -> 0")
+  expect changes(log).sorted() == (lost + found).sorted()
+}
