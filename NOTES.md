@@ -1,7 +1,7 @@
 # Notes
 
 ## Open questions
-None.
+- Should a history leave out the `more = ...` that marks a cut? The ticket names only the tree and the list of changes, so `--follow 't > *'` can still call it added or removed.
 
 ## Rules that must always hold
 1. A handle means something only in the pause that issued it.
@@ -29,6 +29,8 @@ README.md lists the limits of these, where a log can't settle the answer.
 - Another thread's stop joins the open pause. Any other stop begins a new one.
 - An unreadable message ends the pause, unless its command shows that it wasn't a resume.
 - A table is complete if its unfiltered pages run from the start to the end, or its named and its indexed pages both do, or its pages listed as many entries as both announced sizes add up to, all with different names. A page that's shorter than was asked for, or was asked for with no count, marks the end. So does an announced size. A table with fewer entries than the largest sizes that were announced is never complete.
+- A reply whose last entry is `more`, with the value `...`, was cut short. It doesn't mark the end, and is never the page that makes a table complete, though its other entries count once a later page brings the rest. The mark has no position, and counts toward no announced size.
+- That mark is shown in the trees and the histories like any entry, and what's opened under it is compared. It has no line of its own in the changes. A real entry named `more` is unknown at a pause that has only the mark.
 - An array with no `namedVariables` may still have named entries. Fetching only its indexed ones leaves it incomplete, so an entry that it lost is unknown.
 - Sizes that the pages have outgrown don't mark the end. Pages don't pass for the whole table if another filter showed more. Named entries don't count toward an indexed size, nor the reverse, unless every filter gave the same entries.
 - An edit is an assignment or a console command, even one that failed or got no reply, or an `invalidated` event. It lasts until its reply, so it counts as coming both before and after each request that's sent meanwhile.

@@ -54,7 +54,26 @@ pub fn judge(before: Table, after: Table, key: Key) -> Verdict? {
 fn sighting(seen: Table, key: Key) -> Text {
   entry = seen.entries.get(key)
     else return if seen.is_complete() { "<absent>" } else { "<unknown>" }
-  labels.of_lone_value(entry.value)
+  if entry.value.marks_cut { "<unknown>" } else { labels.of_lone_value(entry.value) }
+}
+
+// Returns the verdict and the detail of the entry's line, if it has one.
+fn line_for(before: Table, after: Table, key: Key) -> (Verdict, Text)? {
+  verdict = try judge(before, after, key)
+  detail = "{sighting(before, key)} -> {sighting(after, key)}"
+  is_in_both = before.entries.has(key) and after.entries.has(key)
+
+  // The mark of a cut is no entry of the game's, but one with its name may lie past the cut.
+  if before.marks_cut(key) or after.marks_cut(key) {
+    has_real_entry = is_in_both and before.marks_cut(key) != after.marks_cut(key)
+    return if has_real_entry { (:unknown, detail) } else { none }
+  }
+
+  if verdict == :unknown and is_in_both {
+    return (verdict, "{detail}, which may be two entries with one name")
+  }
+
+  (verdict, detail)
 }
 
 data FramePair { thread: Int, before: Frame, after: Frame, label: Text }
@@ -239,14 +258,7 @@ fn Walk.compare_entry(edit self, pair: TablePair, key: Key) {
   before = @before.tables[pair.before]
   after = @after.tables[pair.after]
   path = @paths.add(pair.path, labels.of_key(key))
-  if judge(before, after, key) is some(verdict) {
-    var detail = "{sighting(before, key)} -> {sighting(after, key)}"
-    if verdict == :unknown and before.entries.has(key) and after.entries.has(key) {
-      detail.add(", which may be two entries with one name")
-    }
-
-    @note(verdict, path, detail)
-  }
+  if line_for(before, after, key) is some((verdict, detail)) { @note(verdict, path, detail) }
 
   was = (before.entries.get(key) else return).value
   now = (after.entries.get(key) else return).value

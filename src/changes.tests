@@ -387,3 +387,43 @@ test "however its replies are cut, a table that stays the same differs only in w
   found = fetched[1].difference(fetched[0]).map(each => "unknown t > {each[..2]}: <unknown> -> 0")
   expect changes(log).sorted() == (lost + found).sorted()
 }
+
+test "a cut reply doesn't make a table complete, but a later page with the rest does" {
+  var log = Recorder {}
+  log.pause("t=table@2")
+  log.open(2, "a=1 b=2 c=3 d=4")
+  log.pause(each("t=table@2", "t=table@2:3+0"))
+  (first, last, expected) = each(
+    (("a=1 b=2 more=...", 0), ("c=3", 2), "removed t > d: 4 -> <absent>"),
+    (("a=1 b=2 c=3", 0), ("a=1 b=2 more=...", 0), "removed t > d: 4 -> <absent>"),
+    (("c=3", 2), ("a=1 b=2 more=...", 0), "unknown t > d: 4 -> <unknown>"),
+    (("a=1 b=2 c=3 more=...", 0), ("", 3), "unknown t > d: 4 -> <unknown>"),
+  )
+
+  for (entries, start) in [first, last] { log.open(2, entries, start) }
+  expect changes(log) == [expected]
+}
+
+test "only a last entry with just that name and value marks a cut" {
+  var log = Recorder {}
+  log.pause("a=1 b=2")
+  log.pause(each("more=... a=1", "a=1 more=..", "a=1 More=...", "a=1 rest=..."))
+  expect changes(log) is ["removed b: 2 -> <absent>", added] and added.starts_with("added")
+}
+
+test "a real entry named more may lie past a cut" {
+  var log = Recorder {}
+  log.pause("a=1 more=5")
+  log.pause("a=1 more=...")
+  expect changes(log) == ["unknown more: 5 -> <unknown>"]
+}
+
+test "what's opened under the mark of a cut is compared" {
+  var log = Recorder {}
+  for c in [3, 4] {
+    log.pause("a=1 more=...@5")
+    log.open(5, "c={c}")
+  }
+
+  expect changes(log) == ["changed more > c: 3 -> 4"]
+}

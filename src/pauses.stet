@@ -505,7 +505,7 @@ fn Pause.put(edit self, id: TableId, name: Str, reading: Reading, line: Int) {
 }
 
 fn bare_value(reading: Reading) -> Value {
-  Value { text: reading.text, type_name: reading.type_name }
+  Value { text: reading.text, type_name: reading.type_name, marks_cut: reading.marks_cut }
 }
 
 // Issues the reading's handle, if it has one, for an entry that was last seen as `previous`.

@@ -63,7 +63,13 @@ pub fn Function.is_anonymous(self) -> Bool {
 }
 
 // A value as the debugger sent it.
-pub data Reading { text: Text, type_name: Name?, handle: Handle?, sizes: Sizes }
+pub data Reading {
+  text: Text,
+  type_name: Name?,
+  handle: Handle?,
+  sizes: Sizes,
+  marks_cut: Bool = false,  // whether it only says that the reply was cut short there
+}
 
 // How many entries the debugger says that a table has.
 pub data Sizes { named: Count? = none, indexed: Count? = none }
@@ -219,8 +225,7 @@ fn read_reply(command: Str, message: json.Node) -> Reply {
       read_size(body.at("totalFrames")),
     )
     "scopes" => :variables(body.at("scopes").list(scope => read_variable(scope, "")))
-    "variables" => :variables(body.at("variables")
-      .list(variable => { read_variable(variable, variable.at("value").text()) }))
+    "variables" => :variables(read_page(body.at("variables")))
     "evaluate" => :value(read_value(body, body.at("result").text()))
     "setVariable" | "setExpression" => :value(read_value(body, body.at("value").text()))
     else => :done
@@ -234,6 +239,15 @@ fn read_frame(frame: json.Node) -> StackFrame {
     function: Function { name: frame.at("name").text(), source },
     line: frame.at("line").opt_int() else 0,  // The protocol's own value for "no line" is 0.
   }
+}
+
+fn read_page(page: json.Node) -> List<Variable> {
+  var variables = page.list(variable => read_variable(variable, variable.at("value").text()))
+  if edit variables.last() is some(last) {
+    last.reading.marks_cut = last.name == "more" and last.reading.text == "..."
+  }
+
+  variables
 }
 
 fn read_variable(variable: json.Node, text: Str) -> Variable {

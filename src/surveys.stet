@@ -12,6 +12,8 @@ pub type Survey {
   pub readonly listed: Map<Key, [Bool; 3]>,  // for each key, the filters whose pages had it
   listings: Map<Filter, Listing>,
   has_namesakes: Bool,
+  least_size: Int = 0,        // how many entries there must be, for each cut to have left one out
+  awaits_rest: Bool = false,  // whether the latest page was cut short, and wasn't just a repeat
 }
   claim every key, _ in @listed { @has_namesakes or key.namesake == 0 }
 
@@ -87,6 +89,7 @@ pub fn Survey.add_page(edit self, filter: Filter, window: Window, keys: [Key]) {
   edit listing = @listings.get_or_insert(filter, Listing {})
   listing.key_count += new_keys
   listing.coverage.add(window, keys.size)
+  @awaits_rest = false
 
   prove every name: Text {
     if (old self).has_name(name) { @has_name(name) }
@@ -95,6 +98,14 @@ pub fn Survey.add_page(edit self, filter: Filter, window: Window, keys: [Key]) {
   prove every at in window.start..window.start + keys.size {
     @has_name(keys[at - window.start].name)
   }
+}
+
+// Adds the entries that came before the mark of a cut. They say nothing of where the table ends.
+pub fn Survey.add_cut_page(edit self, filter: Filter, start: Count, keys: [Key]) {
+  (was_whole, size) = (@is_whole(), @listed.size)
+  @add_page(filter, Window { start, count: Count(keys.size) }, keys)
+  @least_size = max(@least_size, start + keys.size + 1)
+  @awaits_rest = not was_whole or @listed.size > size
 }
 
 // Returns how many of the keys are new to the filter.
@@ -144,6 +155,7 @@ pub fn Survey.is_whole(self) -> Bool {
   }
 
   if not @has_pages() or @is_cut_short() { return false }
+  if @awaits_rest or @listed.size < @least_size { return false }
 
   // Some debuggers write 0 for a size that they don't know.
   is_outgrown = exact_total(@announced) is some(count) and @listed.size > count

@@ -11,7 +11,12 @@ pub type TableId = Size
 // shadowed local, `namesake` counts the entries of that name that come before this one.
 pub data Key { name: Text, namesake: Int = 0 }
 
-pub data Value { text: Text, type_name: Name? = none, contents: TableId? = none }
+pub data Value {
+  text: Text,
+  type_name: Name? = none,
+  contents: TableId? = none,
+  marks_cut: Bool = false,
+}
 
 // `earlier` has the values that `value` replaced during the pause, oldest first.
 pub data Entry { value: Value, earlier: List<Value> = [], place: Place? = none }
@@ -277,7 +282,7 @@ pub fn Table.previous_values(self, page: Page, values: [Value]) -> List<Value?> 
     }
 
     entry = try @entries.get(key)
-    if not @survey.listed.has(key) { return some(entry.value) }  // An edit may have moved it.
+    if not @was_listed(key) { return some(entry.value) }  // An edit may have moved it.
     was = entry.place else panic("a listed entry has a place")
 
     // An entry that was listed outside this page may still be there.
@@ -288,6 +293,11 @@ pub fn Table.previous_values(self, page: Page, values: [Value]) -> List<Value?> 
     if is_same { some(entry.value) } else { none }
   })
 }
+
+// Returns true if a page had the entry since the latest edit. No survey counts the mark of a cut.
+fn Table.was_listed(self, key: Key) -> Bool { @survey.listed.has(key) or @marks_cut(key) }
+
+pub fn Table.marks_cut(self, key: Key) -> Bool { @entries.get(key)?.value.marks_cut == true }
 
 pub fn Table.repeats(self, name: Str) -> Bool { @entries.has(Key { name, namesake: 1 }) }
 
@@ -358,11 +368,18 @@ pub fn Table.add_page(edit self, page: Page, values: [Value]) {
     }
   }
 
+  // A reply that's marked as cut short never makes a table complete.
+  claim if values.last()?.marks_cut == true and @is_complete() { (old self).is_complete() }
+
   keys = @keys_of(page, values)
   prove keys.map(key => key.name) == page.names
   @merge(page, keys, values)
   place(edit @positions.get_or_insert(page.filter, Map()), keys, page.window.start)
-  @survey.add_page(page.filter, page.window, keys)
+  if values.last()?.marks_cut == true {
+    @survey.add_cut_page(page.filter, page.window.start, keys[..keys.size - 1])
+  } else {
+    @survey.add_page(page.filter, page.window, keys)
+  }
 }
 
 fn place(edit positions: Map<Key, Int>, keys: [Key], start: Count) {
@@ -385,9 +402,7 @@ fn Table.merge(edit self, page: Page, keys: [Key], values: [Value]) {
   claim identical(@survey, old @survey) and identical(@positions, old @positions)
 
   for offset, key in keys {
-    if @entries.get(key) is some(entry)
-        and entry.value != values[offset]
-        and @survey.listed.has(key) {
+    if @entries.get(key) is some(entry) and entry.value != values[offset] and @was_listed(key) {
       @displaced.get_or_insert((key.name, entry.value), []).push(key)
     }
 
