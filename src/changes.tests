@@ -427,3 +427,19 @@ test "what's opened under the mark of a cut is compared" {
 
   expect changes(log) == ["changed more > c: 3 -> 4"]
 }
+
+test "two tables with one name get one line, and none below it" {
+  var log = Recorder {}
+  log.pause("seen=table@2")
+  log.open(2, "table=table@3 table=table@4")
+  log.open(3, "hp=10 shield=1")
+  log.open(4, "hp=20")
+  log.pause("seen=table@2")
+  text = each("table", "other")
+  log.open(2, "table={text}@4", start: 1, count: 1)
+  log.open(4, "hp=20")
+  expect changes(log) == [
+    "unknown seen > table: table -> {text}, which may be two entries with one name",
+    "unknown seen > table (#2): table -> <unknown>",
+  ]
+}

@@ -88,3 +88,18 @@ test "a repeated name that may be two entries is perhaps changed" {
   log.open(2, "i=2", start: 1)
   expect history(log, "t i") == ["pause 1: 1", "pause 2: 2 [perhaps changed since pause 1]"]
 }
+
+test "so is whatever lies below one, even an absence" {
+  var log = Recorder {}
+  log.pause("seen=table@2")
+  log.open(2, "table=table@3 table=table@4")
+  log.open(3, "hp=10 shield=1")
+  log.open(4, "hp=20")
+  log.pause("seen=table@2")
+  log.open(2, "table=table@4", start: 1, count: 1)
+  log.open(4, "hp=20")
+  expect history(log, "seen table hp")
+    == ["pause 1: 10", "pause 2: 20 [perhaps changed since pause 1]"]
+  expect history(log, "seen table shield")
+    == ["pause 1: 1", "pause 2: <absent> [perhaps changed since pause 1]"]
+}
