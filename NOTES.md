@@ -36,6 +36,7 @@ README.md lists the limits of these, where a log can't settle the answer.
 - An edit is an assignment or a console command, even one that failed or got no reply, or an `invalidated` event. It lasts until its reply, so it counts as coming both before and after each request that's sent meanwhile.
 - Pages and announced sizes add up to a complete table only if no edit came between them. A table that was complete before one stays so.
 - Entries are known by name. Two entries share a name only if one page had both, or overlapping pages link them. A name in two separate pages, or under two filters, is one entry. The later value replaces the earlier one, which is still shown, unless a page lists it again before any edit.
+- An entry whose name repeats may be two entries at two pauses, unless both counted it from the top or listed it at one position. If both opened it, it then gets one `unknown` line, even if its text is the same, and nothing below it is compared by that path.
 - A page that has just the names and texts that were listed before is those entries again, wherever it was asked to start.
 - A pause shows every entry that it saw, even one that a console command then removed. Of an entry's values, the last that was asked for is the one that's compared.
 - Where scopes of different frames get one handle within a pause, each frame has a scope of its own. A request with that handle, an assignment too, belongs to the frame whose scopes were last asked for before it was sent, among those whose reply held the handle, however late the replies come. Going back to a frame adds to what was seen there.
@@ -71,6 +72,6 @@ README.md lists the limits of these, where a log can't settle the answer.
 - A row of the globals comes from the innermost frame that saw the value or its absence. Failing that, it's from the innermost that saw a value with no handle on the way.
 - A heading leaves out a missing source file, and a row leaves out a line below 1. An expression that was evaluated in no frame has no function, file, thread or line.
 - A value with no handle on the way is shown by its own name, without the path to it.
-- Each known row is compared with the last known row, as two successive pauses are. So a type that one of them lacks is no difference, and only the path's last name can make a change `perhaps changed`.
+- Each known row is compared with the last known row, as two successive pauses are. So a type that one of them lacks is no difference. If any name on the path may be two entries at those two pauses, the mark is `perhaps changed`, even for an absence below that name.
 - A path's histories are ordered by the first pause that saw the value, and then as that pause's tree runs. One that passes through a shared table goes where its path is, and not where the table is printed.
 - Following a path takes about as long as the full report, even with thousands of pauses, or `*` over a table of 200,000 entries.

@@ -3,22 +3,10 @@ import ./calls
 import ./hiding { Hidden }
 import ./labels { PathId, Paths }
 import ./pauses { Frame, Pause, evaluated_globally }
-import ./tables { Key, Table, TableId }
+import ./tables { Key, Table, TableId, is_ambiguous }
 
 pub type Verdict = changed | added | removed | relinked | unknown
 pub data Change { verdict: Verdict, path: Text, detail: Text }
-
-// Returns true if the key may stand for one entry of a repeated name before, and another after.
-fn is_ambiguous(before: Table, after: Table, key: Key) -> Bool {
-  spec second = Key { name: key.name, namesake: 1 }
-  claim if result { before.entries.has(second) or after.entries.has(second) }
-
-  if not before.repeats(key.name) and not after.repeats(key.name) { return false }
-  was = before.entries.get(key)?.place else return true
-  now = after.entries.get(key)?.place else return true
-  not (was.is_from_top and now.is_from_top)
-    and (was.filter, was.position) != (now.filter, now.position)
-}
 
 // Judges an entry that at least one of the pauses saw. Returns none if it's the same at both.
 pub fn judge(before: Table, after: Table, key: Key) -> Verdict? {
@@ -69,11 +57,11 @@ fn line_for(before: Table, after: Table, key: Key) -> (Verdict, Text)? {
     return if has_real_entry { (:unknown, detail) } else { none }
   }
 
-  if verdict == :unknown and is_in_both {
-    return (verdict, "{detail}, which may be two entries with one name")
-  }
+  (verdict, if verdict == :unknown and is_in_both { doubt(before, after, key) } else { detail })
+}
 
-  (verdict, detail)
+fn doubt(before: Table, after: Table, key: Key) -> Text {
+  "{sighting(before, key)} -> {sighting(after, key)}, which may be two entries with one name"
 }
 
 data FramePair { thread: Int, before: Frame, after: Frame, label: Text }
@@ -262,6 +250,16 @@ fn Walk.compare_entry(edit self, pair: TablePair, key: Key) {
 
   was = (before.entries.get(key) else return).value
   now = (after.entries.get(key) else return).value
+  is_open = is_opened(@before, was.contents) and is_opened(@after, now.contents)
+  if is_open and is_ambiguous(before, after, key) {
+    // Values that differ have that line already.
+    if was.looks_like(now) and not was.marks_cut and not now.marks_cut {
+      @note(:unknown, path, doubt(before, after, key))
+    }
+
+    return
+  }
+
   if was.contents is some(earlier) and now.contents is some(later) {
     @visit(earlier, later, path)
   } else if was.looks_like(now) {

@@ -140,7 +140,8 @@ fn full_paths(pause: Pause, contents: TableId?, names: [Str], hidden: [Text]) ->
   found
 }
 
-data Cell { pause: Int, line: Int, text: Text, holder: TableId? = none }
+// `passed` has the tables in which the names on the way were found.
+data Cell { pause: Int, line: Int, text: Text, holder: TableId? = none, passed: List<TableId> = [] }
 
 fn cell_at(pause: Pause, root: Root, contents: TableId, keys: [Key]) -> Cell {
   cell = Cell { pause: root.pause, line: root.line, text: "<unknown>" }
@@ -151,10 +152,21 @@ fn cell_at(pause: Pause, root: Root, contents: TableId, keys: [Key]) -> Cell {
   if keys.size == 1 { return Cell { ..cell, text, holder: contents } }
   inner = entry.value.contents
     else return Cell { ..cell, text: "<unknown: {labels.of_key(keys[0])} = {text}>" }
-  cell_at(pause, root, inner, keys[1..])
+  below = cell_at(pause, root, inner, keys[1..])
+  Cell { ..below, passed: [contents] + below.passed }
 }
 
-fn mark(all: [Pause], key: Key, was: Cell, now: Cell) -> Text? {
+fn mark(all: [Pause], keys: [Key], was: Cell, now: Cell) -> Text? {
+  words = try difference(all, keys[keys.size - 1], was, now)
+  for at in 0..min(was.passed.size, now.passed.size) {
+    (before, after) = (all[was.pause].tables[was.passed[at]], all[now.pause].tables[now.passed[at]])
+    if tables.is_ambiguous(before, after, keys[at]) { return "perhaps changed" }
+  }
+
+  words
+}
+
+fn difference(all: [Pause], key: Key, was: Cell, now: Cell) -> Text? {
   before = was.holder else return now.holder.map(_ => copy "added")
   after = now.holder else return "removed"
   verdict = try changes.judge(all[was.pause].tables[before], all[now.pause].tables[after], key)
@@ -181,7 +193,7 @@ fn rows(all: [Pause], roots: [Root], keys: [Key]) -> List<Text> {
 
     var line =
       "  pause {at + 1}{if cell.line > 0 { ", line {cell.line}" } else { "" }}: {cell.text}"
-    if known is some(was) and mark(all, key, was, cell) is some(words) {
+    if known is some(was) and mark(all, keys, was, cell) is some(words) {
       line.add(" [{words} since pause {was.pause + 1}]")
     }
 

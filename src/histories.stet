@@ -4,7 +4,7 @@ import ./labels
 import ./origins { Origin }
 import ./pauses { Pause }
 import ./sightings { Sighting }
-import ./tables { Key, Value }
+import ./tables { Key, TableId, Value }
 import ./trees
 
 pub table Difference | words: Str {
@@ -16,8 +16,16 @@ pub table Difference | words: Str {
 
 pub data Mark { difference: Difference, since: Size }
 
-// A row is for the pauses from `first` up to `end`, counting from 0.
-pub data Row { first: Size, end: Size, sighting: Sighting, line: Int?, mark: Mark? }
+// A row is for the pauses from `first` up to `end`, counting from 0. A known one has the `scope`
+// from which its path was followed.
+pub data Row {
+  first: Size,
+  end: Size,
+  sighting: Sighting,
+  scope: TableId?,
+  line: Int?,
+  mark: Mark?,
+}
 
 // The text of a known row's value, or none for an absence.
 spec fn text_of(sighting: Sighting) -> Text? {
@@ -108,16 +116,16 @@ pub fn rows_of(all: [Pause], origin: Origin, keys: [Key], turns: [Size]) -> List
 
     invariant marks_every_difference(rows) and marks_only_differences(rows)
 
-    (sighting, line) = match origin.starts.get(first) {
+    (sighting, start) = match origin.starts.get(first) {
       some(starts) => origins.look(starts, all[first].tables, keys)
       none => (:unknown(none), none)
     }
 
     end = if sighting.is_known() { first + 1 } else { next_turn(turns, first, all.size) }
-    var row = Row { first, end, sighting, line, mark: none }
+    var row = Row { first, end, sighting, scope: start?.contents, line: start?.line, mark: none }
     first = row.end
     if row.sighting.is_known() {
-      if last_known is some(at) { row.mark = compare(all, keys[keys.size - 1], rows[at], row) }
+      if last_known is some(at) { row.mark = compare(all, keys, rows[at], row) }
       last_known = rows.size
     } else if edit rows.last() is some(previous)
         and not previous.sighting.is_known()
@@ -136,12 +144,15 @@ fn next_turn(turns: [Size], after: Size, count: Size) -> Size {
   turns.get(turns.partition_point(turn => turn <= after)) else count
 }
 
-// Compares two known rows, whose path ends in `key`.
-fn compare(all: [Pause], key: Key, was: Row, now: Row) -> Mark? {
-  claim if was.is_known_at(all, key) and now.is_known_at(all, key) {
+// Compares two known rows.
+fn compare(all: [Pause], keys: [Key], was: Row, now: Row) -> Mark? {
+  require keys.size > 0
+
+  claim if was.is_known_at(all, keys[keys.size - 1]) and now.is_known_at(all, keys[keys.size - 1]) {
     (result is not none) == (differ_in_text(was, now) or differ_in_type(was, now))
   }
 
+  key = keys[keys.size - 1]
   difference: Difference = match (was.sighting, now.sighting) {
     (:value(_, before), :value(_, after)) => {
       verdict = try changes.judge(all[was.first].tables[before], all[now.first].tables[after], key)
@@ -152,7 +163,23 @@ fn compare(all: [Pause], key: Key, was: Row, now: Row) -> Mark? {
     else => return none
   }
 
-  Mark { difference, since: was.first }
+  is_doubtful = passes_namesakes(all, keys, was, now)
+  Mark { difference: if is_doubtful { :perhaps_changed } else { difference }, since: was.first }
+}
+
+// Returns true if a name on the way may stand for one entry in one row, and another in the other.
+fn passes_namesakes(all: [Pause], keys: [Key], was: Row, now: Row) -> Bool {
+  var ids = (was.scope, now.scope)
+  for key in keys[..keys.size - 1] {
+    (some(earlier), some(later)) = ids else panic("a known row's path leads to tables")
+    (before, after) = (all[was.first].tables[earlier], all[now.first].tables[later])
+    from = before.entries.get(key) else return false
+    to = after.entries.get(key) else return false
+    if tables.is_ambiguous(before, after, key) { return true }
+    ids = (from.value.contents, to.value.contents)
+  }
+
+  false
 }
 
 fn describe(sighting: Sighting) -> Text {

@@ -11,8 +11,10 @@ const size = 5
 // Entry n leads to handle 10 + n, and from there to handle 20 + n. Each holds values of its own.
 fn quiet_log(seed: Int) -> Recorder {
   var rng = random.new(seed), log = Recorder {}, whole = List<Text>()
+  look_alike = rng.chance(0.5)
   for at in 0..size {
-    whole.push("{if rng.chance(0.7) { "i" } else { "j" }}=table@{10 + at}")
+    text = if look_alike { "table" } else { "table:{at}" }
+    whole.push("{if rng.chance(0.7) { "i" } else { "j" }}={text}@{10 + at}")
   }
 
   // One pause starts by fetching it all, since only a page that repeats a name can show that.
@@ -20,7 +22,10 @@ fn quiet_log(seed: Int) -> Recorder {
   for pause in 0..2 {
     log.pause("t=table@2")
     if pause == informed { log.open(2, whole.join(" ")) }
-    for _ in 0..rng.below(3) {
+
+    // Without that, look-alikes in two separate pages are merged, which is a limit in README.md.
+    pages = if look_alike and pause != informed { 1 } else { rng.below(3) }
+    for _ in 0..pages {
       (start, count) = (rng.below(size), 1 + rng.below(3))
       log.open(2, whole[start..].first_items(count).join(" "), start, count)
     }

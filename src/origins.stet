@@ -98,8 +98,9 @@ pub spec fn bear_out(starts: [Start], tables: [Table], keys: [Key], sighting: Si
   any start in starts { sighting.is_borne_out(tables, start.contents, keys) }
 }
 
-// Returns what the first start to know anything saw, with its line if it saw a value or an absence.
-pub fn look(starts: [Start], tables: [Table], keys: [Key]) -> (Sighting, Int?) {
+// Returns what the first start to know anything saw, and that start if it saw a value or an
+// absence.
+pub fn look(starts: [Start], tables: [Table], keys: [Key]) -> (Sighting, read Start?) {
   require keys.size > 0
 
   claim if result.0.is_known() {
@@ -115,7 +116,7 @@ pub fn look(starts: [Start], tables: [Table], keys: [Key]) -> (Sighting, Int?) {
   var dead_end: sightings.DeadEnd? = none
   for start in starts {
     sighting = sightings.look(tables, start.contents, keys)
-    :unknown(end) = sighting else return (sighting, start.line)
+    :unknown(end) = sighting else return (sighting, start)
     if dead_end is none { dead_end = end }
   }
 

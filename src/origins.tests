@@ -67,7 +67,8 @@ test "a global comes from the innermost frame that saw it or its absence" {
     each(("x=inner", 1, "inner at 1"), ("y=0", 0, "absent at 1"), ("y=0", 1, "outer at 2"))
   log.open(1, inner, count: count)
   all = session.rebuild(log.text()).pauses
-  (sighting, line) = look(gather(all)[0].starts[0], all[0].tables, x)
+  known = gather(all)
+  (sighting, start) = look(known[0].starts[0], all[0].tables, x)
   text = if sighting is :value(value, _) { value.text } else { "{sighting}".trim_prefix(":") }
-  expect "{text} at {line else 0}" == expected
+  expect "{text} at {start?.line else 0}" == expected
 }

@@ -301,6 +301,18 @@ pub fn Table.marks_cut(self, key: Key) -> Bool { @entries.get(key)?.value.marks_
 
 pub fn Table.repeats(self, name: Str) -> Bool { @entries.has(Key { name, namesake: 1 }) }
 
+// Returns true if the key may stand for one entry of a repeated name before, and another after.
+pub fn is_ambiguous(before: Table, after: Table, key: Key) -> Bool {
+  spec second = Key { name: key.name, namesake: 1 }
+  claim if result { before.entries.has(second) or after.entries.has(second) }
+
+  if not before.repeats(key.name) and not after.repeats(key.name) { return false }
+  was = before.entries.get(key)?.place else return true
+  now = after.entries.get(key)?.place else return true
+  not (was.is_from_top and now.is_from_top)
+    and (was.filter, was.position) != (now.filter, now.position)
+}
+
 // Returns the entry that a bare name means. Of shadowed locals, that's the last.
 pub fn Table.innermost(self, name: Str) -> Key {
   var namesake = 0
