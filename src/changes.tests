@@ -443,3 +443,36 @@ test "two tables with one name get one line, and none below it" {
     "unknown seen > table (#2): table -> <unknown>",
   ]
 }
+
+test "a table's change is listed, though two variables pass over it" {
+  var log = Recorder {}
+  (a, b, c) = ("table:0xA@3", "table:0xB@4", "table:0xC@5")
+  for (prev, cur, hp) in [(a, b, 20), (b, c, 15)] {
+    log.pause("prev={prev} cur={cur} units=table:0xU@2")
+    log.open(2, "[1]={a} [2]={b} [3]={c}")
+    for at, each_hp in [10, hp, 30] { log.open(3 + at, "hp={each_hp}") }
+  }
+
+  expect changes(log) == [
+    "changed prev: table:0xA -> table:0xB",
+    "changed cur: table:0xB -> table:0xC",
+    "changed prev > hp: 10 -> 15",
+    "changed cur > hp: 20 -> 30",
+    "changed units > [2] > hp: 20 -> 15",
+  ]
+}
+
+test "so is one further down, when two locals are swapped" {
+  var log = Recorder {}
+  (a, b) = ("0xA@3", "0xB@4")
+  for (attacker, defender, gold) in [(a, b, 1), (b, a, 2)] {
+    log.pause("attacker={attacker} defender={defender} units=0xU@2")
+    log.open(2, "[1]={a} [2]={b}")
+    for unit in [3, 4] { log.open(unit, "bag=table@{unit + 2}") }
+    log.open(5, "gold={gold}")
+    log.open(6, "gold=9")
+  }
+
+  expect changes(log).filter(line => line.contains("units"))
+    == ["changed units > [1] > bag > gold: 1 -> 2"]
+}
