@@ -9,7 +9,7 @@
 3. A value that I never fetched is shown as unknown, and never as deleted or added.
 4. Overlapping pages never duplicate a table entry.
 5. Everything that I inspected is in the report, unless every path to it has a name that I hid. A table that refers to itself is printed once.
-6. A value that I saw at two successive pauses, by a path with no hidden name, is listed as changed if it differs, and not otherwise. If it differs because a link moved between two tables that are compared elsewhere, the link is listed in its place.
+6. A value that I saw at two successive pauses, by a path with no hidden name, is listed as changed if it differs, and not otherwise. If it differs because a link moved between two tables that are compared elsewhere, the link is listed in its place. No change is lost because variables with differing texts passed over its table.
 7. Two anonymous frames are never compared unless their line or a step ties them together. In a history, each is tied in that way to the one before it.
 8. A frame's locals hold only what was fetched from that frame.
 9. No reply from one session shows up in a pause of another.
@@ -53,6 +53,7 @@ README.md lists the limits of these, where a log can't settle the answer.
 - A frame's source file is its `path`, or else its source's `name`. An empty one counts as missing, and so does an empty `type`.
 - A function is anonymous if its name, in any letter case and without one pair of round or angle brackets around it, is empty, `?`, `anonymous`, `anonymous function` or `lambda`.
 - Globals are compared across functions, even those with no match, but only within one source file and thread.
+- A path along which no text changed is `relinked` only if both its tables are compared at other such paths, which the line names. Otherwise its values are compared. So are those of a path whose last text stayed the same, unless both its tables are compared at other paths whose last texts did. A type that differs counts as a text that changed.
 - A change in a shared table is listed once, at its shortest path. Frame numbers in a change are the later pause's, unless only the earlier one has the frame.
 - Control characters are printed as escapes, a byte that isn't UTF-8 as in `\xff`, and half a surrogate pair as in `\udc80`.
 

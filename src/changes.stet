@@ -3,7 +3,7 @@ import ./calls
 import ./hiding { Hidden }
 import ./labels { PathId, Paths }
 import ./pauses { Frame, Pause, evaluated_globally }
-import ./tables { Key, Table, TableId, is_ambiguous }
+import ./tables { Key, Table, TableId, Value, is_ambiguous }
 
 pub type Verdict = changed | added | removed | relinked | unknown
 pub data Change { verdict: Verdict, path: Text, detail: Text }
@@ -65,7 +65,25 @@ fn doubt(before: Table, after: Table, key: Key) -> Text {
 }
 
 data FramePair { thread: Int, before: Frame, after: Frame, label: Text }
-data TablePair { before: TableId, after: TableId, path: PathId }
+
+// How well a path's texts show that it leads to one table at both pauses, from worst to best.
+type Footing =
+  | moved   // its last text changed
+  | kept    // only an earlier one did
+  | steady  // none did
+
+fn Footing.below(self, was: Value, now: Value) -> Footing {
+  if not was.looks_like(now) { :moved } else if self == :steady { :steady } else { :kept }
+}
+
+// Where each of a pause's tables was first compared, by a path with that footing or a better one.
+type Homes { paths: Map<(TableId, Footing), PathId> = Map() }
+
+fn Homes.add(edit self, id: TableId, footing: Footing, path: PathId) {
+  for each in Footing.all[..=Int(footing)] { _ = @paths.get_or_insert((id, each), path) }
+}
+
+data TablePair { before: TableId, after: TableId, path: PathId, footing: Footing = :steady }
 
 // A breadth-first walk over both pauses at once. It never enters a hidden entry, so a change in a
 // table that one shares is listed under a name that's shown.
@@ -77,8 +95,9 @@ type Walk {
   paths: Paths = Paths.new(),
   queue: Deque<TablePair> = Deque(),
   visited: Set<(TableId, TableId)> = Set(),
-  before_paths: Map<TableId, PathId> = Map(),  // where each table was first compared
-  after_paths: Map<TableId, PathId> = Map(),
+  listed: Set<(TableId, TableId, Key)> = Set(),  // the entries that have a line
+  before_homes: Homes = Homes {},
+  after_homes: Homes = Homes {},
   globals: List<TablePair> = [],  // the scopes that were paired across different functions
 }
 
@@ -197,22 +216,34 @@ fn Walk.note(edit self, verdict: Verdict, path: PathId, take detail: Text) {
   @changes.push(Change { verdict, path: @paths.text(path), detail })
 }
 
-fn Walk.visit(edit self, before: TableId, after: TableId, path: PathId) {
-  if @visited.has((before, after)) { return }
-  @visited.add((before, after))
+fn Walk.visit(
+  edit self,
+  before: TableId,
+  after: TableId,
+  path: PathId,
+  footing: Footing = :steady,
+) {
+  is_new = @visited.add((before, after))
   if not is_opened(@before, before) or not is_opened(@after, after) {
-    return @note_one_sided(before, after, path)
+    if is_new { @note_one_sided(before, after, path) }
+    return
   }
 
-  // Each pair that's queued has a table that's new to the walk. Without that, two rings of
-  // different lengths would have every link of one compared with every link of the other.
-  if @before_paths.get(before) is some(was) and @after_paths.get(after) is some(now) {
-    return @note(:relinked, path, "[{@paths.text(was)}] -> [{@paths.text(now)}]")
+  // Each pair that's queued has a table that's new to the walk, on so good a footing. Without that,
+  // two rings of different lengths would have every link of one compared with every link of the
+  // other.
+  if @before_homes.paths.get((before, footing)) is some(was)
+      and @after_homes.paths.get((after, footing)) is some(now) {
+    if is_new {
+      @note(:relinked, path, "[{@paths.text(was)}] -> [{@paths.text(now)}]")
+    }
+
+    return
   }
 
-  _ = @before_paths.get_or_insert(before, path)
-  _ = @after_paths.get_or_insert(after, path)
-  @queue.push_back(TablePair { before, after, path })
+  @before_homes.add(before, footing, path)
+  @after_homes.add(after, footing, path)
+  @queue.push_back(TablePair { before, after, path, footing })
 }
 
 fn is_opened(pause: Pause, contents: TableId?) -> Bool {
@@ -246,23 +277,23 @@ fn Walk.compare_entry(edit self, pair: TablePair, key: Key) {
   before = @before.tables[pair.before]
   after = @after.tables[pair.after]
   path = @paths.add(pair.path, labels.of_key(key))
-  if line_for(before, after, key) is some((verdict, detail)) { @note(verdict, path, detail) }
+
+  // A pair is walked again if a better footing reaches it, for the sake of the tables below it.
+  entry = (pair.before, pair.after, key)
+  if line_for(before, after, key) is some((verdict, detail)) and @listed.add(entry) {
+    @note(verdict, path, detail)
+  }
 
   was = (before.entries.get(key) else return).value
   now = (after.entries.get(key) else return).value
   is_open = is_opened(@before, was.contents) and is_opened(@after, now.contents)
   if is_open and is_ambiguous(before, after, key) {
-    // Values that differ have that line already.
-    if was.looks_like(now) and not was.marks_cut and not now.marks_cut {
+    if not was.marks_cut and not now.marks_cut and @listed.add(entry) {
       @note(:unknown, path, doubt(before, after, key))
     }
-
-    return
-  }
-
-  if was.contents is some(earlier) and now.contents is some(later) {
-    @visit(earlier, later, path)
-  } else if was.looks_like(now) {
+  } else if was.contents is some(earlier) and now.contents is some(later) {
+    @visit(earlier, later, path, pair.footing.below(was, now))
+  } else if was.contents != now.contents and was.looks_like(now) and @listed.add(entry) {
     @note_one_sided(was.contents, now.contents, path)
   }
 }

@@ -476,3 +476,18 @@ test "so is one further down, when two locals are swapped" {
   expect changes(log).filter(line => line.contains("units"))
     == ["changed units > [1] > bag > gold: 1 -> 2"]
 }
+
+test "so is one in a list whose own text changed" {
+  var log = Recorder {}
+  for (locals, hp) in [
+    ("prev=0xA@3 cur=0xB@4 units=list(2)@2", 20),
+    ("prev=0xB@4 cur=0xA@3 units=list(3)@2", 15),
+  ] {
+    log.pause(locals)
+    log.open(2, "[2]=0xB@4")
+    log.open(3, "hp=10")
+    log.open(4, "hp={hp}")
+  }
+
+  expect changes(log).last() == "changed units > [2] > hp: 20 -> 15"
+}
