@@ -1,3 +1,4 @@
+import random
 import ./changes
 import ./hiding { Hidden }
 import ./patterns
@@ -58,4 +59,110 @@ test "what an outer frame saw counts, and so does the value that was last asked 
   log.open(2, "hp=7")
   expect changes_in(log) == ["changed #0 on_heal > Globals > hero > hp: 10 -> 7"]
   expect followed(log, "score")[1..] == ["pause 1, line 9: 9", "earlier: 5", "pause 2, line 1: 9"]
+}
+
+// A game whose globals are `a`, `b` and `t`, a table with the same again, and so on. The editor
+// opens them in any of three frames, each with handles of its own, and keeps its own account.
+const table_count = 3
+const names: List<Text> = ["a", "b"]
+
+// A value is known by its table and its name.
+data Account {
+  frames: List<Text>,
+  last: Map<(Int, Text), Text> = Map(),           // the text that was last asked for, or "<absent>"
+  by_level: Map<(Int, Text, Int), Text> = Map(),  // the same, in each frame
+}
+
+fn Account.see(edit self, id: Int, name: Str, level: Int, text: Str) {
+  @last[(id, name)] = text
+  @by_level[(id, name, level)] = text
+}
+
+// Returns the innermost frame that saw what was last asked for.
+fn Account.witness(self, id: Int, name: Text) -> Int {
+  levels = List.filled_by(@frames.size, level => level)
+  levels.first_where(level => @by_level.get((id, name, level)) == @last[(id, name)])
+    else panic("some frame saw it")
+}
+
+fn play_pause(edit rng: random.Rng, edit log: Recorder, innermost: Str) -> Account {
+  var account = Account { frames: [innermost, "update", "main"] }
+  var game = Map<(Int, Text), Text>(), issued = List<(Int, Int)>()
+  for id in 0..table_count {
+    for name in names {
+      if rng.chance(0.8) { game[(id, name)] = "{rng.below(2)}" }
+    }
+  }
+
+  log.exchange("next")
+  log.stop()
+  log.stack("{innermost}@a.lua:1 update@a.lua:2 main@a.lua:3")
+  for _ in 0..rng.below(25) {
+    if issued.is_empty() or rng.chance(0.2) {
+      level = rng.below(3)
+      log.scopes(100 + level, "Globals@{10 * level + 1}")
+      issued.push_unique((level, 0))
+      continue
+    }
+
+    (level, id) = issued[rng.below(issued.size)]
+    handle = 10 * level + id + 1
+    present = names.filter(name => game.has((id, name)))
+    if rng.chance(0.2) and rng.choice(present) is some(name) {
+      game[(id, name)] = "{rng.below(3)}"
+      log.assign(handle, "{name}={game[(id, name)]}")
+      account.see(id, name, level, game[(id, name)])
+      continue
+    }
+
+    // A page is the link alone, or the whole table.
+    has_link = id + 1 < table_count
+    var entries: List<Text> = if has_link { ["t=table@{handle + 1}"] } else { [] }
+    if has_link { issued.push_unique((level, id + 1)) }
+    if has_link and rng.chance(0.4) {
+      log.open(handle, entries[0], count: 1)
+      continue
+    }
+
+    for name in present { entries.push("{name}={game[(id, name)]}") }
+    log.open(handle, entries.join(" "))
+    for name in names {
+      account.see(id, name, level, game.get((id, name)) else "<absent>")
+    }
+  }
+
+  account
+}
+
+test "the changes and the histories go by what any frame was last asked" (seed: u32) {
+  var rng = random.new(seed), log = Recorder {}, expected = List<Text>()
+  before = play_pause(edit rng, edit log, "hit")
+  after = play_pause(edit rng, edit log, if seed % 2 == 0 { "hit" } else { "heal" })
+  for (id, name), was in before.last {
+    now = after.last.get((id, name)) else continue
+    if was == "<absent>" and now == "<absent>" { continue }
+    path = "t > ".repeat(id) + name
+    verdict = if was == "<absent>" {
+      "added"
+    } else if now == "<absent>" {
+      "removed"
+    } else {
+      "changed"
+    }
+
+    if was != now {
+      seen = if verdict == "removed" { before } else { after }
+      level = seen.witness(id, name)
+      expected.push("{verdict} #{level} {seen.frames[level]} > Globals > {path}: {was} -> {now}")
+    }
+
+    mark = if was == now { "" } else { " [{verdict} since pause 1]" }
+    expect followed(log, path).filter(line => line.starts_with("pause")) == [
+      "pause 1, line {before.witness(id, name) + 1}: {was}",
+      "pause 2, line {after.witness(id, name) + 1}: {now}{mark}",
+    ]
+  }
+
+  expect changes_in(log).filter(line => not line.starts_with("unknown")).sorted()
+    == expected.sorted()
 }
