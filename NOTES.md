@@ -57,6 +57,11 @@ README.md lists the limits of these, where a log can't settle the answer.
 - A change in a shared table is listed once, at its shortest path. Frame numbers in a change are the later pause's, unless only the earlier one has the frame.
 - Control characters are printed as escapes, a byte that isn't UTF-8 as in `\xff`, and half a surrogate pair as in `\udc80`.
 
+### Globals in several frames
+- Where the frames of one file and thread disagree on a global, at any depth, the one that was last asked overrules the others. That may be a complete table that lacks the name.
+- Tables that look alike at one path are taken for one table, except one that was listed before an assignment to that very entry.
+- If a name repeats, a page from the top overrules one that may have a namesake in its place.
+
 ### Hidden names
 - A table that's shared with a hidden entry is printed, and its changes are listed, at its shortest path that has no hidden name. No `same table as`, `cycle back to` or `relinked` names a hidden path. If a link moves to or from a table that's otherwise hidden, the values under the link are compared.
 - NAME is matched as it's printed, escapes and all, and isn't trimmed. Names that print alike are one name, in the `Hidden` line too.
@@ -66,11 +71,11 @@ README.md lists the limits of these, where a log can't settle the answer.
 
 ### Histories
 - When a frame no longer lists a scope, the row is `<unknown>`, though the changes list that scope as removed.
-- A path never passes through an `(earlier)` value, scope or stack.
+- A path never passes through an `(earlier)` value, scope or stack, or a global that another frame's overrules.
 - A name in a path is matched as it's printed, escapes and all, and isn't trimmed. Two entries whose names only print alike each have a history.
 - A frame continues the history whose latest frame, inspected or not, it would be compared with, however many pauses ago that was. If several match, the most recent wins. A step ties only successive pauses. A frame with no match starts its own.
 - Globals have one history for each source file and thread, however their scope's name is spelled. If a frame has a second scope of globals, that has its own. With no source file, they stay with their function.
-- A row of the globals comes from the innermost frame that saw the value or its absence. Failing that, it's from the innermost that saw a value with no handle on the way.
+- A row of the globals comes from the innermost frame that saw the value or the absence that counts, and has that frame's line and earlier values. Failing that, it's from the innermost that saw a value with no handle on the way.
 - A heading leaves out a missing source file, and a row leaves out a line below 1. An expression that was evaluated in no frame has no function, file, thread or line.
 - A value with no handle on the way is shown by its own name, without the path to it.
 - Each known row is compared with the last known row, as two successive pauses are. So a type that one of them lacks is no difference. If any name on the path may be two entries at those two pauses, the mark is `perhaps changed`, even for an absence below that name.

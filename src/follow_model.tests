@@ -1,8 +1,10 @@
 // Checks --follow against a slow model of its rules, on random logs. The model starts from the
-// rebuilt pauses, and takes its frame matches and its verdicts from the report of changes.
+// rebuilt pauses, and takes from the report of changes its frame matches, its verdicts, and which
+// frames' globals are overruled.
 import random
 import ./calls
 import ./changes
+import ./globals
 import ./hiding
 import ./labels
 import ./patterns
@@ -140,6 +142,22 @@ fn full_paths(pause: Pause, contents: TableId?, names: [Str], hidden: [Text]) ->
   found
 }
 
+fn table_at(pause: Pause, root: Root, keys: [Key]) -> TableId? {
+  var id = root.contents
+  for key in keys { id = try pause.tables[id].entries.get(key)?.value.contents }
+  id
+}
+
+// Returns the roots of one owner and pause that no other overrules at any of the keys.
+fn counted(pause: Pause, roots: [Root], keys: [Key]) -> List<Root> {
+  key = keys.last() else return copy roots
+  above = keys[..keys.size - 1]
+  left = counted(pause, roots, above)
+  losers =
+    globals.overruled(pause.tables, left.filter_map(root => table_at(pause, root, above)), key)
+  left.filter(root => not (table_at(pause, root, above) is some(id) and losers.has(id)))
+}
+
 // `passed` has the tables in which the names on the way were found.
 data Cell { pause: Int, line: Int, text: Text, holder: TableId? = none, passed: List<TableId> = [] }
 
@@ -177,8 +195,8 @@ fn rows(all: [Pause], roots: [Root], keys: [Key]) -> List<Text> {
   var lines = List<Text>(), known: Cell? = none, run: (Int, Text)? = none
   key = keys[keys.size - 1]
   for at, pause in all {
-    cells =
-      roots.filter(root => root.pause == at).map(root => cell_at(pause, root, root.contents, keys))
+    cells = counted(pause, roots.filter(root => root.pause == at), keys)
+      .map(root => cell_at(pause, root, root.contents, keys))
     cell = cells.first_where(each => not each.text.starts_with("<unknown")) else {
       text = cells.first_where(each => each.text != "<unknown>")?.text else "<unknown>"
       if run is some((first, same)) and same == text {
@@ -212,7 +230,9 @@ fn model(all: [Pause], path: Str, hidden: [Text]) -> Text {
   roots = roots_of(all)
   for root in roots {
     for keys in full_paths(all[root.pause], root.contents, path.split_text(" > "), hidden) {
-      if seen.has((root.owner, keys)) { continue }
+      rivals = roots.filter(each => each.owner == root.owner and each.pause == root.pause)
+      is_counted = counted(all[root.pause], rivals, keys[..keys.size - 1]).has(root)
+      if not is_counted or seen.has((root.owner, keys)) { continue }
       seen.add((root.owner, keys))
       body = rows(all, roots.filter(each => each.owner == root.owner), keys).join("\n")
       if path.contains("*") and not body.contains("since") and not body.contains("earlier") {

@@ -1,4 +1,5 @@
 // Gathers the places where a path can start, and decides which of them share their histories.
+import ./globals { Namespace }
 import ./labels
 import ./lineages { Lineage, Lineages }
 import ./pauses { Frame, Pause, evaluated_globally }
@@ -17,10 +18,7 @@ pub data Start {
 // the innermost frame's comes first.
 pub data Origin { whereabouts: Text?, starts: Map<Size, List<Start>> = Map() }
 
-type Identity =
-  | scope(Lineage, Key)
-  | globals(thread: Int, source: Text, ordinal: Int)
-  | evaluated(Lineage?)
+type Identity = scope(Lineage, Key) | globals(Namespace) | evaluated(Lineage?)
 
 type Gathering {
   origins: Map<Identity, Origin> = Map(),
@@ -55,12 +53,11 @@ fn Gathering.add_frame(
   (name, source) = (frame.function.name, frame.function.source)
   whereabouts = if source is some(file) { "{file}, thread {thread}" } else { "thread {thread}" }
   line = if frame.line > 0 { frame.line } else { none }
-  var ordinal = 0
+  namespaces = globals.namespaces(pause, thread, frame)
   for key in pause.tables[frame.scopes].ordered_keys() {
     var identity = Identity.scope(lineage, key), title = "{name} > {labels.of_key(key)}"
-    if pauses.is_globals(key.name) and source is some(file) {
-      (identity, title) = (:globals(thread, file, ordinal), labels.of_key(key))
-      ordinal += 1
+    if namespaces.get(key) is some(namespace) {
+      (identity, title) = (:globals(namespace), labels.of_key(key))
     }
 
     contents = pause.tables[frame.scopes].entries[key].value.contents else continue
@@ -98,8 +95,29 @@ pub spec fn bear_out(starts: [Start], tables: [Table], keys: [Key], sighting: Si
   any start in starts { sighting.is_borne_out(tables, start.contents, keys) }
 }
 
-// Returns what the first start to know anything saw, and that start if it saw a value or an
-// absence.
+// Returns the positions of the starts that another overrules, at some name of the path.
+fn overruled(starts: [Start], tables: [Table], keys: [Key]) -> Set<Size> {
+  claim starts.size > 1 or result.is_empty()
+
+  var found = Set<Size>()
+  if starts.size <= 1 { return found }
+  var reached = List.filled_by(starts.size, slot => (slot, starts[slot].contents))
+  for key in keys {
+    losers = globals.overruled(tables, reached.map(each => each.1), key)
+    for (slot, id) in replace(edit reached, []) {
+      if losers.has(id) {
+        found.add(slot)
+      } else if tables[id].entries.get(key)?.value.contents is some(inner) {
+        reached.push((slot, inner))
+      }
+    }
+  }
+
+  found
+}
+
+// Of the starts that aren't overruled, returns what the first to know anything saw, and that start
+// if it saw a value or an absence.
 pub fn look(starts: [Start], tables: [Table], keys: [Key]) -> (Sighting, read Start?) {
   require keys.size > 0
 
@@ -110,11 +128,17 @@ pub fn look(starts: [Start], tables: [Table], keys: [Key]) -> (Sighting, read St
   }
 
   claim every other: Sighting {
-    if other.is_known() and bear_out(starts, tables, keys, other) { result.0.is_known() }
+    every slot, start in starts {
+      if other.is_known() and other.is_borne_out(tables, start.contents, keys) {
+        result.0.is_known() or overruled(starts, tables, keys).has(slot)
+      }
+    }
   }
 
   var dead_end: sightings.DeadEnd? = none
-  for start in starts {
+  skipped = overruled(starts, tables, keys)
+  for slot, start in starts {
+    if skipped.has(slot) { continue }
     sighting = sightings.look(tables, start.contents, keys)
     :unknown(end) = sighting else return (sighting, start)
     if dead_end is none { dead_end = end }

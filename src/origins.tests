@@ -56,16 +56,24 @@ test "a second scope of globals, or a scope named Evaluated, hides nothing" {
   ]
 }
 
-test "a global comes from the innermost frame that saw it or its absence" {
+test "a global comes from the innermost frame that saw what was last asked for" {
   var log = Recorder {}
   log.stop()
   log.stack("hit@a.lua:1 update@a.lua:2")
   log.scopes(101, "Globals@2")
   log.open(2, "x=outer")
   log.scopes(100, "Globals@1")
-  (inner, count, expected) =
-    each(("x=inner", 1, "inner at 1"), ("y=0", 0, "absent at 1"), ("y=0", 1, "outer at 2"))
+  (inner, count, is_asked_again, expected) = each(
+    ("x=inner", 1, false, "inner at 1"),
+    ("y=0", 0, false, "absent at 1"),
+    ("y=0", 1, false, "outer at 2"),
+    ("x=inner", 1, true, "outer at 2"),
+    ("y=0", 0, true, "outer at 2"),
+    ("x=outer", 1, true, "outer at 1"),
+  )
+
   log.open(1, inner, count: count)
+  if is_asked_again { log.open(2, "x=outer") }
   all = session.rebuild(log.text()).pauses
   known = gather(all)
   (sighting, start) = look(known[0].starts[0], all[0].tables, x)

@@ -311,15 +311,23 @@ pub fn Pause.record(edit self, query: Query, asked_at: Int, answer: Answer) {
       @add_frames(thread, window, frames, total, answer.line)
     (:scopes(frame_id), :variables(scopes)) => {
       id = resolve(@frame_ids.get(frame_id), asked_at).scopes
-      @add_page(id, :unfiltered, Window {}, scopes, answer.line, owners_of(scopes, :frame(id)))
+      @add_page(
+        id,
+        :unfiltered,
+        Window {},
+        scopes,
+        asked_at,
+        answer.line,
+        owners_of(scopes, :frame(id)),
+      )
     }
     (:variables(handle, filter, window), :variables(variables)) => {
       id = resolve(@handles.get(handle), asked_at) else fail NotIssued {}
-      @add_page(id, filter, window, variables, answer.line, Map())
+      @add_page(id, filter, window, variables, asked_at, answer.line, Map())
     }
     (:set_variable(handle, name), :value(reading)) => {
       id = resolve(@handles.get(handle), asked_at) else fail NotIssued {}
-      @put(id, name, reading, answer.line)
+      @put(id, name, reading, asked_at, answer.line)
     }
     (:evaluate(expression, frame_id, _), :value(reading)) => {
       id = match frame_id {
@@ -327,7 +335,7 @@ pub fn Pause.record(edit self, query: Query, asked_at: Int, answer: Answer) {
         none => evaluated_globally
       }
 
-      @put(id, expression, reading, answer.line)
+      @put(id, expression, reading, asked_at, answer.line)
     }
     else => panic("a reply has the same command as its request")
   }
@@ -459,6 +467,7 @@ fn Pause.add_page(
   filter: protocol.Filter,
   window: Window,
   variables: [Variable],
+  asked_at: Int,
   line: Int,
   owners: Map<Handle, Owner>,  // empty, unless the page lists scopes
 ) {
@@ -475,7 +484,7 @@ fn Pause.add_page(
   claim every sent in variables { shows(@tables, id, sent.name, sent.reading) }
 
   @tables[id].catch_up(@edits)
-  page = Page { filter, window, names: variables.map(variable => variable.name) }
+  page = Page { filter, window, names: variables.map(variable => variable.name), asked_at }
   var values = variables.map(variable => bare_value(variable.reading))
   if variables.any(variable => variable.reading.handle is not none) {
     for offset, previous in @tables[id].previous_values(page, values) {
@@ -497,11 +506,11 @@ fn Pause.add_page(
   if not @tables[id].is_better_without(page, values) { @tables[id].add_page(page, values) }
 }
 
-fn Pause.put(edit self, id: TableId, name: Str, reading: Reading, line: Int) {
+fn Pause.put(edit self, id: TableId, name: Str, reading: Reading, asked_at: Int, line: Int) {
   key = @tables[id].innermost(name)
   previous = @tables[id].entries.get(key)?.value
   contents = @issue(previous, reading, line, Map())
-  @tables[id].put(key, Value { ..bare_value(reading), contents })
+  @tables[id].assign(key, Value { ..bare_value(reading), contents }, asked_at)
 }
 
 fn bare_value(reading: Reading) -> Value {

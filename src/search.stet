@@ -2,6 +2,7 @@
 //
 // It walks all the pauses at once, so that a path costs nothing at a pause that didn't reach it.
 // Paths that lead to the same tables share the rest of the walk.
+import ./globals
 import ./hiding { Hidden }
 import ./labels
 import ./origins { Origin, Start }
@@ -100,9 +101,11 @@ fn Search.branch_out(edit self, fork: ForkId, pattern: Pattern, hidden: Hidden, 
     }
   }
 
-  for key, holders in take by_key {
-    var next: ForkId? = none
+  complete = @forks[fork].reached.filter(reach => reach.seen(@all).is_complete())
+  for key, found in take by_key {
+    var holders = found, next: ForkId? = none
     if layer.depth < pattern.names.size - 1 {
+      drop_overruled(edit holders, complete, @all, key)
       reached = holders.filter_map(holder => step(@all, holder.reach, key))
       if reached.is_empty() { continue }
       next = layer.next_forks.get_or_insert_by(reached, () => @add_fork(reached))
@@ -111,6 +114,22 @@ fn Search.branch_out(edit self, fork: ForkId, pattern: Pattern, hidden: Hidden, 
     @forks[fork].branches.push(@branches.size)
     @branches.push(Branch { key, holders, next })
   }
+}
+
+// A path doesn't pass through a value that another frame's overrules. `complete` has the tables
+// that can show the key's absence.
+fn drop_overruled(edit holders: List<Holder>, complete: [Reach], all: [Pause], key: Key) {
+  var losers = Set<(Size, TableId)>()
+  for group in holders.chunks_by(holder => holder.reach.pause) {
+    pause = group[0].reach.pause
+    from = complete.partition_point(reach => reach.pause < pause)
+    whole = complete[from..complete.partition_point(reach => reach.pause <= pause)]
+    if group.size == 1 and whole.all(reach => reach == group[0].reach) { continue }
+    copies = group.map(holder => holder.reach.contents) + whole.map(reach => reach.contents)
+    for id in globals.overruled(all[pause].tables, copies, key) { losers.add((pause, id)) }
+  }
+
+  holders.retain(holder => not losers.has((holder.reach.pause, holder.reach.contents)))
 }
 
 fn step(all: [Pause], reach: Reach, key: Key) -> Reach? {

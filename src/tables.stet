@@ -19,12 +19,18 @@ pub data Value {
 }
 
 // `earlier` has the values that `value` replaced during the pause, oldest first.
-pub data Entry { value: Value, earlier: List<Value> = [], place: Place? = none }
+pub data Entry {
+  value: Value,
+  earlier: List<Value> = [],
+  place: Place? = none,
+  asked_at: Int = 0,     // the line of the last request whose reply had it
+  assigned_at: Int = 0,  // and of the last that set it
+}
 
 // Where a page listed an entry. Only a page from the top shows how many namesakes come before it.
 pub data Place { filter: Filter, position: Int, is_from_top: Bool }
 
-pub data Page { filter: Filter, window: Window, names: List<Text> }
+pub data Page { filter: Filter, window: Window, names: List<Text>, asked_at: Int = 0 }
 
 fn Page.place(self, offset: Size) -> Place {
   Place { filter: @filter, position: @window.start + offset, is_from_top: @window.start == 0 }
@@ -35,9 +41,10 @@ pub type Table {
   pub readonly entries: Map<Key, Entry>,
   positions: Map<Filter, Map<Key, Int>>,  // where each entry was last listed
   announced: Sizes,
-  survey: Survey,    // the pages and sizes that came since the latest edit
-  edits: Int,        // how many edits the pause had had when `survey` began
-  whole_size: Int?,  // the most entries that a whole survey listed, before that edit
+  survey: Survey,     // the pages and sizes that came since the latest edit
+  edits: Int,         // how many edits the pause had had when `survey` began
+  whole_size: Int?,   // the most entries that a whole survey listed, before that edit
+  whole_at: Int = 0,  // the line of the last request whose page left a survey whole
   // what pages replaced since that edit, and in which entries
   displaced: Map<(Text, Value), List<Key>>,
   // the entries with handles that were listed since that edit, by their positions
@@ -392,6 +399,8 @@ pub fn Table.add_page(edit self, page: Page, values: [Value]) {
   } else {
     @survey.add_page(page.filter, page.window, keys)
   }
+
+  if @survey.is_whole() { @whole_at = page.asked_at }
 }
 
 fn place(edit positions: Map<Key, Int>, keys: [Key], start: Count) {
@@ -422,7 +431,9 @@ fn Table.merge(edit self, page: Page, keys: [Key], values: [Value]) {
       and known.value == values[offset]
       and known.place?.is_from_top == true
     @put(key, values[offset])
-    if not is_settled { @entries[key].place = page.place(offset) }
+    edit listed = @entries[key]
+    listed.asked_at = page.asked_at
+    if not is_settled { listed.place = page.place(offset) }
     if values[offset].contents is not none {
       @links[(page.filter, page.window.start + offset)] = (key.name, values[offset])
     }
@@ -443,7 +454,19 @@ fn Table.take_back(edit self, name: Text, value: Value) {
   _ = earlier.remove(earlier.find_last_where(each => each == value) else panic("it was kept there"))
 }
 
-pub fn Table.put(edit self, key: Key, value: Value) {
+pub fn Table.assign(edit self, key: Key, value: Value, asked_at: Int) {
+  @put(key, value)
+  edit entry = @entries[key]
+  (entry.asked_at, entry.assigned_at) = (asked_at, asked_at)
+}
+
+// Returns the line of the last request that showed the entry, or that there's none.
+pub fn Table.asked_at(self, key: Key) -> Int? {
+  entry = @entries.get(key) else return if @is_complete() { @whole_at } else { none }
+  if entry.value.marks_cut { none } else { entry.asked_at }
+}
+
+fn Table.put(edit self, key: Key, value: Value) {
   claim @entries.get(key)?.value == value
   claim identical(@survey, old @survey) and identical(@positions, old @positions)
   claim every other: Key {

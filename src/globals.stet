@@ -1,0 +1,67 @@
+// The frames of one file and thread share their globals, but a debugger may give each frame
+// handles of its own. A pause then has several copies of one table, fetched at different times.
+import ./pauses { Frame, Pause }
+import ./tables { Key, Table, TableId, is_ambiguous }
+
+// `ordinal` counts the frame's scopes of globals that come before this one.
+pub data Namespace { thread: Int, source: Text, ordinal: Int }
+
+// Returns the frame's scopes of globals. With no source file, it shares none.
+pub fn namespaces(pause: Pause, thread: Int, frame: Frame) -> Map<Key, Namespace> {
+  var found = Map<Key, Namespace>()
+  source = frame.function.source else return found
+  for key in pause.tables[frame.scopes].ordered_keys() {
+    if pauses.is_globals(key.name) {
+      found[key] = Namespace { thread, source, ordinal: found.size }
+    }
+  }
+
+  found
+}
+
+spec fn text_in(seen: Table, key: Key) -> Text? { seen.entries.get(key)?.value.text }
+
+// Returns the copies of a table that saw the entry or its absence, but whose word doesn't count.
+pub fn overruled(all: [Table], copies: [TableId], key: Key) -> Set<TableId> {
+  // Unless the name repeats, a copy that was asked after all the others always counts.
+  claim every id in copies {
+    if all[id].asked_at(key) is some(latest) and every other in copies {
+      not all[other].repeats(key.name)
+        and (other == id or not (all[other].asked_at(key) is some(line) and line >= latest))
+    } {
+      not result.has(id)
+    }
+  }
+
+  // All that count saw the same.
+  claim every id in copies {
+    every other in copies {
+      if all[id].asked_at(key) is not none and all[other].asked_at(key) is not none {
+        result.has(id) or result.has(other) or text_in(all[id], key) == text_in(all[other], key)
+      }
+    }
+  }
+
+  claim every id in result { copies.has(id) and all[id].asked_at(key) is not none }
+
+  witnesses = copies.filter(id => all[id].asked_at(key) is not none)
+
+  // A page from the top shows which entry of a repeated name is which. Another may have a namesake.
+  anchor = witnesses.first_where(id => all[id].entries.get(key)?.place?.is_from_top == true)
+  rivals = witnesses.filter(id => {
+    not (anchor is some(top) and all[id].entries.has(key) and is_ambiguous(all[top], all[id], key))
+  })
+
+  last = rivals.max_by(id => all[id].asked_at(key) else 0) else return Set.of(witnesses)
+  assigned_at = rivals.filter_map(id => all[id].entries.get(key)?.assigned_at).max() else 0
+  counted = Set.of(rivals.filter(id => agrees(all[id], all[last], key, assigned_at)))
+  Set.of(witnesses.filter(id => not counted.has(id)))
+}
+
+// A table that was listed before the entry was assigned has been replaced, however alike they look.
+fn agrees(seen: Table, last: Table, key: Key, assigned_at: Int) -> Bool {
+  was = seen.entries.get(key) else return not last.entries.has(key)
+  now = last.entries.get(key) else return false
+  was.value.looks_like(now.value)
+    and (was.asked_at >= assigned_at or was.value.contents == now.value.contents)
+}
