@@ -2,6 +2,7 @@
 
 ## Open questions
 - Should a history leave out the `more = ...` that marks a cut? The ticket names only the tree and the list of changes, so `--follow 't > *'` can still call it added or removed.
+- Which frame "saw" a change in the globals? For now it's one that saw the value that counts, so the line agrees with that frame's tree. A removed global goes under the earlier pause's frame.
 
 ## Rules that must always hold
 1. A handle means something only in the pause that issued it.
@@ -9,7 +10,7 @@
 3. A value that I never fetched is shown as unknown, and never as deleted or added.
 4. Overlapping pages never duplicate a table entry.
 5. Everything that I inspected is in the report, unless every path to it has a name that I hid. A table that refers to itself is printed once.
-6. A value that I saw at two successive pauses, by a path with no hidden name, is listed as changed if it differs, and not otherwise. If it differs because a link moved between two tables that are compared elsewhere, the link is listed in its place. No change is lost because variables with differing texts passed over its table.
+6. A value that I saw at two successive pauses, by a path with no hidden name, is listed as changed if it differs, and not otherwise. If it differs because a link moved between two tables that are compared elsewhere, the link is listed in its place. No change is lost because I opened another frame, or because variables with differing texts passed over its table.
 7. Two anonymous frames are never compared unless their line or a step ties them together. In a history, each is tied in that way to the one before it.
 8. A frame's locals hold only what was fetched from that frame.
 9. No reply from one session shows up in a pause of another.
@@ -58,9 +59,11 @@ README.md lists the limits of these, where a log can't settle the answer.
 - Control characters are printed as escapes, a byte that isn't UTF-8 as in `\xff`, and half a surrogate pair as in `\udc80`.
 
 ### Globals in several frames
+- Whatever any frame of a file and thread saw of the globals counts, but pages from different frames don't add up to a complete table. The trees show each frame's own.
 - Where the frames of one file and thread disagree on a global, at any depth, the one that was last asked overrules the others. That may be a complete table that lacks the name.
 - Tables that look alike at one path are taken for one table, except one that was listed before an assignment to that very entry.
 - If a name repeats, a page from the top overrules one that may have a namesake in its place.
+- A change is listed once, under the innermost frame that saw the value that counts at the later pause. If that pause has no value, as for a removed global, it's the earlier pause's frame. Globals that only one pause opened get an `unknown` line in each matching frame with a handle of its own.
 
 ### Hidden names
 - A table that's shared with a hidden entry is printed, and its changes are listed, at its shortest path that has no hidden name. No `same table as`, `cycle back to` or `relinked` names a hidden path. If a link moves to or from a table that's otherwise hidden, the values under the link are compared.

@@ -1,9 +1,11 @@
 // Compares what two successive pauses saw. Values are matched by their path, and never by handle.
 import ./calls
+import ./globals { Namespace }
 import ./hiding { Hidden }
 import ./labels { PathId, Paths }
 import ./pauses { Frame, Pause, evaluated_globally }
 import ./tables { Key, Table, TableId, Value, is_ambiguous }
+import ./views { Part, View }
 
 pub type Verdict = changed | added | removed | relinked | unknown
 pub data Change { verdict: Verdict, path: Text, detail: Text }
@@ -77,13 +79,38 @@ fn Footing.below(self, was: Value, now: Value) -> Footing {
 }
 
 // Where each of a pause's tables was first compared, by a path with that footing or a better one.
-type Homes { paths: Map<(TableId, Footing), PathId> = Map() }
+// A table that's merged with other frames' copies may show more than it did alone, so it has homes
+// for that too.
+type Homes { paths: Map<(TableId, Footing, Bool), PathId> = Map() }
 
-fn Homes.add(edit self, id: TableId, footing: Footing, path: PathId) {
-  for each in Footing.all[..=Int(footing)] { _ = @paths.get_or_insert((id, each), path) }
+fn Homes.add(edit self, parts: [Part], pair: TablePair) {
+  for part in parts {
+    for footing in Footing.all[..=Int(pair.footing)] {
+      for is_merged in [false, pair.is_merged()] {
+        _ = @paths.get_or_insert((part.contents, footing, is_merged), pair.path())
+      }
+    }
+  }
 }
 
-data TablePair { before: TableId, after: TableId, path: PathId, footing: Footing = :steady }
+// Returns none unless every part has a home that's good enough for the pair.
+fn Homes.of(self, parts: [Part], pair: TablePair) -> List<PathId>? {
+  found = parts.filter_map(part => @paths.get((part.contents, pair.footing, pair.is_merged())))
+  if found.size == parts.size { found } else { none }
+}
+
+// What one path leads to at each pause. Neither list is empty.
+data TablePair { before: List<Part>, after: List<Part>, footing: Footing = :steady }
+
+fn TablePair.of(before: TableId, after: TableId, path: PathId) -> TablePair {
+  TablePair { before: [Part { contents: before, path }], after: [Part { contents: after, path }] }
+}
+
+fn TablePair.path(self) -> PathId { @after[0].path }
+
+fn TablePair.is_merged(self) -> Bool { @before.size > 1 or @after.size > 1 }
+
+fn ids(parts: [Part]) -> List<TableId> { parts.map(part => part.contents) }
 
 // A breadth-first walk over both pauses at once. It never enters a hidden entry, so a change in a
 // table that one shares is listed under a name that's shown.
@@ -94,11 +121,14 @@ type Walk {
   changes: List<Change> = [],
   paths: Paths = Paths.new(),
   queue: Deque<TablePair> = Deque(),
-  visited: Set<(TableId, TableId)> = Set(),
+  visited: Set<(List<TableId>, List<TableId>)> = Set(),
   listed: Set<(TableId, TableId, Key)> = Set(),  // the entries that have a line
   before_homes: Homes = Homes {},
   after_homes: Homes = Homes {},
-  globals: List<TablePair> = [],  // the scopes that were paired across different functions
+  // what's compared in place of a matching frame's scope of globals, if anything is
+  global_scopes: Map<(TableId, Key), TablePair?> = Map(),
+  before_globals: Set<TableId> = Set(),  // those that were paired across different functions
+  after_globals: Set<TableId> = Set(),
 }
 
 // What's known comes first, so that it isn't lost among the unknowns.
@@ -107,17 +137,19 @@ pub fn between(before: Pause, after: Pause, hidden: Hidden) -> List<Change> {
   frames = walk.pair_frames()
   walk.visit_globals(frames)
   for pair in frames {
-    walk.visit(pair.before.scopes, pair.after.scopes, walk.paths.add(none, pair.label))
+    path = walk.paths.add(none, pair.label)
+    walk.visit(TablePair.of(pair.before.scopes, pair.after.scopes, path))
   }
 
   walk.finish()
 
   for pair in frames {
     path = walk.paths.add(walk.paths.add(none, pair.label), labels.evaluated)
-    walk.visit(pair.before.evaluated, pair.after.evaluated, path)
+    walk.visit(TablePair.of(pair.before.evaluated, pair.after.evaluated, path))
   }
 
-  walk.visit(evaluated_globally, evaluated_globally, walk.paths.add(none, labels.evaluated))
+  evaluated = walk.paths.add(none, labels.evaluated)
+  walk.visit(TablePair.of(evaluated_globally, evaluated_globally, evaluated))
   walk.finish()
   walk.changes.sort_by(change => change.verdict == :unknown)
   walk.changes
@@ -167,48 +199,59 @@ fn unmatched(pause: Pause, thread: Int, level: Int, other: Str) -> Change? {
   }
 }
 
-// Returns the frame's scope of globals, if it was opened.
-fn globals_of(pause: Pause, frame: Frame) -> (Text, TableId)? {
-  for key, scope in pause.tables[frame.scopes].entries {
-    id = scope.value.contents else continue
-    if pauses.is_globals(key.name) and is_opened(pause, id) { return (key.name, id) }
-  }
-
-  none
-}
-
-data Globals { id: TableId, frame_label: Text, name: Text }
-
-fn globals_by_source(pause: Pause) -> Map<(Int, Text), Globals> {
-  var found = Map<(Int, Text), Globals>()
+// Returns the globals that were opened. `labels_of` has any frame that goes by another's label.
+fn Walk.opened_globals(
+  edit self,
+  pause: Pause,
+  labels_of: Map<TableId, Text>,
+) -> Map<Namespace, List<Part>> {
+  var found = Map<Namespace, List<Part>>()
   for thread, stack in pause.stacks {
     for level in stack.levels() {
-      source = stack.frames[level].function.source else continue
-      (name, id) = globals_of(pause, stack.frames[level]) else continue
-      frame_label = labels.of_frame(pause, thread, level)
-      _ = found.get_or_insert((thread, source), Globals { id, frame_label, name })
+      frame = stack.frames[level]
+      for key, namespace in globals.namespaces(pause, thread, frame) {
+        contents = opened_scope(pause, frame, key) else continue
+        label = labels_of.get(frame.scopes) else labels.of_frame(pause, thread, level)
+        path = @paths.add(@paths.add(none, label), labels.of_key(key))
+        found.get_or_insert(namespace, []).push(Part { contents, path })
+      }
     }
   }
 
-  found
+  Map.of_pairs(found.map((namespace, parts) => (namespace, views.distinct(pause.tables, parts))))
 }
 
-// A file's functions share their globals, so it doesn't matter in which frame they were opened.
+fn opened_scope(pause: Pause, frame: Frame, key: Key) -> TableId? {
+  contents = pause.tables[frame.scopes].entries[key].value.contents
+  if is_opened(pause, contents) { contents } else { none }
+}
+
+// A file's functions share their globals, so it doesn't matter in which frames they were opened.
+// They're compared among the scopes of the first matching frame that opened them at both pauses, or
+// else before any frame.
 fn Walk.visit_globals(edit self, frames: [FramePair]) {
-  var covered = Set<(Int, Text?)>()
-  for pair in frames {
-    if globals_of(@before, pair.before) is not none and globals_of(@after, pair.after) is not none {
-      covered.add((pair.thread, pair.after.function.source))
+  earlier = @opened_globals(@before, Map.of(frames, pair => (pair.before.scopes, pair.label)))
+  var pairs = Map<Namespace, TablePair>(), placed = Set<Namespace>()
+  for namespace, after in @opened_globals(@after, Map()) {
+    pairs[namespace] = TablePair { before: earlier.get(namespace) else continue, after }
+  }
+
+  for frame in frames {
+    were = globals.namespaces(@before, frame.thread, frame.before)
+    for key, namespace in globals.namespaces(@after, frame.thread, frame.after) {
+      if were.get(key) != namespace or not pairs.has(namespace) { continue }
+      is_place = opened_scope(@before, frame.before, key) is not none
+        and opened_scope(@after, frame.after, key) is not none
+        and placed.add(namespace)
+      @global_scopes[(frame.after.scopes, key)] = if is_place { pairs[namespace] } else { none }
     }
   }
 
-  earlier = globals_by_source(@before)
-  for (thread, source), now in globals_by_source(@after) {
-    was = earlier.get((thread, source)) else continue
-    if covered.has((thread, source)) { continue }
-    path = @paths.add(@paths.add(none, now.frame_label), now.name)
-    @globals.push(TablePair { before: was.id, after: now.id, path })
-    @visit(was.id, now.id, path)
+  for namespace, pair in pairs {
+    if placed.has(namespace) { continue }
+    @before_globals.extend(ids(pair.before))
+    @after_globals.extend(ids(pair.after))
+    @visit(pair)
   }
 }
 
@@ -216,34 +259,30 @@ fn Walk.note(edit self, verdict: Verdict, path: PathId, take detail: Text) {
   @changes.push(Change { verdict, path: @paths.text(path), detail })
 }
 
-fn Walk.visit(
-  edit self,
-  before: TableId,
-  after: TableId,
-  path: PathId,
-  footing: Footing = :steady,
-) {
-  is_new = @visited.add((before, after))
+fn Walk.visit(edit self, take pair: TablePair) {
+  is_new = @visited.add((ids(pair.before), ids(pair.after)))
+  (before, after) = (pair.before[0].contents, pair.after[0].contents)
   if not is_opened(@before, before) or not is_opened(@after, after) {
-    if is_new { @note_one_sided(before, after, path) }
+    if is_new { @note_one_sided(before, after, pair.path()) }
     return
   }
 
   // Each pair that's queued has a table that's new to the walk, on so good a footing. Without that,
   // two rings of different lengths would have every link of one compared with every link of the
   // other.
-  if @before_homes.paths.get((before, footing)) is some(was)
-      and @after_homes.paths.get((after, footing)) is some(now) {
-    if is_new {
-      @note(:relinked, path, "[{@paths.text(was)}] -> [{@paths.text(now)}]")
+  if @before_homes.of(pair.before, pair) is some(was)
+      and @after_homes.of(pair.after, pair) is some(now) {
+    // Tables with one home were compared with each other, among more copies or fewer.
+    if is_new and not Set.of(was).has_any(Set.of(now)) {
+      @note(:relinked, pair.path(), "[{@paths.text(was[0])}] -> [{@paths.text(now[0])}]")
     }
 
     return
   }
 
-  @before_homes.add(before, footing, path)
-  @after_homes.add(after, footing, path)
-  @queue.push_back(TablePair { before, after, path, footing })
+  @before_homes.add(pair.before, pair)
+  @after_homes.add(pair.after, pair)
+  @queue.push_back(pair)
 }
 
 fn is_opened(pause: Pause, contents: TableId?) -> Bool {
@@ -251,7 +290,8 @@ fn is_opened(pause: Pause, contents: TableId?) -> Bool {
 }
 
 fn Walk.note_one_sided(edit self, before: TableId?, after: TableId?, path: PathId) {
-  if @globals.any(pair => pair.before == before or pair.after == after) { return }
+  if before is some(id) and @before_globals.has(id) { return }
+  if after is some(id) and @after_globals.has(id) { return }
   if is_opened(@before, before) {
     @note(:unknown, path, "contents not fetched at the later pause")
   }
@@ -261,39 +301,79 @@ fn Walk.note_one_sided(edit self, before: TableId?, after: TableId?, path: PathI
   }
 }
 
-fn Walk.finish(edit self) {
-  while @queue.pop_front() is some(pair) {
-    var keys = Set.of(@hidden.shown_keys(@before.tables[pair.before]))
-    keys.extend(@hidden.shown_keys(@after.tables[pair.after]))
-    for key in keys { @compare_entry(pair, key) }
+spec fn is_shown(hidden: Hidden, all: [Table], parts: [Part], key: Key) -> Bool {
+  any part in parts {
+    all.get(part.contents) is some(seen) and not hidden.hides(seen, key)
   }
 }
 
-fn Walk.compare_entry(edit self, pair: TablePair, key: Key) {
+fn shown_keys(hidden: Hidden, all: [Table], parts: [Part]) -> List<Key> {
+  claim every key in result { is_shown(hidden, all, parts, key) }
+
+  var keys = List<Key>()
+  for part in parts { keys.append(hidden.shown_keys(all[part.contents])) }
+  keys
+}
+
+fn Walk.finish(edit self) {
+  while @queue.pop_front() is some(pair) {
+    var keys = Set.of(shown_keys(@hidden, @before.tables, pair.before))
+    keys.extend(shown_keys(@hidden, @after.tables, pair.after))
+    before = View.new(@before.tables, pair.before)
+    after = View.new(@after.tables, pair.after)
+    for key in keys {
+      @compare_entry(pair, key, before.witnesses(key), after.witnesses(key))
+    }
+  }
+}
+
+// `earlier` and `later` are the pair's parts whose word on the entry counts.
+fn Walk.compare_entry(edit self, pair: TablePair, key: Key, earlier: [Part], later: [Part]) {
   // A hidden entry is never compared or entered.
-  proved require not @hidden.hides(@before.tables[pair.before], key)
-    or not @hidden.hides(@after.tables[pair.after], key)
+  proved require is_shown(@hidden, @before.tables, pair.before, key)
+    or is_shown(@hidden, @after.tables, pair.after, key)
 
-  before = @before.tables[pair.before]
-  after = @after.tables[pair.after]
-  path = @paths.add(pair.path, labels.of_key(key))
+  before = @before.tables[earlier[0].contents]
+  after = @after.tables[later[0].contents]
+  if not before.entries.has(key) and not after.entries.has(key) { return }
+  witness = if after.entries.has(key) { later[0] } else { earlier[0] }
+  path = @paths.add(witness.path, labels.of_key(key))
 
-  // A pair is walked again if a better footing reaches it, for the sake of the tables below it.
-  entry = (pair.before, pair.after, key)
+  // Two tables may be walked again, on a better footing or among other copies.
+  entry = (earlier[0].contents, later[0].contents, key)
   if line_for(before, after, key) is some((verdict, detail)) and @listed.add(entry) {
     @note(verdict, path, detail)
   }
 
+  if after.lists_scopes and @global_scopes.get((later[0].contents, key)) is some(scope) {
+    if scope is some(merged) { @visit(merged) }
+    return
+  }
+
   was = (before.entries.get(key) else return).value
   now = (after.entries.get(key) else return).value
-  is_open = is_opened(@before, was.contents) and is_opened(@after, now.contents)
-  if is_open and is_ambiguous(before, after, key) {
+  inner_before = @enter(@before, earlier, key)
+  inner_after = @enter(@after, later, key)
+  (from, to) = (inner_before.first()?.contents, inner_after.first()?.contents)
+  if is_opened(@before, from) and is_opened(@after, to) and is_ambiguous(before, after, key) {
     if not was.marks_cut and not now.marks_cut and @listed.add(entry) {
       @note(:unknown, path, doubt(before, after, key))
     }
-  } else if was.contents is some(earlier) and now.contents is some(later) {
-    @visit(earlier, later, path, pair.footing.below(was, now))
-  } else if was.contents != now.contents and was.looks_like(now) and @listed.add(entry) {
-    @note_one_sided(was.contents, now.contents, path)
+  } else if from is not none and to is not none {
+    footing = pair.footing.below(was, now)
+    @visit(TablePair { before: inner_before, after: inner_after, footing })
+  } else if from != to and was.looks_like(now) and @listed.add(entry) {
+    @note_one_sided(from, to, path)
   }
+}
+
+// Returns the tables that the entry leads to, from parts that all have it.
+fn Walk.enter(edit self, pause: Pause, holders: [Part], key: Key) -> List<Part> {
+  var inner = List<Part>()
+  for holder in holders {
+    contents = pause.tables[holder.contents].entries[key].value.contents else continue
+    inner.push(Part { contents, path: @paths.add(holder.path, labels.of_key(key)) })
+  }
+
+  views.distinct(pause.tables, inner)
 }

@@ -208,7 +208,7 @@ test "globals that a matching frame has at both pauses are listed once" {
   }
 
   expect changes(log) == [
-    "changed #1 update > Globals > score: 1 -> 2",
+    "changed #0 hit > Globals > score: 1 -> 2",
     "unknown #0 hit: no matching frame at the earlier pause",
   ]
 }

@@ -61,6 +61,114 @@ test "what an outer frame saw counts, and so does the value that was last asked 
   expect followed(log, "score")[1..] == ["pause 1, line 9: 9", "earlier: 5", "pause 2, line 1: 9"]
 }
 
+test "a change is under the innermost frame that saw it, at the earlier pause if it must be" {
+  var log = Recorder {}
+  log.stop_in("on_hit")
+  log.globals(0, "a=1 gone=1", count: 2)
+  log.globals(1, "a=1 gone=1 b=1 c=1 lost=1")
+  log.stop()
+  log.stack("heal on_heal update")
+  log.globals(1, "a=2 c=1", count: 2)
+  log.globals(2, "a=2 c=1 b=2")
+  log.assign(5, "c=2")
+  expect changes_in(log) == [
+    "changed #1 on_heal > Globals > a: 1 -> 2",
+    "removed #0 on_hit > Globals > gone: 1 -> <absent>",
+    "changed #2 update > Globals > b: 1 -> 2",
+    "changed #2 update > Globals > c: 1 -> 2",
+    "removed #2 update > Globals > lost: 1 -> <absent>",
+  ]
+}
+
+test "a global that a console command removed or made counts as it was last seen" {
+  var log = Recorder {}
+  log.stop_in("on_hit")
+  (first, last) = each((0, 1), (1, 0))
+  log.globals(first, "gone=1")
+  log.exchange("evaluate", `"expression":"f()","context":"repl"`, `"result":"nil"`)
+  log.globals(last, "made=1")
+  log.open(1 + 2 * first, "", start: 1, count: 1)
+  log.stop_in("on_hit")
+  log.globals(0, "made=1")
+  expect changes_in(log) == []
+}
+
+test "a table that was replaced through another frame isn't compared or followed" {
+  var log = Recorder {}
+  log.stop_in("on_hit")
+  log.globals(0, "hero=table@2")
+  log.open(2, "hp=10")
+  log.globals(1, "hero=table@4")
+  (assigned, line, row) = each(
+    ("table@5", "unknown {hero}: contents not fetched at the earlier pause", "<unknown>"),
+    ("nil", "changed {hero}: nil -> table", "<unknown: hero = nil>"),
+  )
+
+  log.assign(3, "hero={assigned}")
+  log.stop_in("on_hit")
+  log.globals(0, "hero=table@2")
+  log.open(2, "hp=7")
+  expect changes_in(log) == [line]
+  expect followed(log, "hero > hp")[1..] == ["pause 1: {row}", "pause 2, line 1: 7"]
+}
+
+const hero: Str = "#0 on_hit > Globals > hero"
+
+test "a change is listed once, though a cycle and a local lead to one frame's copy" {
+  var log = Recorder {}
+  function = each("on_hit", "on_heal")
+  for (innermost, hp) in [("on_hit", 10), (function, 7)] {
+    log.stop_in(innermost)
+    log.scopes(100, "Locals@9 Globals@1")
+    log.open(9, "me=table@2")
+    log.open(1, "_G=table@1 hero=table@2")
+    log.open(2, "hp={hp}")
+    log.globals(1, "_G=table@3 hero=table@4")
+    log.open(4, "hp={hp}")
+  }
+
+  path = if function == "on_hit" { "Locals > me" } else { "Globals > hero" }
+  expect changes_in(log) == ["changed #0 {function} > {path} > hp: 10 -> 7"]
+}
+
+test "a link that moves is relinked once, though each frame has its own copies" {
+  var log = Recorder {}
+  for target in [0, 1] {
+    log.stop_in("f")
+    for level, bat in [10, 20] {
+      log.globals(level, "bat=table@{bat} orc=table@{bat + 1} target=table@{bat + target}")
+      log.open(bat, "hp=1")
+      log.open(bat + 1, "hp=9")
+    }
+  }
+
+  expect changes_in(log).map(line => line.replace("#0 f > Globals > ", ""))
+    == ["relinked target: [bat] -> [orc]"]
+}
+
+test "another frame's page that begins at a namesake doesn't stand in for the first entry" {
+  var log = Recorder {}
+  for x in [1, 5] {
+    log.stop_in("on_hit")
+    log.globals(0, "x={x} x=2")
+    log.globals(1, "x=2", start: 1)
+  }
+
+  expect changes_in(log) == ["changed #0 on_hit > Globals > x: 1 -> 5"]
+}
+
+test "another file's globals overrule nothing" {
+  var log = Recorder {}
+  for score in [1, 2] {
+    log.stop()
+    log.stack("on_hit@a.lua update@b.lua")
+    log.globals(0, "score={score}")
+    log.globals(1, "score=9")
+  }
+
+  expect changes_in(log) == ["changed #0 on_hit > Globals > score: 1 -> 2"]
+}
+
 // A game whose globals are `a`, `b` and `t`, a table with the same again, and so on. The editor
 // opens them in any of three frames, each with handles of its own, and keeps its own account.
 const table_count = 3

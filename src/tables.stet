@@ -41,10 +41,10 @@ pub type Table {
   pub readonly entries: Map<Key, Entry>,
   positions: Map<Filter, Map<Key, Int>>,  // where each entry was last listed
   announced: Sizes,
-  survey: Survey,     // the pages and sizes that came since the latest edit
-  edits: Int,         // how many edits the pause had had when `survey` began
-  whole_size: Int?,   // the most entries that a whole survey listed, before that edit
-  whole_at: Int = 0,  // the line of the last request whose page left a survey whole
+  survey: Survey,                  // the pages and sizes that came since the latest edit
+  edits: Int,                      // how many edits the pause had had when `survey` began
+  whole_size: Int?,                // the most entries that a whole survey listed, before that edit
+  pub readonly whole_at: Int = 0,  // the line of the last request whose page left a survey whole
   // what pages replaced since that edit, and in which entries
   displaced: Map<(Text, Value), List<Key>>,
   // the entries with handles that were listed since that edit, by their positions
