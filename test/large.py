@@ -105,6 +105,45 @@ def deep(links):
     assert log.follow(" > ".join(["next"] * 15_000)).endswith("pause 1: table\n  pause 2: table\n")
 
 
+def rings(links):
+    """Rings of tables that print their addresses, which a variable and two frames' globals reach.
+    No two rings have the same length, and the globals' print alike."""
+    log = Log()
+    frames = [{"id": id, "name": f"f{id}", "source": {"path": "a.lua"}} for id in (1, 2)]
+    for at in (0, 1):
+        log.pause(frames)
+        log.page(1, [variable("cur", f"0x{at}", 10 + at), variable("ring", "0x0", 10)])
+        for step in range(at, links + 2 * at):
+            here, after = step % (links + at), (step + 1) % (links + at)
+            log.page(10 + here, [variable("next", f"0x{after}", 10 + after)])
+        for id in (1, 2):
+            first, size = 2 * id * links, links + 2 * at + id
+            log.exchange("scopes", {"frameId": id}, {"scopes": [variable("Globals", "", first)]})
+            for link in range(size):
+                log.page(first + link, [variable("next", "table", first + (link + 1) % size)])
+    report = log.report("rings")
+    assert report.count("  relinked ") == 2 and "unknown" not in report
+
+
+def framed(depth):
+    """Every frame has its own handle for the globals, and fetches one that no other does."""
+    log = Log()
+    frames = [{"id": level, "name": f"f{level}", "source": {"path": "a.lua"}} for level in range(depth)]
+    for changed in (None, 77):
+        log.exchange("continue", {}, {})
+        log.add(type="event", event="stopped", body={"reason": "breakpoint", "threadId": 1})
+        log.exchange("stackTrace", {"threadId": 1}, {"stackFrames": frames})
+        for level in range(depth):
+            log.exchange("scopes", {"frameId": level}, {"scopes": [variable("Globals", "", level + 1)]})
+            page = [variable("tick", changed), variable(f"g{level}", level == changed)]
+            log.page(level + 1, page, count=2)
+    assert log.report("framed").endswith(
+        "pause 2\n  changed  #0 f0 > Globals > tick: None -> 77\n"
+        "  changed  #77 f77 > Globals > g77: False -> True\n"
+    )
+    assert log.follow("*").count("[changed ") == 2
+
+
 def tall(depth):
     """A stack of anonymous frames whose locals all have one handle. Only one frame's change."""
     log = Log()
@@ -168,6 +207,8 @@ def scattered(pauses):
 wide(500_000)
 long(50_000)
 deep(5_000)
+rings(2_000)
+framed(30_000)
 tall(50_000)
 sparse(200_000, 5_000)
 knotted(200_000)
