@@ -336,12 +336,8 @@ fn Walk.compare_entry(edit self, pair: TablePair, key: Key, earlier: [Part], lat
   before = @before.tables[earlier[0].contents]
   after = @after.tables[later[0].contents]
   if not before.entries.has(key) and not after.entries.has(key) { return }
-  witness = if after.entries.has(key) { later[0] } else { earlier[0] }
-  path = @paths.add(witness.path, labels.of_key(key))
-
-  // Two tables may be walked again, on a better footing or among other copies.
-  entry = (earlier[0].contents, later[0].contents, key)
-  if line_for(before, after, key) is some((verdict, detail)) and @listed.add(entry) {
+  if line_for(before, after, key) is some((verdict, detail))
+      and @new_line(earlier[0], later[0], key) is some(path) {
     @note(verdict, path, detail)
   }
 
@@ -356,15 +352,27 @@ fn Walk.compare_entry(edit self, pair: TablePair, key: Key, earlier: [Part], lat
   inner_after = @enter(@after, later, key)
   (from, to) = (inner_before.first()?.contents, inner_after.first()?.contents)
   if is_opened(@before, from) and is_opened(@after, to) and is_ambiguous(before, after, key) {
-    if not was.marks_cut and not now.marks_cut and @listed.add(entry) {
+    if not was.marks_cut
+        and not now.marks_cut
+        and @new_line(earlier[0], later[0], key) is some(path) {
       @note(:unknown, path, doubt(before, after, key))
     }
   } else if from is not none and to is not none {
     footing = pair.footing.below(was, now)
     @visit(TablePair { before: inner_before, after: inner_after, footing })
-  } else if from != to and was.looks_like(now) and @listed.add(entry) {
+  } else if from != to
+      and was.looks_like(now)
+      and @new_line(earlier[0], later[0], key) is some(path) {
     @note_one_sided(from, to, path)
   }
+}
+
+// Returns the path for an entry's line, unless it has had one. Two tables may be walked again, on a
+// better footing or among other copies.
+fn Walk.new_line(edit self, earlier: Part, later: Part, key: Key) -> PathId? {
+  if not @listed.add((earlier.contents, later.contents, key)) { return none }
+  witness = if @after.tables[later.contents].entries.has(key) { later } else { earlier }
+  @paths.add(witness.path, labels.of_key(key))
 }
 
 // Returns the tables that the entry leads to, from parts that all have it.

@@ -105,6 +105,7 @@ fn Search.branch_out(edit self, fork: ForkId, pattern: Pattern, hidden: Hidden, 
   for key, found in take by_key {
     var holders = found, next: ForkId? = none
     if layer.depth < pattern.names.size - 1 {
+      if holders.all(holder => step(@all, holder.reach, key) is none) { continue }
       drop_overruled(edit holders, complete, @all, key)
       reached = holders.filter_map(holder => step(@all, holder.reach, key))
       if reached.is_empty() { continue }
