@@ -348,6 +348,7 @@ fn Walk.compare_entry(edit self, pair: TablePair, key: Key, earlier: [Part], lat
 
   was = (before.entries.get(key) else return).value
   now = (after.entries.get(key) else return).value
+  if was.marks_cut != now.marks_cut and not was.looks_like(now) { return }  // They're two entries.
   inner_before = @enter(@before, earlier, key)
   inner_after = @enter(@after, later, key)
   (from, to) = (inner_before.first()?.contents, inner_after.first()?.contents)

@@ -418,6 +418,15 @@ test "a real entry named more may lie past a cut" {
   expect changes(log) == ["unknown more: 5 -> <unknown>"]
 }
 
+test "its contents aren't compared with what's under the mark" {
+  var log = Recorder {}
+  log.pause("more=table@5")
+  log.open(5, "x=1")
+  log.pause("more=...@5")
+  log.open(5, "y=1")
+  expect changes(log) == ["unknown more: table -> <unknown>"]
+}
+
 test "what's opened under the mark of a cut is compared" {
   var log = Recorder {}
   for c in [3, 4] {
