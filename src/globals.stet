@@ -55,11 +55,14 @@ pub fn overruled(all: [Table], copies: [TableId], key: Key) -> Set<TableId> {
   last = rivals.max_by(id => all[id].asked_at(key) else 0) else return Set.of(witnesses)
   assigned_at = rivals.filter_map(id => all[id].entries.get(key)?.assigned_at).max() else 0
   counted = Set.of(rivals.filter(id => agrees(all[id], all[last], key, assigned_at)))
+  prove every id in counted { text_in(all[id], key) == text_in(all[last], key) }
   Set.of(witnesses.filter(id => not counted.has(id)))
 }
 
 // A table that was listed before the entry was assigned has been replaced, however alike they look.
 fn agrees(seen: Table, last: Table, key: Key, assigned_at: Int) -> Bool {
+  claim if result { text_in(seen, key) == text_in(last, key) }
+
   was = seen.entries.get(key) else return not last.entries.has(key)
   now = last.entries.get(key) else return false
   was.value.looks_like(now.value)

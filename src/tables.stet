@@ -390,6 +390,16 @@ pub fn Table.add_page(edit self, page: Page, values: [Value]) {
   // A reply that's marked as cut short never makes a table complete.
   claim if values.last()?.marks_cut == true and @is_complete() { (old self).is_complete() }
 
+  // It need only be true as far as its mark.
+  claim every truth: Truth {
+    if values.last()?.marks_cut == true
+        and Count.of(values.size - 1) is some(count)
+        and (old @survey).agrees_with(truth)
+        and truth.sends(page.filter, Window { ..page.window, count }, page.names[..count]) {
+      @survey.agrees_with(truth)
+    }
+  }
+
   keys = @keys_of(page, values)
   prove keys.map(key => key.name) == page.names
   @merge(page, keys, values)
