@@ -1,4 +1,5 @@
 # Reviews
+Bugs 1 to 5 below have since been fixed. Bugs 6 and 7 are open.
 
 ## 2027-01-08, at 89d9671
 Two bugs, both in the list of changes. Each was seen in the built program, which exits with 0 and leaves nothing out.
