@@ -243,3 +243,21 @@ test "a scope that's no longer listed is unknown" {
   log.open(1, "a=0")
   expect followed(log, ["i"]).ends_with("pause 1, line 7: 1\n  pause 2: <unknown>")
 }
+
+test "a history shows the mark of a cut, and what lies past it is unknown" {
+  var log = Recorder {}
+  for entries in ["a=1 b=2", "a=1 more=..."] {
+    log.visit("f@a.lua:1", "t=table@2")
+    log.open(2, entries)
+  }
+
+  expect followed(log, ["t > b", "t > more"]) == """
+    History of f > Locals > t > b (a.lua, thread 1)
+      pause 1, line 1: 2
+      pause 2: <unknown>
+
+    History of f > Locals > t > more (a.lua, thread 1)
+      pause 1, line 1: <absent>
+      pause 2, line 1: ... [added since pause 1]
+    """
+}

@@ -126,6 +126,32 @@ test "the README's sample gives its report, as lines or as it was on the wire" w
   })
 }
 
+test "a file from the wire may have two stops and a refused step in one pause" with scenarios {
+  var log = Recorder {}
+  log.event("stopped", `"reason":"exception","threadId":1,"text":"nil index"`)
+  log.stop(2, "pause")
+  log.stack("on_hit@hero.lua:42")
+  log.stack("think@ai.lua:7", thread: 2)
+  log.scopes(200, "Locals@5")
+  step = log.ask("next")
+  log.refuse(step)
+  log.open(5, `goal=\"flee\"`)
+  wire = log.lines.map(line => "Content-Length: {line.size}\r\n\r\n{line}\r\n").join("")
+  stdout = """
+    Pause 1 (log line 3): exception in thread 1 (nil index); pause in thread 2
+      Thread 1
+        #0 on_hit at hero.lua:42 <unknown: not fetched>
+      Thread 2
+        #0 think at ai.lua:7
+          Locals
+            goal = "flee"
+
+    """
+  scenarios.run(main, autostart: false, files: [("wire.log", wire)], () => {
+    expect run_command("wire.log") == CommandResult { stdout }
+  })
+}
+
 test "--follow prints histories in place of the pauses, in the order given" with scenarios {
   stdout = """
     -hp: never seen

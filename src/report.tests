@@ -539,3 +539,218 @@ test "the entries past a cut are unknown, and its mark is only in the tree" {
 
     """)
 }
+
+test "filtered pages add up to a whole table once they reach its announced sizes" {
+  var log = Recorder {}
+  for size in [5, 3] {
+    stop_in(edit log, "breakpoint", "f@a.lua:1", "path=table@2:1+{size}")
+    log.open_filtered(2, "named", "owner=table@2")
+    log.open_filtered(2, "indexed", "[1]=1 [2]=2", count: 2)
+    if size == 3 {
+      log.open_filtered(2, "indexed", "[2]=2 [3]=3", start: 1, count: 2)
+    }
+
+    log.exchange("continue")
+  }
+
+  expect report_of(log) == """
+    Pause 1 (log line 1): breakpoint in thread 1
+      Thread 1
+        #0 f at a.lua:1
+          Locals
+            path = table
+              owner = table [cycle back to #0 f > Locals > path]
+              [1] = 1
+              [2] = 2
+              <unknown: at least 3 more not fetched>
+
+    Pause 2 (log line 14): breakpoint in thread 1
+      Thread 1
+        #0 f at a.lua:1
+          Locals
+            path = table
+              owner = table [cycle back to #0 f > Locals > path]
+              [1] = 1
+              [2] = 2
+              [3] = 3
+
+    Changes from pause 1 to pause 2
+      unknown  #0 f > Locals > path > [3]: <unknown> -> 3
+
+    """
+}
+
+test "a link that moves is shown in both trees, and listed in place of its values" {
+  var log = Recorder {}
+  for target in [2, 3] {
+    stop_in(edit log, "breakpoint", "f@a.lua:1", "orc=table@2 wolf=table@3 target=table@{target}")
+    log.open(2, "hp=9")
+    log.open(3, "hp=4")
+    log.exchange("continue")
+  }
+
+  expect report_of(log) == """
+    Pause 1 (log line 1): breakpoint in thread 1
+      Thread 1
+        #0 f at a.lua:1
+          Locals
+            orc = table
+              hp = 9
+            wolf = table
+              hp = 4
+            target = table [same table as #0 f > Locals > orc]
+
+    Pause 2 (log line 14): breakpoint in thread 1
+      Thread 1
+        #0 f at a.lua:1
+          Locals
+            orc = table
+              hp = 9
+            wolf = table
+              hp = 4
+            target = table [same table as #0 f > Locals > wolf]
+
+    Changes from pause 1 to pause 2
+      relinked #0 f > Locals > target: [#0 f > Locals > orc] -> [#0 f > Locals > wolf]
+
+    """
+}
+
+test "a console command between two pages leaves the rest of their table unknown" {
+  var log = Recorder {}
+  stop_in(edit log, "breakpoint", "f@a.lua:1", "t=table@2")
+  log.open(2, "a=1 b=2 c=3 d=4")
+  log.exchange("continue")
+  stop_in(edit log, "breakpoint", "f@a.lua:1", "t=table@2")
+  log.open(2, "a=1 b=2", count: 2)
+  log.exchange("evaluate", `"expression":"t.a=nil","context":"repl"`, `"result":"nil"`)
+  log.open(2, "d=4", start: 2, count: 2)
+  expect report_of(log) == """
+    Pause 1 (log line 1): breakpoint in thread 1
+      Thread 1
+        #0 f at a.lua:1
+          Locals
+            t = table
+              a = 1
+              b = 2
+              c = 3
+              d = 4
+
+    Pause 2 (log line 12): breakpoint in thread 1
+      Thread 1
+        #0 f at a.lua:1
+          Locals
+            t = table
+              a = 1
+              b = 2
+              d = 4
+              <unknown: any other entries>
+      Evaluated
+        t.a=nil = nil
+
+    Changes from pause 1 to pause 2
+      unknown  #0 f > Locals > t > c: 3 -> <unknown>
+      unknown  Evaluated: contents not fetched at the earlier pause
+
+    """
+}
+
+test "a global's change is under the frame whose value counts, and a removal under the earlier" {
+  var log = Recorder {}
+  stack = "on_hit@a.lua:1 update@a.lua:9"
+  log.stop(reason: "breakpoint")
+  log.stack(stack)
+  log.scopes(101, "Globals@3")
+  log.open(3, `score=1 boss=\"orc\"`)
+  log.exchange("continue")
+  log.stop(reason: "breakpoint")
+  log.stack(stack)
+  for (frame_id, handle) in [(100, 1), (101, 3)] {
+    log.scopes(frame_id, "Globals@{handle}")
+    log.open(handle, "score=2")
+  }
+
+  log.assign(3, "score=9")
+  expect report_of(log) == """
+    Pause 1 (log line 1): breakpoint in thread 1
+      Thread 1
+        #0 on_hit at a.lua:1 <unknown: not fetched>
+        #1 update at a.lua:9
+          Globals
+            score = 1
+            boss = "orc"
+
+    Pause 2 (log line 10): breakpoint in thread 1
+      Thread 1
+        #0 on_hit at a.lua:1
+          Globals
+            score = 2
+        #1 update at a.lua:9
+          Globals
+            score = 9
+            score (earlier) = 2
+
+    Changes from pause 1 to pause 2
+      changed  #1 update > Globals > score: 1 -> 9
+      removed  #1 update > Globals > boss: "orc" -> <absent>
+      unknown  #0 on_hit: contents not fetched at the earlier pause
+
+    """
+}
+
+test "a late reply is shown at its own pause, and a request after the resume is left out" {
+  var log = Recorder {}
+  stop_in(edit log, "breakpoint", "f@a.lua:1", `say=a\nb\u001b[2J bag=table@2`)
+  late = log.ask_page(2)
+  log.exchange("continue")
+  log.open(2, "gold=99")
+  stop_in(edit log, "breakpoint", "f@a.lua:1", "say= bag=table@2")
+  log.send_page(late, "gold=5")
+  expect report_of(log) == """
+    Pause 1 (log line 1): breakpoint in thread 1
+      Thread 1
+        #0 f at a.lua:1
+          Locals
+            say = a\\nb\\u001b[2J
+            bag = table
+              gold = 5
+
+    Pause 2 (log line 13): breakpoint in thread 1
+      Thread 1
+        #0 f at a.lua:1
+          Locals
+            say ={" "}
+            bag = table <unknown: not fetched>
+
+    Changes from pause 1 to pause 2
+      changed  #0 f > Locals > say: a\\nb\\u001b[2J -> <blank>
+      unknown  #0 f > Locals > bag: contents not fetched at the later pause
+
+    Left out
+      log line 11: variables request 11 was sent outside any pause
+
+    """
+}
+
+test "a thread that moved on before it stopped has its latest stack printed first" {
+  var log = Recorder {}
+  for (thread, reason, line) in [(1, "breakpoint", 3), (2, "pause", 8)] {
+    log.stop(thread, reason)
+    log.stack_page("think@ai.lua:{line}", first_id: thread, thread: 2)
+    log.scopes(thread, "Locals@{thread}")
+    log.open(thread, "n={thread}")
+  }
+
+  expect report_of(log) == """
+    Pause 1 (log line 1): breakpoint in thread 1; pause in thread 2
+      Thread 2
+        #0 think at ai.lua:8
+          Locals
+            n = 2
+      Thread 2 (earlier)
+        #0 think at ai.lua:3
+          Locals
+            n = 1
+
+    """
+}
