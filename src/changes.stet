@@ -1,72 +1,19 @@
 // Compares what two successive pauses saw. Values are matched by their path, and never by handle.
-import ./calls
+import ./findings { Finding }
+import ./frame_pairs { FramePair, Matching }
 import ./globals { Namespace }
 import ./hiding { Hidden }
 import ./labels { PathId, Paths }
 import ./pauses { Frame, Pause, evaluated_globally }
 import ./tables { Key, Table, TableId, Value, is_ambiguous }
+import ./verdicts { Verdict }
 import ./views { Part, View }
 
-pub type Verdict = changed | added | removed | relinked | unknown
 pub data Change { verdict: Verdict, path: Text, detail: Text }
 
-// Judges an entry that at least one of the pauses saw. Returns none if it's the same at both.
-pub fn judge(before: Table, after: Table, key: Key) -> Verdict? {
-  require before.entries.has(key) or after.entries.has(key)
-
-  claim (result == :removed) == (not after.entries.has(key) and after.is_complete())
-  claim (result == :added) == (not before.entries.has(key) and before.is_complete())
-  claim if before.entries.get(key) is some(was) and after.entries.get(key) is some(now) {
-    (was.value.text == now.value.text or result is some(:changed | :unknown))
-      and ((was.value.text, was.value.type_name) != (now.value.text, now.value.type_name)
-        or result is none)
-  } else {
-    result is some(:added | :removed | :unknown)
-  }
-
-  // Values that differ are changed, unless they may be two entries'. A type counts only if both
-  // replies gave one.
-  claim if before.entries.get(key) is some(was) and after.entries.get(key) is some(now) {
-    (result == if is_ambiguous(before, after, key) { Verdict.unknown } else { Verdict.changed })
-      == (was.value.text != now.value.text
-        or (was.value.type_name is some(a) and now.value.type_name is some(b) and a != b))
-  }
-
-  // Not opening a table never makes its values look deleted, or new.
-  claim if before.is_unopened() or after.is_unopened() { result == :unknown }
-
-  was = before.entries.get(key) else return if before.is_complete() { :added } else { :unknown }
-  now = after.entries.get(key) else return if after.is_complete() { :removed } else { :unknown }
-  if was.value.looks_like(now.value) { return none }
-  if is_ambiguous(before, after, key) { :unknown } else { :changed }
+fn Change.new(take path: Text, finding: Finding) -> Change {
+  Change { verdict: finding.verdict(), path, detail: finding.detail() }
 }
-
-fn sighting(seen: Table, key: Key) -> Text {
-  entry = seen.entries.get(key)
-    else return if seen.is_complete() { "<absent>" } else { "<unknown>" }
-  if entry.value.marks_cut { "<unknown>" } else { labels.of_lone_value(entry.value) }
-}
-
-// Returns the verdict and the detail of the entry's line, if it has one.
-fn line_for(before: Table, after: Table, key: Key) -> (Verdict, Text)? {
-  verdict = try judge(before, after, key)
-  detail = "{sighting(before, key)} -> {sighting(after, key)}"
-  is_in_both = before.entries.has(key) and after.entries.has(key)
-
-  // The mark of a cut is no entry of the game's, but one with its name may lie past the cut.
-  if before.marks_cut(key) or after.marks_cut(key) {
-    has_real_entry = is_in_both and before.marks_cut(key) != after.marks_cut(key)
-    return if has_real_entry { (:unknown, detail) } else { none }
-  }
-
-  (verdict, if verdict == :unknown and is_in_both { doubt(before, after, key) } else { detail })
-}
-
-fn doubt(before: Table, after: Table, key: Key) -> Text {
-  "{sighting(before, key)} -> {sighting(after, key)}, which may be two entries with one name"
-}
-
-data FramePair { thread: Int, before: Frame, after: Frame, label: Text }
 
 // How well a path's texts show that it leads to one table at both pauses, from worst to best.
 type Footing =
@@ -134,7 +81,11 @@ type Walk {
 // What's known comes first, so that it isn't lost among the unknowns.
 pub fn between(before: Pause, after: Pause, hidden: Hidden) -> List<Change> {
   var walk = Walk { before, after, hidden }
-  frames = walk.pair_frames()
+  Matching { pairs: frames, lone } = frame_pairs.match_frames(before, after)
+  for frame in lone {
+    walk.changes.push(Change.new(frame.label, :unmatched(frame.missing_at)))
+  }
+
   walk.visit_globals(frames)
   for pair in frames {
     path = walk.paths.add(none, pair.label)
@@ -153,50 +104,6 @@ pub fn between(before: Pause, after: Pause, hidden: Hidden) -> List<Change> {
   walk.finish()
   walk.changes.sort_by(change => change.verdict == :unknown)
   walk.changes
-}
-
-fn Walk.pair_frames(edit self) -> List<FramePair> {
-  var pairs = List<FramePair>(), matched = Set<(Int, Int)>()
-  stepped = @after.stepped_threads()
-  for thread, stack in @after.stacks {
-    levels = match @before.stacks.get(thread) {
-      some(earlier) => calls.pair(earlier, stack, stepped.has(thread))
-      none => Map<Int, Int>()
-    }
-
-    for level in stack.levels() {
-      if levels.get(level) is some(earlier) {
-        matched.add((thread, earlier))
-        pairs.push(FramePair {
-          thread,
-          before: @before.stacks[thread].frames[earlier],
-          after: stack.frames[level],
-          label: labels.of_frame(@after, thread, level),
-        })
-      } else if unmatched(@after, thread, level, "earlier") is some(change) {
-        @changes.push(change)
-      }
-    }
-  }
-
-  for thread, stack in @before.stacks {
-    for level in stack.levels().filter(each => not matched.has((thread, each))) {
-      if unmatched(@before, thread, level, "later") is some(change) { @changes.push(change) }
-    }
-  }
-
-  pairs
-}
-
-// A frame with no match is worth a line only if something in it was inspected.
-fn unmatched(pause: Pause, thread: Int, level: Int, other: Str) -> Change? {
-  frame = pause.stacks[thread].frames[level]
-  if [frame.scopes, frame.evaluated].all(id => pause.tables[id].is_unopened()) { return none }
-  Change {
-    verdict: :unknown,
-    path: labels.of_frame(pause, thread, level),
-    detail: "no matching frame at the {other} pause",
-  }
 }
 
 // Returns the globals that were opened. `labels_of` has any frame that goes by another's label.
@@ -223,7 +130,7 @@ fn Walk.opened_globals(
 
 fn opened_scope(pause: Pause, frame: Frame, key: Key) -> TableId? {
   contents = pause.tables[frame.scopes].entries[key].value.contents
-  if is_opened(pause, contents) { contents } else { none }
+  if pause.has_opened(contents) { contents } else { none }
 }
 
 // A file's functions share their globals, so it doesn't matter in which frames they were opened.
@@ -255,14 +162,14 @@ fn Walk.visit_globals(edit self, frames: [FramePair]) {
   }
 }
 
-fn Walk.note(edit self, verdict: Verdict, path: PathId, take detail: Text) {
-  @changes.push(Change { verdict, path: @paths.text(path), detail })
+fn Walk.note(edit self, path: PathId, finding: Finding) {
+  @changes.push(Change.new(@paths.text(path), finding))
 }
 
 fn Walk.visit(edit self, take pair: TablePair) {
   is_new = @visited.add((ids(pair.before), ids(pair.after)))
   (before, after) = (pair.before[0].contents, pair.after[0].contents)
-  if not is_opened(@before, before) or not is_opened(@after, after) {
+  if not @before.has_opened(before) or not @after.has_opened(after) {
     if is_new { @note_one_sided(before, after, pair.path()) }
     return
   }
@@ -274,7 +181,7 @@ fn Walk.visit(edit self, take pair: TablePair) {
       and @after_homes.of(pair.after, pair) is some(now) {
     // Tables with one home were compared with each other, among more copies or fewer.
     if is_new and not Set.of(was).has_any(Set.of(now)) {
-      @note(:relinked, pair.path(), "[{@paths.text(was[0])}] -> [{@paths.text(now[0])}]")
+      @note(pair.path(), :relinked(@paths.text(was[0]), @paths.text(now[0])))
     }
 
     return
@@ -285,20 +192,11 @@ fn Walk.visit(edit self, take pair: TablePair) {
   @queue.push_back(pair)
 }
 
-fn is_opened(pause: Pause, contents: TableId?) -> Bool {
-  contents is some(id) and not pause.tables[id].is_unopened()
-}
-
 fn Walk.note_one_sided(edit self, before: TableId?, after: TableId?, path: PathId) {
   if before is some(id) and @before_globals.has(id) { return }
   if after is some(id) and @after_globals.has(id) { return }
-  if is_opened(@before, before) {
-    @note(:unknown, path, "contents not fetched at the later pause")
-  }
-
-  if is_opened(@after, after) {
-    @note(:unknown, path, "contents not fetched at the earlier pause")
-  }
+  if @before.has_opened(before) { @note(path, :unopened(:later)) }
+  if @after.has_opened(after) { @note(path, :unopened(:earlier)) }
 }
 
 spec fn is_shown(hidden: Hidden, all: [Table], parts: [Part], key: Key) -> Bool {
@@ -336,9 +234,9 @@ fn Walk.compare_entry(edit self, pair: TablePair, key: Key, earlier: [Part], lat
   before = @before.tables[earlier[0].contents]
   after = @after.tables[later[0].contents]
   if not before.entries.has(key) and not after.entries.has(key) { return }
-  if line_for(before, after, key) is some((verdict, detail))
+  if findings.of_entry(before, after, key) is some(finding)
       and @new_line(earlier[0], later[0], key) is some(path) {
-    @note(verdict, path, detail)
+    @note(path, finding)
   }
 
   if after.lists_scopes and @global_scopes.get((later[0].contents, key)) is some(scope) {
@@ -352,11 +250,11 @@ fn Walk.compare_entry(edit self, pair: TablePair, key: Key, earlier: [Part], lat
   inner_before = @enter(@before, earlier, key)
   inner_after = @enter(@after, later, key)
   (from, to) = (inner_before.first()?.contents, inner_after.first()?.contents)
-  if is_opened(@before, from) and is_opened(@after, to) and is_ambiguous(before, after, key) {
+  if @before.has_opened(from) and @after.has_opened(to) and is_ambiguous(before, after, key) {
     if not was.marks_cut
         and not now.marks_cut
         and @new_line(earlier[0], later[0], key) is some(path) {
-      @note(:unknown, path, doubt(before, after, key))
+      @note(path, findings.of_namesakes(before, after, key))
     }
   } else if from is not none and to is not none {
     footing = pair.footing.below(was, now)

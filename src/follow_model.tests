@@ -3,7 +3,6 @@
 // frames' globals are overruled.
 import random
 import ./calls
-import ./changes
 import ./globals
 import ./hiding
 import ./labels
@@ -14,6 +13,7 @@ import ./report
 import ./session
 import ./tables { Key, TableId }
 import ./trees
+import ./verdicts
 
 fn pick(edit rng: random.Rng, choices: [Str]) -> Text { choices[rng.below(choices.size)] }
 
@@ -187,7 +187,7 @@ fn mark(all: [Pause], keys: [Key], was: Cell, now: Cell) -> Text? {
 fn difference(all: [Pause], key: Key, was: Cell, now: Cell) -> Text? {
   before = was.holder else return now.holder.map(_ => copy "added")
   after = now.holder else return "removed"
-  verdict = try changes.judge(all[was.pause].tables[before], all[now.pause].tables[after], key)
+  verdict = try verdicts.judge(all[was.pause].tables[before], all[now.pause].tables[after], key)
   if verdict == :unknown { "perhaps changed" } else { "changed" }
 }
 

@@ -1,11 +1,11 @@
 // What each pause of the session saw at one path from one scope.
-import ./changes
 import ./labels
 import ./origins { Origin }
 import ./pauses { Pause }
 import ./sightings { Sighting }
 import ./tables { Key, TableId, Value }
 import ./trees
+import ./verdicts
 
 pub table Difference | words: Str {
   changed            | "changed"
@@ -155,7 +155,7 @@ fn compare(all: [Pause], keys: [Key], was: Row, now: Row) -> Mark? {
   key = keys[keys.size - 1]
   difference: Difference = match (was.sighting, now.sighting) {
     (:value(_, before), :value(_, after)) => {
-      verdict = try changes.judge(all[was.first].tables[before], all[now.first].tables[after], key)
+      verdict = try verdicts.judge(all[was.first].tables[before], all[now.first].tables[after], key)
       if verdict == :unknown { :perhaps_changed } else { :changed }
     }
     (:value(_, _), _) => :removed

@@ -49,7 +49,7 @@ fn Gathering.add_frame(
   frame: Frame,
   lineage: Lineage,
 ) {
-  if [frame.scopes, frame.evaluated].all(id => pause.tables[id].is_unopened()) { return }
+  if not pause.has_inspected(frame) { return }
   (name, source) = (frame.function.name, frame.function.source)
   whereabouts = if source is some(file) { "{file}, thread {thread}" } else { "thread {thread}" }
   line = if frame.line > 0 { frame.line } else { none }

@@ -119,6 +119,14 @@ pub fn Pause.stepped_threads(self) -> Set<Int> {
   Set.of(@stops.filter_map(stop => if stop.reason == "step" { stop.thread } else { none }))
 }
 
+pub fn Pause.has_opened(self, contents: TableId?) -> Bool {
+  contents is some(id) and not @tables[id].is_unopened()
+}
+
+pub fn Pause.has_inspected(self, frame: Frame) -> Bool {
+  @has_opened(frame.scopes) or @has_opened(frame.evaluated)
+}
+
 // Records that any of the game's tables may have changed.
 pub fn Pause.note_edit(edit self) {
   @edits += 1

@@ -1,0 +1,60 @@
+// What a line in the list of changes can say of its path, and in which words.
+import ./labels
+import ./tables { Key, Table }
+import ./verdicts { Verdict }
+
+// One of the two pauses that are compared.
+pub type Side = earlier | later
+
+pub type Finding =
+  | values(Verdict, was: Text, now: Text)
+  | namesakes(was: Text, now: Text)
+  | relinked(from: Text, to: Text)
+  | unopened(at: Side)
+  | unmatched(at: Side)
+
+pub fn Finding.verdict(self) -> Verdict {
+  match self {
+    :values(verdict, _, _) => verdict
+    :relinked(_, _) => :relinked
+    :namesakes(_, _) | :unopened(_) | :unmatched(_) => :unknown
+  }
+}
+
+pub fn Finding.detail(self) -> Text {
+  match self {
+    :values(_, was, now) => "{was} -> {now}"
+    :namesakes(was, now) => "{was} -> {now}, which may be two entries with one name"
+    :relinked(from, to) => "[{from}] -> [{to}]"
+    :unopened(side) => "contents not fetched at the {side.name} pause"
+    :unmatched(side) => "no matching frame at the {side.name} pause"
+  }
+}
+
+// Returns what there is to say of an entry's own values, leaving aside any tables that they lead
+// to.
+pub fn of_entry(before: Table, after: Table, key: Key) -> Finding? {
+  verdict = try verdicts.judge(before, after, key)
+  is_in_both = before.entries.has(key) and after.entries.has(key)
+
+  // The mark of a cut is no entry of the game's, but one with its name may lie past the cut.
+  if before.marks_cut(key) or after.marks_cut(key) {
+    has_real_entry = is_in_both and before.marks_cut(key) != after.marks_cut(key)
+    if not has_real_entry { return none }
+    return :values(:unknown, value_text(before, key), value_text(after, key))
+  }
+
+  if verdict == :unknown and is_in_both { return of_namesakes(before, after, key) }
+  :values(verdict, value_text(before, key), value_text(after, key))
+}
+
+// The key may stand for one entry of a repeated name before, and another after.
+pub fn of_namesakes(before: Table, after: Table, key: Key) -> Finding {
+  :namesakes(value_text(before, key), value_text(after, key))
+}
+
+fn value_text(seen: Table, key: Key) -> Text {
+  entry = seen.entries.get(key)
+    else return if seen.is_complete() { "<absent>" } else { "<unknown>" }
+  if entry.value.marks_cut { "<unknown>" } else { labels.of_lone_value(entry.value) }
+}
