@@ -4,8 +4,10 @@ import ./frame_pairs { FramePair, Matching }
 import ./globals { Namespace }
 import ./hiding { Hidden }
 import ./labels { PathId, Paths }
+import ./links { Links }
 import ./pauses { Frame, Pause, evaluated_globally }
-import ./tables { Key, Table, TableId, Value, is_ambiguous }
+import ./table_pairs { TablePair }
+import ./tables { Key, Table, TableId, is_ambiguous }
 import ./verdicts { Verdict }
 import ./views { Part, View }
 
@@ -14,50 +16,6 @@ pub data Change { verdict: Verdict, path: Text, detail: Text }
 fn Change.new(take path: Text, finding: Finding) -> Change {
   Change { verdict: finding.verdict(), path, detail: finding.detail() }
 }
-
-// How well a path's texts show that it leads to one table at both pauses, from worst to best.
-type Footing =
-  | moved   // its last text changed
-  | kept    // only an earlier one did
-  | steady  // none did
-
-fn Footing.below(self, was: Value, now: Value) -> Footing {
-  if not was.looks_like(now) { :moved } else if self == :steady { :steady } else { :kept }
-}
-
-// Where each of a pause's tables was first compared, by a path with that footing or a better one.
-// A table that's merged with other frames' copies may show more than it did alone, so it has homes
-// for that too.
-type Homes { paths: Map<(TableId, Footing, Bool), PathId> = Map() }
-
-fn Homes.add(edit self, parts: [Part], pair: TablePair) {
-  for part in parts {
-    for footing in Footing.all[..=Int(pair.footing)] {
-      for is_merged in [false, pair.is_merged()] {
-        _ = @paths.get_or_insert((part.contents, footing, is_merged), pair.path())
-      }
-    }
-  }
-}
-
-// Returns none unless every part has a home that's good enough for the pair.
-fn Homes.of(self, parts: [Part], pair: TablePair) -> List<PathId>? {
-  found = parts.filter_map(part => @paths.get((part.contents, pair.footing, pair.is_merged())))
-  if found.size == parts.size { found } else { none }
-}
-
-// What one path leads to at each pause. Neither list is empty.
-data TablePair { before: List<Part>, after: List<Part>, footing: Footing = :steady }
-
-fn TablePair.of(before: TableId, after: TableId, path: PathId) -> TablePair {
-  TablePair { before: [Part { contents: before, path }], after: [Part { contents: after, path }] }
-}
-
-fn TablePair.path(self) -> PathId { @after[0].path }
-
-fn TablePair.is_merged(self) -> Bool { @before.size > 1 or @after.size > 1 }
-
-fn ids(parts: [Part]) -> List<TableId> { parts.map(part => part.contents) }
 
 // A breadth-first walk over both pauses at once. It never enters a hidden entry, so a change in a
 // table that one shares is listed under a name that's shown.
@@ -70,8 +28,7 @@ type Walk {
   queue: Deque<TablePair> = Deque(),
   visited: Set<(List<TableId>, List<TableId>)> = Set(),
   listed: Set<(TableId, TableId, Key)> = Set(),  // the entries that have a line
-  before_homes: Homes = Homes {},
-  after_homes: Homes = Homes {},
+  links: Links = Links.new(),
   // what's compared in place of a matching frame's scope of globals, if anything is
   global_scopes: Map<(TableId, Key), TablePair?> = Map(),
   before_globals: Set<TableId> = Set(),  // those that were paired across different functions
@@ -156,8 +113,9 @@ fn Walk.visit_globals(edit self, frames: [FramePair]) {
 
   for namespace, pair in pairs {
     if placed.has(namespace) { continue }
-    @before_globals.extend(ids(pair.before))
-    @after_globals.extend(ids(pair.after))
+    (before, after) = pair.ids()
+    @before_globals.extend(before)
+    @after_globals.extend(after)
     @visit(pair)
   }
 }
@@ -167,29 +125,19 @@ fn Walk.note(edit self, path: PathId, finding: Finding) {
 }
 
 fn Walk.visit(edit self, take pair: TablePair) {
-  is_new = @visited.add((ids(pair.before), ids(pair.after)))
+  is_new = @visited.add(pair.ids())
   (before, after) = (pair.before[0].contents, pair.after[0].contents)
   if not @before.has_opened(before) or not @after.has_opened(after) {
     if is_new { @note_one_sided(before, after, pair.path()) }
     return
   }
 
-  // Each pair that's queued has a table that's new to the walk, on so good a footing. Without that,
-  // two rings of different lengths would have every link of one compared with every link of the
-  // other.
-  if @before_homes.of(pair.before, pair) is some(was)
-      and @after_homes.of(pair.after, pair) is some(now) {
-    // Tables with one home were compared with each other, among more copies or fewer.
-    if is_new and not Set.of(was).has_any(Set.of(now)) {
-      @note(pair.path(), :relinked(@paths.text(was[0]), @paths.text(now[0])))
-    }
-
-    return
+  match @links.decide(pair) {
+    :compare => @queue.push_back(pair)
+    :relinked(from, to) if is_new =>
+      @note(pair.path(), :relinked(@paths.text(from), @paths.text(to)))
+    :relinked(_, _) | :already_compared => {}
   }
-
-  @before_homes.add(pair.before, pair)
-  @after_homes.add(pair.after, pair)
-  @queue.push_back(pair)
 }
 
 fn Walk.note_one_sided(edit self, before: TableId?, after: TableId?, path: PathId) {
