@@ -1,11 +1,11 @@
 // Compares what two successive pauses saw. Values are matched by their path, and never by handle.
 import ./findings { Finding }
-import ./frame_pairs { FramePair, Matching }
-import ./globals { Namespace }
+import ./frame_pairs { Matching }
+import ./global_pairs { GlobalPairs }
 import ./hiding { Hidden }
 import ./labels { PathId, Paths }
 import ./links { Links }
-import ./pauses { Frame, Pause, evaluated_globally }
+import ./pauses { Pause, evaluated_globally }
 import ./table_pairs { TablePair }
 import ./tables { Key, Table, TableId, is_ambiguous }
 import ./verdicts { Verdict }
@@ -23,27 +23,26 @@ type Walk {
   before: read Pause,
   after: read Pause,
   hidden: read Hidden,
+  globals: read GlobalPairs,
+  paths: Paths,
   changes: List<Change> = [],
-  paths: Paths = Paths.new(),
   queue: Deque<TablePair> = Deque(),
   visited: Set<(List<TableId>, List<TableId>)> = Set(),
   listed: Set<(TableId, TableId, Key)> = Set(),  // the entries that have a line
   links: Links = Links.new(),
-  // what's compared in place of a matching frame's scope of globals, if anything is
-  global_scopes: Map<(TableId, Key), TablePair?> = Map(),
-  before_globals: Set<TableId> = Set(),  // those that were paired across different functions
-  after_globals: Set<TableId> = Set(),
 }
 
 // What's known comes first, so that it isn't lost among the unknowns.
 pub fn between(before: Pause, after: Pause, hidden: Hidden) -> List<Change> {
-  var walk = Walk { before, after, hidden }
   Matching { pairs: frames, lone } = frame_pairs.match_frames(before, after)
+  var paths = Paths.new()
+  globals = GlobalPairs.new(before, after, frames, edit paths)
+  var walk = Walk { before, after, hidden, globals, paths }
   for frame in lone {
     walk.changes.push(Change.new(frame.label, :unmatched(frame.missing_at)))
   }
 
-  walk.visit_globals(frames)
+  for pair in globals.unplaced { walk.visit(pair) }
   for pair in frames {
     path = walk.paths.add(none, pair.label)
     walk.visit(TablePair.of(pair.before.scopes, pair.after.scopes, path))
@@ -61,63 +60,6 @@ pub fn between(before: Pause, after: Pause, hidden: Hidden) -> List<Change> {
   walk.finish()
   walk.changes.sort_by(change => change.verdict == :unknown)
   walk.changes
-}
-
-// Returns the globals that were opened. `labels_of` has any frame that goes by another's label.
-fn Walk.opened_globals(
-  edit self,
-  pause: Pause,
-  labels_of: Map<TableId, Text>,
-) -> Map<Namespace, List<Part>> {
-  var found = Map<Namespace, List<Part>>()
-  for thread, stack in pause.stacks {
-    for level in stack.levels() {
-      frame = stack.frames[level]
-      for key, namespace in globals.namespaces(pause, thread, frame) {
-        contents = opened_scope(pause, frame, key) else continue
-        label = labels_of.get(frame.scopes) else labels.of_frame(pause, thread, level)
-        path = @paths.add(@paths.add(none, label), labels.of_key(key))
-        found.get_or_insert(namespace, []).push(Part { contents, path })
-      }
-    }
-  }
-
-  Map.of_pairs(found.map((namespace, parts) => (namespace, views.distinct(pause.tables, parts))))
-}
-
-fn opened_scope(pause: Pause, frame: Frame, key: Key) -> TableId? {
-  contents = pause.tables[frame.scopes].entries[key].value.contents
-  if pause.has_opened(contents) { contents } else { none }
-}
-
-// A file's functions share their globals, so it doesn't matter in which frames they were opened.
-// They're compared among the scopes of the first matching frame that opened them at both pauses, or
-// else before any frame.
-fn Walk.visit_globals(edit self, frames: [FramePair]) {
-  earlier = @opened_globals(@before, Map.of(frames, pair => (pair.before.scopes, pair.label)))
-  var pairs = Map<Namespace, TablePair>(), placed = Set<Namespace>()
-  for namespace, after in @opened_globals(@after, Map()) {
-    pairs[namespace] = TablePair { before: earlier.get(namespace) else continue, after }
-  }
-
-  for frame in frames {
-    were = globals.namespaces(@before, frame.thread, frame.before)
-    for key, namespace in globals.namespaces(@after, frame.thread, frame.after) {
-      if were.get(key) != namespace or not pairs.has(namespace) { continue }
-      is_place = opened_scope(@before, frame.before, key) is not none
-        and opened_scope(@after, frame.after, key) is not none
-        and placed.add(namespace)
-      @global_scopes[(frame.after.scopes, key)] = if is_place { pairs[namespace] } else { none }
-    }
-  }
-
-  for namespace, pair in pairs {
-    if placed.has(namespace) { continue }
-    (before, after) = pair.ids()
-    @before_globals.extend(before)
-    @after_globals.extend(after)
-    @visit(pair)
-  }
 }
 
 fn Walk.note(edit self, path: PathId, finding: Finding) {
@@ -141,8 +83,7 @@ fn Walk.visit(edit self, take pair: TablePair) {
 }
 
 fn Walk.note_one_sided(edit self, before: TableId?, after: TableId?, path: PathId) {
-  if before is some(id) and @before_globals.has(id) { return }
-  if after is some(id) and @after_globals.has(id) { return }
+  if @globals.is_unplaced(before, after) { return }
   if @before.has_opened(before) { @note(path, :unopened(:later)) }
   if @after.has_opened(after) { @note(path, :unopened(:earlier)) }
 }
@@ -187,8 +128,8 @@ fn Walk.compare_entry(edit self, pair: TablePair, key: Key, earlier: [Part], lat
     @note(path, finding)
   }
 
-  if after.lists_scopes and @global_scopes.get((later[0].contents, key)) is some(scope) {
-    if scope is some(merged) { @visit(merged) }
+  if after.lists_scopes and @globals.placement(later[0].contents, key) is some(placement) {
+    if placement is :here(merged) { @visit(merged) }
     return
   }
 
