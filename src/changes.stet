@@ -1,4 +1,7 @@
 // Compares what two successive pauses saw. Values are matched by their path, and never by handle.
+//
+// This module only walks the tables. It asks `frame_pairs` and `global_pairs` where to start,
+// `links` whether to enter a pair of tables, and `findings` what to say of an entry.
 import ./findings { Finding }
 import ./frame_pairs { Matching }
 import ./global_pairs { GlobalPairs }
@@ -6,7 +9,7 @@ import ./hiding { Hidden }
 import ./labels { PathId, Paths }
 import ./links { Links }
 import ./pauses { Pause, evaluated_globally }
-import ./table_pairs { TablePair }
+import ./table_pairs { Footing, TablePair }
 import ./tables { Key, Table, TableId, is_ambiguous }
 import ./verdicts { Verdict }
 import ./views { Part, View }
@@ -28,7 +31,7 @@ type Walk {
   changes: List<Change> = [],
   queue: Deque<TablePair> = Deque(),
   visited: Set<(List<TableId>, List<TableId>)> = Set(),
-  listed: Set<(TableId, TableId, Key)> = Set(),  // the entries that have a line
+  listed: Set<(TableId, TableId, Key)> = Set(),  // the entries that have had their line
   links: Links = Links.new(),
 }
 
@@ -62,30 +65,31 @@ pub fn between(before: Pause, after: Pause, hidden: Hidden) -> List<Change> {
   walk.changes
 }
 
-fn Walk.note(edit self, path: PathId, finding: Finding) {
-  @changes.push(Change.new(@paths.text(path), finding))
+fn Walk.note(edit self, path: PathId, finding: Finding?) {
+  if finding is some(found) { @changes.push(Change.new(@paths.text(path), found)) }
 }
 
 fn Walk.visit(edit self, take pair: TablePair) {
   is_new = @visited.add(pair.ids())
   (before, after) = (pair.before[0].contents, pair.after[0].contents)
   if not @before.has_opened(before) or not @after.has_opened(after) {
-    if is_new { @note_one_sided(before, after, pair.path()) }
+    if is_new { @note(pair.path(), @one_sided(before, after)) }
     return
   }
 
   match @links.decide(pair) {
     :compare => @queue.push_back(pair)
     :relinked(from, to) if is_new =>
-      @note(pair.path(), :relinked(@paths.text(from), @paths.text(to)))
+      @note(pair.path(), Finding.relinked(@paths.text(from), @paths.text(to)))
     :relinked(_, _) | :already_compared => {}
   }
 }
 
-fn Walk.note_one_sided(edit self, before: TableId?, after: TableId?, path: PathId) {
-  if @globals.is_unplaced(before, after) { return }
-  if @before.has_opened(before) { @note(path, :unopened(:later)) }
-  if @after.has_opened(after) { @note(path, :unopened(:earlier)) }
+// Takes the contents at a path that wasn't opened at both pauses.
+fn Walk.one_sided(self, before: TableId?, after: TableId?) -> Finding? {
+  if @globals.is_unplaced(before, after) { return none }
+  if @before.has_opened(before) { return :unopened(:later) }
+  if @after.has_opened(after) { :unopened(:earlier) } else { none }
 }
 
 spec fn is_shown(hidden: Hidden, all: [Table], parts: [Part], key: Key) -> Bool {
@@ -109,58 +113,81 @@ fn Walk.finish(edit self) {
     before = View.new(@before.tables, pair.before)
     after = View.new(@after.tables, pair.after)
     for key in keys {
-      @compare_entry(pair, key, before.witnesses(key), after.witnesses(key))
+      @compare_entry(pair, Witnesses {
+        key,
+        before: before.witnesses(key),
+        after: after.witnesses(key),
+      })
     }
   }
 }
 
-// `earlier` and `later` are the pair's parts whose word on the entry counts.
-fn Walk.compare_entry(edit self, pair: TablePair, key: Key, earlier: [Part], later: [Part]) {
+// One entry of a pair of tables, and the pair's parts whose word on it counts. Neither list is
+// empty.
+data Witnesses { key: read Key, before: List<Part>, after: List<Part> }
+
+fn Walk.compare_entry(edit self, pair: TablePair, entry: Witnesses) {
   // A hidden entry is never compared or entered.
-  proved require is_shown(@hidden, @before.tables, pair.before, key)
-    or is_shown(@hidden, @after.tables, pair.after, key)
+  proved require is_shown(@hidden, @before.tables, pair.before, entry.key)
+    or is_shown(@hidden, @after.tables, pair.after, entry.key)
 
-  before = @before.tables[earlier[0].contents]
-  after = @after.tables[later[0].contents]
-  if not before.entries.has(key) and not after.entries.has(key) { return }
-  if findings.of_entry(before, after, key) is some(finding)
-      and @new_line(earlier[0], later[0], key) is some(path) {
-    @note(path, finding)
+  before = @before.tables[entry.before[0].contents]
+  after = @after.tables[entry.after[0].contents]
+  if not before.entries.has(entry.key) and not after.entries.has(entry.key) { return }
+  finding = findings.of_entry(before, after, entry.key)
+  below = @look_below(pair.footing, entry, before, after)
+  if finding is not none {
+    @list_once(entry, finding)
+  } else if below is :not_comparable(reason) {
+    @list_once(entry, reason)
   }
 
-  if after.lists_scopes and @globals.placement(later[0].contents, key) is some(placement) {
-    if placement is :here(merged) { @visit(merged) }
-    return
-  }
-
-  was = (before.entries.get(key) else return).value
-  now = (after.entries.get(key) else return).value
-  if was.marks_cut != now.marks_cut and not was.looks_like(now) { return }  // They're two entries.
-  inner_before = @enter(@before, earlier, key)
-  inner_after = @enter(@after, later, key)
-  (from, to) = (inner_before.first()?.contents, inner_after.first()?.contents)
-  if @before.has_opened(from) and @after.has_opened(to) and is_ambiguous(before, after, key) {
-    if not was.marks_cut
-        and not now.marks_cut
-        and @new_line(earlier[0], later[0], key) is some(path) {
-      @note(path, findings.of_namesakes(before, after, key))
-    }
-  } else if from is not none and to is not none {
-    footing = pair.footing.below(was, now)
-    @visit(TablePair { before: inner_before, after: inner_after, footing })
-  } else if from != to
-      and was.looks_like(now)
-      and @new_line(earlier[0], later[0], key) is some(path) {
-    @note_one_sided(from, to, path)
-  }
+  if take below is :tables(inner) { @visit(inner) }
 }
 
-// Returns the path for an entry's line, unless it has had one. Two tables may be walked again, on a
-// better footing or among other copies.
-fn Walk.new_line(edit self, earlier: Part, later: Part, key: Key) -> PathId? {
-  if not @listed.add((earlier.contents, later.contents, key)) { return none }
-  witness = if @after.tables[later.contents].entries.has(key) { later } else { earlier }
-  @paths.add(witness.path, labels.of_key(key))
+// Two tables may be walked again, on a better footing or among other copies. Only the first walk
+// that lists an entry counts, even if it had nothing to say.
+fn Walk.list_once(edit self, entry: Witnesses, finding: Finding?) {
+  (earlier, later) = (entry.before[0], entry.after[0])
+  if not @listed.add((earlier.contents, later.contents, entry.key)) { return }
+  witness = if @after.tables[later.contents].entries.has(entry.key) { later } else { earlier }
+  path = @paths.add(witness.path, labels.of_key(entry.key))
+  @note(path, finding)
+}
+
+// What an entry leads to at the two pauses.
+type Below = nothing | tables(TablePair) | not_comparable(reason: Finding?)
+
+// `before` and `after` are the tables of the entry's first witnesses.
+fn Walk.look_below(
+  edit self,
+  footing: Footing,
+  entry: Witnesses,
+  before: Table,
+  after: Table,
+) -> Below {
+  key = entry.key
+  if after.lists_scopes and @globals.placement(entry.after[0].contents, key) is some(placement) {
+    return if placement is :here(merged) { :tables(merged) } else { :nothing }
+  }
+
+  was = (before.entries.get(key) else return :nothing).value
+  now = (after.entries.get(key) else return :nothing).value
+  if was.marks_cut != now.marks_cut and not was.looks_like(now) { return :nothing }
+  earlier = @enter(@before, entry.before, key)
+  later = @enter(@after, entry.after, key)
+  (from, to) = (earlier.first()?.contents, later.first()?.contents)
+  if @before.has_opened(from) and @after.has_opened(to) and is_ambiguous(before, after, key) {
+    if was.marks_cut or now.marks_cut { return :nothing }
+    return :not_comparable(findings.of_namesakes(before, after, key))
+  }
+
+  match (from, to) {
+    (some(_), some(_)) =>
+      :tables(TablePair { before: earlier, after: later, footing: footing.below(was, now) })
+    (none, none) => :nothing
+    else => if was.looks_like(now) { :not_comparable(@one_sided(from, to)) } else { :nothing }
+  }
 }
 
 // Returns the tables that the entry leads to, from parts that all have it.
