@@ -5,6 +5,7 @@
 import ./findings { Finding }
 import ./frame_pairs { Matching }
 import ./global_pairs { GlobalPairs }
+import ./globals { CopyIndex, TableCopy }
 import ./hiding { Hidden }
 import ./labels { PathId, Paths }
 import ./links { Links }
@@ -12,7 +13,6 @@ import ./pauses { Pause, evaluated_globally }
 import ./table_pairs { Footing, TablePair }
 import ./tables { Key, Table, TableId, is_ambiguous }
 import ./verdicts { Verdict }
-import ./views { Part, View }
 
 pub data Change { verdict: Verdict, path: Text, detail: Text }
 
@@ -26,7 +26,7 @@ type Walk {
   before: read Pause,
   after: read Pause,
   hidden: read Hidden,
-  globals: read GlobalPairs,
+  global_pairs: read GlobalPairs,
   paths: Paths,
   changes: List<Change> = [],
   queue: Deque<TablePair> = Deque(),
@@ -39,13 +39,13 @@ type Walk {
 pub fn between(before: Pause, after: Pause, hidden: Hidden) -> List<Change> {
   Matching { pairs: frames, lone } = frame_pairs.match_frames(before, after)
   var paths = Paths.new()
-  globals = GlobalPairs.new(before, after, frames, edit paths)
-  var walk = Walk { before, after, hidden, globals, paths }
+  merged = GlobalPairs.new(before, after, frames, edit paths)
+  var walk = Walk { before, after, hidden, global_pairs: merged, paths }
   for frame in lone {
     walk.changes.push(Change.new(frame.label, :unmatched(frame.missing_at)))
   }
 
-  for pair in globals.unplaced { walk.visit(pair) }
+  for pair in merged.unplaced { walk.visit(pair) }
   for pair in frames {
     path = walk.paths.add(none, pair.label)
     walk.visit(TablePair.of(pair.before.scopes, pair.after.scopes, path))
@@ -87,22 +87,22 @@ fn Walk.visit(edit self, take pair: TablePair) {
 
 // Takes the contents at a path that wasn't opened at both pauses.
 fn Walk.one_sided(self, before: TableId?, after: TableId?) -> Finding? {
-  if @globals.is_unplaced(before, after) { return none }
+  if @global_pairs.is_unplaced(before, after) { return none }
   if @before.has_opened(before) { return :unopened(:later) }
   if @after.has_opened(after) { :unopened(:earlier) } else { none }
 }
 
-spec fn is_shown(hidden: Hidden, all: [Table], parts: [Part], key: Key) -> Bool {
-  any part in parts {
-    all.get(part.contents) is some(seen) and not hidden.hides(seen, key)
+spec fn is_shown(hidden: Hidden, all: [Table], copies: [TableCopy], key: Key) -> Bool {
+  any each in copies {
+    all.get(each.contents) is some(seen) and not hidden.hides(seen, key)
   }
 }
 
-fn shown_keys(hidden: Hidden, all: [Table], parts: [Part]) -> List<Key> {
-  claim every key in result { is_shown(hidden, all, parts, key) }
+fn shown_keys(hidden: Hidden, all: [Table], copies: [TableCopy]) -> List<Key> {
+  claim every key in result { is_shown(hidden, all, copies, key) }
 
   var keys = List<Key>()
-  for part in parts { keys.append(hidden.shown_keys(all[part.contents])) }
+  for each in copies { keys.append(hidden.shown_keys(all[each.contents])) }
   keys
 }
 
@@ -110,8 +110,8 @@ fn Walk.finish(edit self) {
   while @queue.pop_front() is some(pair) {
     var keys = Set.of(shown_keys(@hidden, @before.tables, pair.before))
     keys.extend(shown_keys(@hidden, @after.tables, pair.after))
-    before = View.new(@before.tables, pair.before)
-    after = View.new(@after.tables, pair.after)
+    before = CopyIndex.new(@before.tables, pair.before)
+    after = CopyIndex.new(@after.tables, pair.after)
     for key in keys {
       @compare_entry(pair, Witnesses {
         key,
@@ -122,9 +122,9 @@ fn Walk.finish(edit self) {
   }
 }
 
-// One entry of a pair of tables, and the pair's parts whose word on it counts. Neither list is
+// One entry of a pair of tables, and the pair's copies whose word on it counts. Neither list is
 // empty.
-data Witnesses { key: read Key, before: List<Part>, after: List<Part> }
+data Witnesses { key: read Key, before: List<TableCopy>, after: List<TableCopy> }
 
 fn Walk.compare_entry(edit self, pair: TablePair, entry: Witnesses) {
   // A hidden entry is never compared or entered.
@@ -167,7 +167,8 @@ fn Walk.look_below(
   after: Table,
 ) -> Below {
   key = entry.key
-  if after.lists_scopes and @globals.placement(entry.after[0].contents, key) is some(placement) {
+  if after.lists_scopes
+      and @global_pairs.placement(entry.after[0].contents, key) is some(placement) {
     return if placement is :here(merged) { :tables(merged) } else { :nothing }
   }
 
@@ -190,13 +191,13 @@ fn Walk.look_below(
   }
 }
 
-// Returns the tables that the entry leads to, from parts that all have it.
-fn Walk.enter(edit self, pause: Pause, holders: [Part], key: Key) -> List<Part> {
-  var inner = List<Part>()
+// Returns the tables that the entry leads to, from copies that all have it.
+fn Walk.enter(edit self, pause: Pause, holders: [TableCopy], key: Key) -> List<TableCopy> {
+  var inner = List<TableCopy>()
   for holder in holders {
     contents = pause.tables[holder.contents].entries[key].value.contents else continue
-    inner.push(Part { contents, path: @paths.add(holder.path, labels.of_key(key)) })
+    inner.push(TableCopy { contents, path: @paths.add(holder.path, labels.of_key(key)) })
   }
 
-  views.distinct(pause.tables, inner)
+  globals.distinct(pause.tables, inner)
 }

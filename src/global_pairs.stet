@@ -2,12 +2,11 @@
 // globals, so it doesn't matter in which frames they were opened. They're compared once, among the
 // scopes of the first matching frame that opened them at both pauses, or else before any frame.
 import ./frame_pairs { FramePair }
-import ./globals { Namespace }
+import ./globals { Namespace, TableCopy }
 import ./labels { Paths }
 import ./pauses { Frame, Pause }
 import ./table_pairs { TablePair }
 import ./tables { Key, TableId }
-import ./views { Part }
 
 // What's compared in place of a matching frame's own scope of globals.
 pub type Placement =
@@ -88,8 +87,8 @@ fn opened_globals(
   pause: Pause,
   labels_of: Map<TableId, Text>,
   edit paths: Paths,
-) -> Map<Namespace, List<Part>> {
-  var found = Map<Namespace, List<Part>>()
+) -> Map<Namespace, List<TableCopy>> {
+  var found = Map<Namespace, List<TableCopy>>()
   for thread, stack in pause.stacks {
     for level in stack.levels() {
       frame = stack.frames[level]
@@ -97,12 +96,14 @@ fn opened_globals(
         contents = opened_scope(pause, frame, key) else continue
         label = labels_of.get(frame.scopes) else labels.of_frame(pause, thread, level)
         path = paths.add(paths.add(none, label), labels.of_key(key))
-        found.get_or_insert(namespace, []).push(Part { contents, path })
+        found.get_or_insert(namespace, []).push(TableCopy { contents, path })
       }
     }
   }
 
-  Map.of_pairs(found.map((namespace, parts) => (namespace, views.distinct(pause.tables, parts))))
+  Map.of_pairs(
+    found.map((namespace, copies) => (namespace, globals.distinct(pause.tables, copies)))
+  )
 }
 
 fn opened_scope(pause: Pause, frame: Frame, key: Key) -> TableId? {

@@ -1,7 +1,11 @@
 // The frames of one file and thread share their globals, but a debugger may give each frame
 // handles of its own. A pause then has several copies of one table, fetched at different times.
+import ./labels { PathId }
 import ./pauses { Frame, Pause }
 import ./tables { Key, Table, TableId, is_ambiguous }
+
+// Only its name marks a scope as the globals.
+pub fn is_globals(scope: Str) -> Bool { scope.lower_ascii() is "global" | "globals" }
 
 // `ordinal` counts the frame's scopes of globals that come before this one.
 pub data Namespace { thread: Int, source: Text, ordinal: Int }
@@ -11,7 +15,7 @@ pub fn namespaces(pause: Pause, thread: Int, frame: Frame) -> Map<Key, Namespace
   var found = Map<Key, Namespace>()
   source = frame.function.source else return found
   for key in pause.tables[frame.scopes].ordered_keys() {
-    if pauses.is_globals(key.name) {
+    if is_globals(key.name) {
       found[key] = Namespace { thread, source, ordinal: found.size }
     }
   }
@@ -67,4 +71,53 @@ fn agrees(seen: Table, last: Table, key: Key, assigned_at: Int) -> Bool {
   now = last.entries.get(key) else return false
   was.value.looks_like(now.value)
     and (was.asked_at >= assigned_at or was.value.contents == now.value.contents)
+}
+
+// A table, and the path by which the innermost frame to have it gets there. A path leads to just
+// one of these at a pause, except below the globals.
+pub data TableCopy { contents: TableId, path: PathId }
+
+// Takes the copies that a path leads to, innermost first. One that wasn't opened adds nothing, but
+// is kept if there's no other.
+pub fn distinct(all: [Table], take copies: List<TableCopy>) -> List<TableCopy> {
+  if copies.size <= 1 { return copies }
+  var seen = Set<TableId>(), opened = List<TableCopy>()
+  for each in copies {
+    if not all[each.contents].is_unopened() and seen.add(each.contents) { opened.push(each) }
+  }
+
+  if opened.is_empty() { [copies[0]] } else { opened }
+}
+
+// Finds the copies that have a key without trying each, since there may be thousands of frames.
+pub type CopyIndex {
+  all: [Table],
+  copies: [TableCopy],
+  holders: Map<Key, List<TableCopy>> = Map(),
+  complete: List<TableCopy> = [],  // the one that was last asked comes first
+}
+
+pub fn CopyIndex.new(all: [Table], copies: [TableCopy]) -> CopyIndex {
+  var index = CopyIndex { all, copies }
+  if copies.size == 1 { return index }
+  for each in copies {
+    for key, _ in all[each.contents].entries { index.holders.get_or_insert(key, []).push(each) }
+  }
+
+  index.complete = copies.filter(each => all[each.contents].is_complete())
+  index.complete.sort_by(each => -all[each.contents].whole_at)
+  index
+}
+
+// Returns the copies that have the entry and aren't overruled, innermost first. If there are none,
+// it returns one copy that lacks the entry, which is complete if any such copy is.
+pub fn CopyIndex.witnesses(self, key: Key) -> List<TableCopy> {
+  if @copies.size == 1 { return copy @copies }
+  var found = copy (@holders.get(key) else return [@complete.first() else @copies[0]])
+  var ids = found.map(each => each.contents)
+  lacking = @complete.first_where(each => not @all[each.contents].entries.has(key))
+  if lacking is some(other) { ids.push(other.contents) }
+  losers = overruled(@all, ids, key)
+  found.retain(each => not losers.has(each.contents))
+  if found.is_empty() { [lacking else panic("something overruled them")] } else { found }
 }

@@ -1,8 +1,8 @@
 // Decides whether the tables that a link leads to are compared there, or the link is `relinked`.
+import ./globals { TableCopy }
 import ./labels { PathId }
 import ./table_pairs { Footing, TablePair }
 import ./tables { TableId }
-import ./views { Part }
 
 pub type Decision =
   | compare
@@ -41,18 +41,18 @@ fn Home.can_stand_in_for(self, other: Home) -> Bool {
 // stand in for that one, so it never has more than a few.
 type Homes { by_table: Map<TableId, List<Home>> = Map() }
 
-fn Homes.add(edit self, parts: [Part], new: Home) {
-  for part in parts {
-    edit homes = @by_table.get_or_insert(part.contents, [])
+fn Homes.add(edit self, copies: [TableCopy], new: Home) {
+  for each in copies {
+    edit homes = @by_table.get_or_insert(each.contents, [])
     if not homes.any(home => home.can_stand_in_for(new)) { homes.push(new) }
   }
 }
 
 // Returns each table's first home that can stand in for `wanted`, or none if some table has none.
-fn Homes.paths_of(self, parts: [Part], wanted: Home) -> List<PathId>? {
+fn Homes.paths_of(self, copies: [TableCopy], wanted: Home) -> List<PathId>? {
   var paths = List<PathId>()
-  for part in parts {
-    homes = try @by_table.get(part.contents)
+  for each in copies {
+    homes = try @by_table.get(each.contents)
     paths.push((try homes.first_where(home => home.can_stand_in_for(wanted))).path)
   }
 

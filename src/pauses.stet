@@ -1,6 +1,7 @@
 // Everything that was inspected at one pause. Handles are private to it, so no other code can look
 // one up in the wrong pause.
 import ./coverage { Coverage }
+import ./globals
 import ./protocol {
   Count, Function, Handle, Query, Reading, Reply, StackFrame, Stop, Variable, Window,
 }
@@ -220,7 +221,10 @@ spec fn Pause.gives_handle(self, before: Pause, handle: Handle, owner: Owner?, l
 }
 
 spec fn owner_in(scopes: [Variable], handle: Handle, frame: Owner) -> Owner {
-  is_shared = any scope in scopes { scope.reading.handle == handle and is_globals(scope.name) }
+  is_shared = any scope in scopes {
+    scope.reading.handle == handle and globals.is_globals(scope.name)
+  }
+
   if is_shared { :every_frame } else { frame }
 }
 
@@ -349,9 +353,6 @@ pub fn Pause.record(edit self, query: Query, asked_at: Int, answer: Answer) {
   }
 }
 
-// Only its name marks a scope as the globals.
-pub fn is_globals(scope: Str) -> Bool { scope.lower_ascii() is "global" | "globals" }
-
 fn owners_of(scopes: [Variable], frame: Owner) -> Map<Handle, Owner> {
   claim every handle: Handle {
     if any scope in scopes { scope.reading.handle == handle } {
@@ -364,7 +365,7 @@ fn owners_of(scopes: [Variable], frame: Owner) -> Map<Handle, Owner> {
   var owners = Map<Handle, Owner>()
   for scope in scopes {
     handle = scope.reading.handle else continue
-    if is_globals(scope.name) { owners[handle] = :every_frame }
+    if globals.is_globals(scope.name) { owners[handle] = :every_frame }
     if not owners.has(handle) { owners[handle] = frame }
   }
 

@@ -1,10 +1,10 @@
 // What one path leads to at two successive pauses.
+import ./globals { TableCopy }
 import ./labels { PathId }
 import ./tables { TableId, Value }
-import ./views { Part }
 
 // Neither list is empty.
-pub data TablePair { before: List<Part>, after: List<Part>, footing: Footing = :steady }
+pub data TablePair { before: List<TableCopy>, after: List<TableCopy>, footing: Footing = :steady }
 
 // How well a path's texts show that it leads to one table at both pauses, from worst to best.
 pub type Footing =
@@ -17,7 +17,10 @@ pub fn Footing.below(self, was: Value, now: Value) -> Footing {
 }
 
 pub fn TablePair.of(before: TableId, after: TableId, path: PathId) -> TablePair {
-  TablePair { before: [Part { contents: before, path }], after: [Part { contents: after, path }] }
+  TablePair {
+    before: [TableCopy { contents: before, path }],
+    after: [TableCopy { contents: after, path }],
+  }
 }
 
 pub fn TablePair.path(self) -> PathId { @after[0].path }
@@ -25,5 +28,5 @@ pub fn TablePair.path(self) -> PathId { @after[0].path }
 pub fn TablePair.is_merged(self) -> Bool { @before.size > 1 or @after.size > 1 }
 
 pub fn TablePair.ids(self) -> (List<TableId>, List<TableId>) {
-  (@before.map(part => part.contents), @after.map(part => part.contents))
+  (@before.map(each => each.contents), @after.map(each => each.contents))
 }
