@@ -23,6 +23,42 @@ pub fn namespaces(pause: Pause, thread: Int, frame: Frame) -> Map<Key, Namespace
   found
 }
 
+// One pause's copies of one table. The changes and the histories ask it whose word counts.
+pub type Copies {
+  all: [Table],
+  ids: List<TableId>,
+  complete: List<Size>,  // positions in `ids`, with the one that was last asked first
+}
+
+pub fn Copies.new(all: [Table], take ids: List<TableId>) -> Copies {
+  var complete = List<Size>()
+  for at, id in ids {
+    if all[id].is_complete() { complete.push(at) }
+  }
+
+  complete.sort_by(at => -all[ids[at]].whole_at)
+  Copies { all, ids, complete }
+}
+
+// Returns the candidates that aren't overruled on the entry. They have to include every copy that
+// has it, but needn't include the others, since there may be thousands of frames.
+pub fn Copies.counted<T: Copy>(
+  self,
+  key: Key,
+  candidates: [T],
+  contents: fn(T) -> TableId,
+) -> List<T> {
+  var witnesses = candidates.map(each => contents(each))
+  if @last_to_lack(key) is some(at) { witnesses.push(@ids[at]) }
+  losers = overruled(@all, witnesses, key)
+  candidates.filter(each => not losers.has(contents(each)))
+}
+
+// Of the copies that show the entry's absence, returns the position of the one that was last asked.
+fn Copies.last_to_lack(self, key: Key) -> Size? {
+  @complete.first_where(at => not @all[@ids[at]].entries.has(key))
+}
+
 spec fn text_in(seen: Table, key: Key) -> Text? { seen.entries.get(key)?.value.text }
 
 // Returns the copies of a table that saw the entry or its absence, but whose word doesn't count.
@@ -89,35 +125,29 @@ pub fn distinct(all: [Table], take copies: List<TableCopy>) -> List<TableCopy> {
   if opened.is_empty() { [copies[0]] } else { opened }
 }
 
-// Finds the copies that have a key without trying each, since there may be thousands of frames.
+// Finds the copies that have a key without trying each, for the changes, which ask about every key.
 pub type CopyIndex {
-  all: [Table],
   copies: [TableCopy],
+  rivals: Copies? = none,  // none for a lone copy, which nothing can overrule
   holders: Map<Key, List<TableCopy>> = Map(),
-  complete: List<TableCopy> = [],  // the one that was last asked comes first
 }
 
 pub fn CopyIndex.new(all: [Table], copies: [TableCopy]) -> CopyIndex {
-  var index = CopyIndex { all, copies }
-  if copies.size == 1 { return index }
+  if copies.size == 1 { return CopyIndex { copies } }
+  var index = CopyIndex { copies, rivals: Copies.new(all, copies.map(each => each.contents)) }
   for each in copies {
     for key, _ in all[each.contents].entries { index.holders.get_or_insert(key, []).push(each) }
   }
 
-  index.complete = copies.filter(each => all[each.contents].is_complete())
-  index.complete.sort_by(each => -all[each.contents].whole_at)
   index
 }
 
 // Returns the copies that have the entry and aren't overruled, innermost first. If there are none,
 // it returns one copy that lacks the entry, which is complete if any such copy is.
 pub fn CopyIndex.witnesses(self, key: Key) -> List<TableCopy> {
-  if @copies.size == 1 { return copy @copies }
-  var found = copy (@holders.get(key) else return [@complete.first() else @copies[0]])
-  var ids = found.map(each => each.contents)
-  lacking = @complete.first_where(each => not @all[each.contents].entries.has(key))
-  if lacking is some(other) { ids.push(other.contents) }
-  losers = overruled(@all, ids, key)
-  found.retain(each => not losers.has(each.contents))
-  if found.is_empty() { [lacking else panic("something overruled them")] } else { found }
+  rivals = @rivals else return copy @copies
+  holders = @holders.get(key) else return [@copies[rivals.last_to_lack(key) else 0]]
+  counted = rivals.counted(key, holders, each => each.contents)
+  if not counted.is_empty() { return counted }
+  [@copies[rivals.last_to_lack(key) else panic("something overruled them")]]
 }

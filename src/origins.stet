@@ -1,5 +1,5 @@
 // Gathers the places where a path can start, and decides which of them share their histories.
-import ./globals { Namespace }
+import ./globals { Copies, Namespace }
 import ./labels
 import ./lineages { Lineage, Lineages }
 import ./pauses { Frame, Pause, evaluated_globally }
@@ -95,25 +95,26 @@ pub spec fn bear_out(starts: [Start], tables: [Table], keys: [Key], sighting: Si
   any start in starts { sighting.is_borne_out(tables, start.contents, keys) }
 }
 
-// Returns the positions of the starts that another overrules, at some name of the path.
-fn overruled(starts: [Start], tables: [Table], keys: [Key]) -> Set<Size> {
-  claim starts.size > 1 or result.is_empty()
+// Says for each start whether it counts, which it does unless another overrules it at some name of
+// the path.
+fn which_count(starts: [Start], tables: [Table], keys: [Key]) -> List<Bool> {
+  claim result.size == starts.size
+  claim starts.size > 1 or result.all(each => each)
 
-  var found = Set<Size>()
-  if starts.size <= 1 { return found }
+  var counts = List.filled(starts.size, true)
+  if starts.size <= 1 { return counts }
   var reached = List.filled_by(starts.size, slot => (slot, starts[slot].contents))
   for key in keys {
-    losers = globals.overruled(tables, reached.map(each => each.1), key)
-    for (slot, id) in replace(edit reached, []) {
-      if losers.has(id) {
-        found.add(slot)
-      } else if tables[id].entries.get(key)?.value.contents is some(inner) {
-        reached.push((slot, inner))
-      }
+    copies = Copies.new(tables, reached.map(each => each.1))
+    counted = copies.counted(key, reached, each => each.1)
+    for (slot, _) in replace(edit reached, []) { counts[slot] = false }
+    for (slot, id) in counted {
+      counts[slot] = true
+      if tables[id].entries.get(key)?.value.contents is some(inner) { reached.push((slot, inner)) }
     }
   }
 
-  found
+  counts
 }
 
 // Of the starts that aren't overruled, returns what the first to know anything saw, and that start
@@ -130,15 +131,15 @@ pub fn look(starts: [Start], tables: [Table], keys: [Key]) -> (Sighting, read St
   claim every other: Sighting {
     every slot, start in starts {
       if other.is_known() and other.is_borne_out(tables, start.contents, keys) {
-        result.0.is_known() or overruled(starts, tables, keys).has(slot)
+        result.0.is_known() or not which_count(starts, tables, keys)[slot]
       }
     }
   }
 
   var dead_end: sightings.DeadEnd? = none
-  skipped = overruled(starts, tables, keys)
+  counts = which_count(starts, tables, keys)
   for slot, start in starts {
-    if skipped.has(slot) { continue }
+    if not counts[slot] { continue }
     sighting = sightings.look(tables, start.contents, keys)
     :unknown(end) = sighting else return (sighting, start)
     if dead_end is none { dead_end = end }

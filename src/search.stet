@@ -2,7 +2,7 @@
 //
 // It walks all the pauses at once, so that a path costs nothing at a pause that didn't reach it.
 // Paths that lead to the same tables share the rest of the walk.
-import ./globals
+import ./globals { Copies }
 import ./hiding { Hidden }
 import ./labels
 import ./origins { Origin, Start }
@@ -101,12 +101,12 @@ fn Search.branch_out(edit self, fork: ForkId, pattern: Pattern, hidden: Hidden, 
     }
   }
 
-  complete = @forks[fork].reached.filter(reach => reach.seen(@all).is_complete())
+  rivals = copies_by_pause(@all, @forks[fork].reached)
   for key, found in take by_key {
     var holders = found, next: ForkId? = none
     if layer.depth < pattern.names.size - 1 {
       if holders.all(holder => step(@all, holder.reach, key) is none) { continue }
-      drop_overruled(edit holders, complete, @all, key)
+      holders = counted_holders(holders, rivals, key)
       reached = holders.filter_map(holder => step(@all, holder.reach, key))
       if reached.is_empty() { continue }
       next = layer.next_forks.get_or_insert_by(reached, () => @add_fork(reached))
@@ -117,20 +117,36 @@ fn Search.branch_out(edit self, fork: ForkId, pattern: Pattern, hidden: Hidden, 
   }
 }
 
-// A path doesn't pass through a value that another frame's overrules. `complete` has the tables
-// that can show the key's absence.
-fn drop_overruled(edit holders: List<Holder>, complete: [Reach], all: [Pause], key: Key) {
-  var losers = Set<(Size, TableId)>()
-  for group in holders.chunks_by(holder => holder.reach.pause) {
-    pause = group[0].reach.pause
-    from = complete.partition_point(reach => reach.pause < pause)
-    whole = complete[from..complete.partition_point(reach => reach.pause <= pause)]
-    if group.size == 1 and whole.all(reach => reach == group[0].reach) { continue }
-    copies = group.map(holder => holder.reach.contents) + whole.map(reach => reach.contents)
-    for id in globals.overruled(all[pause].tables, copies, key) { losers.add((pause, id)) }
+// Returns the copies of a table of globals, for the pauses at which a path leads to several.
+fn copies_by_pause(all: [Pause], reached: [Reach]) -> Map<Size, Copies> {
+  from all
+
+  var found = Map<Size, Copies>()
+  for group in reached.chunks_by(reach => reach.pause) {
+    if group.size == 1 { continue }
+    pause = group[0].pause
+    found[pause] = Copies.new(all[pause].tables, group.map(reach => reach.contents))
   }
 
-  holders.retain(holder => not losers.has((holder.reach.pause, holder.reach.contents)))
+  found
+}
+
+// A path doesn't pass through a value that another frame's overrules.
+fn counted_holders(
+  take holders: List<Holder>,
+  rivals: Map<Size, Copies>,
+  key: Key,
+) -> List<Holder> {
+  if rivals.is_empty() { return holders }
+  var counted = List<Holder>()
+  for group in holders.chunks_by(holder => holder.reach.pause) {
+    match rivals.get(group[0].reach.pause) {
+      some(copies) => counted.append(copies.counted(key, group, holder => holder.reach.contents))
+      none => counted.extend(group)
+    }
+  }
+
+  counted
 }
 
 fn step(all: [Pause], reach: Reach, key: Key) -> Reach? {
