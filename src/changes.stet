@@ -2,6 +2,7 @@
 //
 // This module only walks the tables. It asks `frame_pairs` and `global_pairs` where to start,
 // `links` whether to enter a pair of tables, and `findings` what to say of an entry.
+import ./cuts
 import ./findings { Finding }
 import ./frame_pairs { Matching }
 import ./global_pairs { GlobalPairs }
@@ -174,21 +175,22 @@ fn Walk.look_below(
 
   was = (before.entries.get(key) else return :nothing).value
   now = (after.entries.get(key) else return :nothing).value
-  if was.marks_cut != now.marks_cut and not was.looks_like(now) { return :nothing }
   earlier = @enter(@before, entry.before, key)
   later = @enter(@after, entry.after, key)
   (from, to) = (earlier.first()?.contents, later.first()?.contents)
+  if from is none and to is none { return :nothing }
+  mark = cuts.bearing(was, now)
+  if mark == :hides_entry { return :nothing }
   if @before.has_opened(from) and @after.has_opened(to) and is_ambiguous(before, after, key) {
-    if was.marks_cut or now.marks_cut { return :nothing }
+    if mark == :only_mark { return :nothing }
     return :not_comparable(findings.of_namesakes(before, after, key))
   }
 
-  match (from, to) {
-    (some(_), some(_)) =>
-      :tables(TablePair { before: earlier, after: later, footing: footing.below(was, now) })
-    (none, none) => :nothing
-    else => if was.looks_like(now) { :not_comparable(@one_sided(from, to)) } else { :nothing }
+  if from is none or to is none {
+    return if was.looks_like(now) { :not_comparable(@one_sided(from, to)) } else { :nothing }
   }
+
+  :tables(TablePair { before: earlier, after: later, footing: footing.below(was, now) })
 }
 
 // Returns the tables that the entry leads to, from copies that all have it.

@@ -1,4 +1,5 @@
 // What a line in the list of changes can say of its path, and in which words.
+import ./cuts
 import ./labels
 import ./tables { Key, Table }
 import ./verdicts { Verdict }
@@ -34,17 +35,17 @@ pub fn Finding.detail(self) -> Text {
 // Returns what there is to say of an entry's own values, leaving aside any tables that they lead
 // to.
 pub fn of_entry(before: Table, after: Table, key: Key) -> Finding? {
-  verdict = try verdicts.judge(before, after, key)
-  is_in_both = before.entries.has(key) and after.entries.has(key)
-
-  // The mark of a cut is no entry of the game's, but one with its name may lie past the cut.
-  if before.marks_cut(key) or after.marks_cut(key) {
-    has_real_entry = is_in_both and before.marks_cut(key) != after.marks_cut(key)
-    if not has_real_entry { return none }
-    return :values(:unknown, value_text(before, key), value_text(after, key))
+  judged = try verdicts.judge(before, after, key)
+  was = before.entries.get(key)?.value
+  now = after.entries.get(key)?.value
+  verdict: Verdict = match cuts.bearing(was, now) {
+    :only_mark => return none
+    :hides_entry => :unknown
+    :no_mark if judged == :unknown and was is not none and now is not none =>
+      return of_namesakes(before, after, key)
+    :no_mark => judged
   }
 
-  if verdict == :unknown and is_in_both { return of_namesakes(before, after, key) }
   :values(verdict, value_text(before, key), value_text(after, key))
 }
 
@@ -54,7 +55,9 @@ pub fn of_namesakes(before: Table, after: Table, key: Key) -> Finding {
 }
 
 fn value_text(seen: Table, key: Key) -> Text {
-  entry = seen.entries.get(key)
-    else return if seen.is_complete() { "<absent>" } else { "<unknown>" }
-  if entry.value.marks_cut { "<unknown>" } else { labels.of_lone_value(entry.value) }
+  match cuts.evidence(seen, key) {
+    :entry(entry) => labels.of_lone_value(entry.value)
+    :absence => "<absent>"
+    :nothing => "<unknown>"
+  }
 }

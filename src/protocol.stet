@@ -1,5 +1,6 @@
 // The messages of the Debug Adapter Protocol, cut down to what a report needs.
 import json
+import ./cuts
 
 // A `variablesReference`. The debugger may give the same number another meaning after a resume.
 pub type Handle = Int where it > 0
@@ -68,7 +69,7 @@ pub data Reading {
   type_name: Name?,
   handle: Handle?,
   sizes: Sizes,
-  marks_cut: Bool = false,  // whether it only says that the reply was cut short there
+  marks_cut: Bool = false,  // what that means is up to cuts.stet
 }
 
 // How many entries the debugger says that a table has.
@@ -243,10 +244,7 @@ fn read_frame(frame: json.Node) -> StackFrame {
 
 fn read_page(page: json.Node) -> List<Variable> {
   var variables = page.list(variable => read_variable(variable, variable.at("value").text()))
-  if edit variables.last() is some(last) {
-    last.reading.marks_cut = last.name == "more" and last.reading.text == "..."
-  }
-
+  cuts.flag_mark(edit variables)
   variables
 }
 

@@ -1,5 +1,6 @@
 // Works out whether a table's pages, under all three filters, showed every entry that it has.
 import ./coverage { Coverage }
+import ./cuts { Remainder }
 import ./protocol { Count, Filter, Sizes, Window }
 import ./tables { Key }
 import ./truths { Truth }
@@ -12,8 +13,7 @@ pub type Survey {
   pub readonly listed: Map<Key, [Bool; 3]>,  // for each key, the filters whose pages had it
   listings: Map<Filter, Listing>,
   has_namesakes: Bool,
-  least_size: Int = 0,        // how many entries there must be, for each cut to have left one out
-  awaits_rest: Bool = false,  // whether the latest page was cut short, and wasn't just a repeat
+  remainder: Remainder = Remainder.new(),
 }
   claim every key, _ in @listed { @has_namesakes or key.namesake == 0 }
 
@@ -89,7 +89,7 @@ pub fn Survey.add_page(edit self, filter: Filter, window: Window, keys: [Key]) {
   edit listing = @listings.get_or_insert(filter, Listing {})
   listing.key_count += new_keys
   listing.coverage.add(window, keys.size)
-  @awaits_rest = false
+  @remainder.note_uncut_page()
 
   prove every name: Text {
     if (old self).has_name(name) { @has_name(name) }
@@ -104,8 +104,7 @@ pub fn Survey.add_page(edit self, filter: Filter, window: Window, keys: [Key]) {
 pub fn Survey.add_cut_page(edit self, filter: Filter, start: Count, keys: [Key]) {
   (was_whole, size) = (@is_whole(), @listed.size)
   @add_page(filter, Window { start, count: Count(keys.size) }, keys)
-  @least_size = max(@least_size, start + keys.size + 1)
-  @awaits_rest = not was_whole or @listed.size > size
+  @remainder.note_cut_page(start, keys.size, only_repeats: was_whole and @listed.size == size)
 }
 
 // Returns how many of the keys are new to the filter.
@@ -154,8 +153,9 @@ pub fn Survey.is_whole(self) -> Bool {
     @runs_to_end(:unfiltered, none) or (@runs_to_end(:named, none) and @runs_to_end(:indexed, none))
   }
 
-  if not @has_pages() or @is_cut_short() { return false }
-  if @awaits_rest or @listed.size < @least_size { return false }
+  if not @has_pages() or @lacks_announced() or @remainder.is_outstanding(@listed.size) {
+    return false
+  }
 
   // Some debuggers write 0 for a size that they don't know.
   is_outgrown = exact_total(@announced) is some(count) and @listed.size > count
@@ -174,7 +174,7 @@ pub fn Survey.is_whole(self) -> Bool {
 fn Survey.key_count(self, filter: Filter) -> Size { @listings.get(filter)?.key_count else 0 }
 
 // Returns true if fewer named entries came than were announced, or fewer indexed ones.
-fn Survey.is_cut_short(self) -> Bool {
+fn Survey.lacks_announced(self) -> Bool {
   // A debugger that ignores filters doesn't show which entries are which.
   if @listings.all((_, listing) => listing.key_count == @listed.size) { return false }
   (named, indexed) = (@key_count(:named), @key_count(:indexed))

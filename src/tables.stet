@@ -1,5 +1,6 @@
 // What one pause saw of one table, merged from its pages. A frame's scopes and its evaluated
 // expressions are kept as tables too.
+import ./cuts
 import ./protocol { Count, Filter, Name, Sizes, Window }
 import ./surveys { Survey }
 import ./truths { Truth, is_numbered }
@@ -15,7 +16,7 @@ pub data Value {
   text: Text,
   type_name: Name? = none,
   contents: TableId? = none,
-  marks_cut: Bool = false,
+  marks_cut: Bool = false,  // what that means is up to cuts.stet
 }
 
 // `earlier` has the values that `value` replaced during the pause, oldest first.
@@ -302,9 +303,7 @@ pub fn Table.previous_values(self, page: Page, values: [Value]) -> List<Value?> 
 }
 
 // Returns true if a page had the entry since the latest edit. No survey counts the mark of a cut.
-fn Table.was_listed(self, key: Key) -> Bool { @survey.listed.has(key) or @marks_cut(key) }
-
-pub fn Table.marks_cut(self, key: Key) -> Bool { @entries.get(key)?.value.marks_cut == true }
+fn Table.was_listed(self, key: Key) -> Bool { @survey.listed.has(key) or cuts.has_mark(self, key) }
 
 pub fn Table.repeats(self, name: Str) -> Bool { @entries.has(Key { name, namesake: 1 }) }
 
@@ -404,7 +403,7 @@ pub fn Table.add_page(edit self, page: Page, values: [Value]) {
   prove keys.map(key => key.name) == page.names
   @merge(page, keys, values)
   place(edit @positions.get_or_insert(page.filter, Map()), keys, page.window.start)
-  if values.last()?.marks_cut == true {
+  if cuts.ends_with_mark(values) {
     @survey.add_cut_page(page.filter, page.window.start, keys[..keys.size - 1])
   } else {
     @survey.add_page(page.filter, page.window, keys)
@@ -472,8 +471,11 @@ pub fn Table.assign(edit self, key: Key, value: Value, asked_at: Int) {
 
 // Returns the line of the last request that showed the entry, or that there's none.
 pub fn Table.asked_at(self, key: Key) -> Int? {
-  entry = @entries.get(key) else return if @is_complete() { @whole_at } else { none }
-  if entry.value.marks_cut { none } else { entry.asked_at }
+  match cuts.evidence(self, key) {
+    :entry(entry) => entry.asked_at
+    :absence => @whole_at
+    :nothing => none
+  }
 }
 
 fn Table.put(edit self, key: Key, value: Value) {
