@@ -1,6 +1,6 @@
 // Finds the frames that two pauses have in common. Frame ids are no help, as they expire too.
-import ./pauses { Stack }
 import ./protocol { Function }
+import ./stacks { Stack }
 
 spec fn pairs_same_functions(before: Stack, after: Stack, pairs: Map<Int, Int>) -> Bool {
   every level, earlier in pairs {

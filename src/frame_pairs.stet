@@ -2,7 +2,8 @@
 import ./calls
 import ./findings { Side }
 import ./labels
-import ./pauses { Frame, Pause }
+import ./pauses { Pause }
+import ./stacks { Frame }
 
 // Its label is the later pause's.
 pub data FramePair { thread: Int, before: Frame, after: Frame, label: Text }

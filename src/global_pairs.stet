@@ -4,7 +4,8 @@
 import ./frame_pairs { FramePair }
 import ./globals { Namespace, TableCopy }
 import ./labels { Paths }
-import ./pauses { Frame, Pause }
+import ./pauses { Pause }
+import ./stacks { Frame }
 import ./table_pairs { TablePair }
 import ./tables { Key, TableId }
 

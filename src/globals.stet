@@ -1,7 +1,8 @@
 // The frames of one file and thread share their globals, but a debugger may give each frame
 // handles of its own. A pause then has several copies of one table, fetched at different times.
 import ./labels { PathId }
-import ./pauses { Frame, Pause }
+import ./pauses { Pause }
+import ./stacks { Frame }
 import ./tables { Key, Table, TableId, is_ambiguous }
 
 // Only its name marks a scope as the globals.

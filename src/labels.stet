@@ -1,5 +1,6 @@
 // How names, values and paths are written in the report.
-import ./pauses { Pause, Stack }
+import ./pauses { Pause }
+import ./stacks { Stack }
 import ./tables { Key, Value }
 
 // Escapes what could break a line of the report, or take over a terminal.

@@ -2,8 +2,9 @@
 import ./globals { Copies, Namespace }
 import ./labels
 import ./lineages { Lineage, Lineages }
-import ./pauses { Frame, Pause, evaluated_globally }
+import ./pauses { Pause, evaluated_globally }
 import ./sightings { Sighting }
+import ./stacks { Frame }
 import ./tables { Key, Table, TableId }
 
 // A scope that one pause opened, or the expressions that it evaluated in one frame, or in none.

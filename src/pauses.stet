@@ -1,26 +1,10 @@
 // Everything that was inspected at one pause. Handles are private to it, so no other code can look
 // one up in the wrong pause.
-import ./coverage { Coverage }
 import ./globals
-import ./protocol {
-  Count, Function, Handle, Query, Reading, Reply, StackFrame, Stop, Variable, Window,
-}
-import ./tables { Key, Page, Table, TableId, Value }
+import ./protocol { Count, Handle, Query, Reading, Reply, StackFrame, Stop, Variable, Window }
+import ./stacks { Added, Frame, Stack }
+import ./tables { Key, Page, Table, TableId, Value, keeps_entries }
 import ./timeline { Answer }
-
-pub data Frame { function: Function, line: Int, scopes: TableId, evaluated: TableId }
-
-fn Frame.matches(self, sent: StackFrame) -> Bool {
-  @function == sent.function and @line == sent.line
-}
-
-// Frames are kept by their level, which is 0 for the innermost.
-pub type Stack {
-  pub readonly frames: Map<Int, Frame> = Map(),
-  coverage: Coverage = Coverage.new(),
-  total: Count? = none,
-  has_total_changed: Bool = false,
-}
 
 // What a handle or a frame's id stands for, and the line of the log at which that was first known.
 type Issued<T> { target: T, line: Int }
@@ -47,44 +31,6 @@ pub type Pause {
 pub const evaluated_globally: TableId = 0
 
 pub data NotIssued {}
-
-pub fn Stack.is_complete(self) -> Bool {
-  match @total {
-    some(total) if @frames.size == total => @coverage.is_exactly(total)
-    else => @coverage.is_whole()  // A debugger may overstate the total, so that editors page on.
-  }
-}
-
-pub fn Stack.levels(self) -> List<Int> { @frames.keys().sorted() }
-
-// Returns how many calls deep a frame is, which stays the same while it calls others.
-pub fn Stack.depth(self, level: Int) -> Int? {
-  // A stack is never taken to have fewer frames than were seen in it.
-  claim if result is some(depth) { level + depth >= @frames.size }
-
-  if @is_complete() { return @frames.size - level }
-  total = try @total
-
-  // A debugger may keep its total ahead of what it has sent, so that editors page on.
-  may_be_overstated = @has_total_changed or total == @frames.size + 1
-  if total < @frames.size or (may_be_overstated and not @frames.has(total - 1)) { return none }
-  total - level
-}
-
-// Returns true unless the stack has another frame at one of the levels from `start` on.
-fn Stack.agrees_with(self, start: Count, frames: [StackFrame]) -> Bool {
-  every offset, sent in frames {
-    if @frames.get(start + offset) is some(frame) { frame.matches(sent) } else { true }
-  }
-}
-
-// Returns true if these are the stack's frames from the top, and can't be those from `start` on.
-fn Stack.is_sent_again(self, start: Count, frames: [StackFrame]) -> Bool {
-  not frames.is_empty()
-    and @coverage.is_exactly(frames.size)
-    and @agrees_with(0, frames)
-    and (@is_complete() or not @agrees_with(start, frames))
-}
 
 pub fn Pause.new(line: Int, take stop: Stop) -> Pause {
   // A pause starts with no handles.
@@ -253,13 +199,6 @@ spec fn Pause.table_of(self, query: Query) -> TableId? {
   }
 }
 
-// Every table but `changed` has the entries that it had.
-spec fn keeps_entries(before: [Table], after: [Table], changed: TableId?) -> Bool {
-  after.size >= before.size and every id in 0..before.size {
-    id == changed or identical(after[id].entries, before[id].entries)
-  }
-}
-
 spec fn shows(tables: [Table], id: TableId?, name: Text, reading: Reading) -> Bool {
   id is some(at) and at < tables.size and any key, entry in tables[at].entries {
     key.name == name and entry.value.text == reading.text
@@ -414,60 +353,22 @@ fn Pause.add_frames(
   claim @ids_stand_for(frames)
   claim keeps_entries(old @tables, @tables, none)
 
-  edit stack = @stacks.get_or_insert(thread, Stack {})
-
-  // A debugger that doesn't page its stacks starts at the top, whatever it's asked for.
-  starts_at_top = frames.first() is some(first)
-    and @frame_ids.get(first.id) is some(issued)
-    and stack.frames.get(0) == issued.target
-  start: Count = if starts_at_top or stack.is_sent_again(window.start, frames) {
-    0
-  } else {
-    window.start
-  }
-
-  // A thread may have been looked at while it was still running.
-  if not stack.agrees_with(start, frames) {
-    @earlier_stacks.push((thread, replace(edit stack, Stack {})))
-  }
-
-  stack.coverage.add(Window { ..window, start }, frames.size)
-  if stack.total is some(was) and total is some(now) and now != was {
-    stack.has_total_changed = true
-  }
-
-  stack.total = total else stack.total
+  first_was = if frames.first() is some(first) { @frame_ids.get(first.id)?.target } else { none }
+  edit stack = @stacks.get_or_insert(thread, Stack.new())
+  Added { start, replaced } = stack.add_page(window, frames, total, first_was, edit @tables)
+  if take replaced is some(earlier) { @earlier_stacks.push((thread, earlier)) }
   for offset, sent in frames {
-    invariant every i, each in frames {
-      if stack.frames.get(start + i) is some(frame) { frame.matches(each) }
-    }
-
     invariant if frames.all_distinct(frame => frame.id) {
       every i in 0..offset {
         @frame_ids.get(frames[i].id) is some(issued) and issued.target.matches(frames[i])
       }
     }
 
-    level = start + offset
-    if not stack.frames.has(level) {
-      stack.frames[level] = Frame {
-        function: sent.function,
-        line: sent.line,
-        scopes: add_table(edit @tables, lists_scopes: true),
-        evaluated: add_table(edit @tables),
-      }
-    }
-
-    frame = stack.frames[level]
+    frame = stack.frames[start + offset]
     is_known =
       @frame_ids.get(sent.id) is some(known) and known.target == frame and known.line < line
     if not is_known { @frame_ids[sent.id] = Issued { target: frame, line } }
   }
-}
-
-fn add_table(edit tables: List<Table>, lists_scopes: Bool = false) -> TableId {
-  tables.push(Table.new(lists_scopes))
-  tables.size - 1
 }
 
 fn Pause.add_page(
@@ -588,5 +489,5 @@ fn Pause.table_for(edit self, previous: Value?, reading: Reading, is_scope: Bool
     return id
   }
 
-  add_table(edit @tables)
+  tables.add_new(edit @tables)
 }

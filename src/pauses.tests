@@ -1,4 +1,4 @@
-import ./protocol { CallId, Sizes }
+import ./protocol { CallId, Function, Sizes }
 
 fn arrives(line: Int, take reply: Reply) -> Answer {
   Answer { line, id: CallId { seq: 0, command: "" }, reply }

@@ -85,6 +85,19 @@ pub fn Table.new(lists_scopes: Bool = false) -> Table {
   }
 }
 
+// Adds an unopened table to a pause's.
+pub fn add_new(edit all: List<Table>, lists_scopes: Bool = false) -> TableId {
+  all.push(Table.new(lists_scopes))
+  all.size - 1
+}
+
+// Every table but `changed` has the entries that it had.
+pub spec fn keeps_entries(before: [Table], after: [Table], changed: TableId?) -> Bool {
+  after.size >= before.size and every id in 0..before.size {
+    id == changed or identical(after[id].entries, before[id].entries)
+  }
+}
+
 // An edit may move a table's entries or change its size, so the pages and sizes from before it
 // can't be added to later ones. `edits` is how many the pause has had so far.
 pub fn Table.catch_up(edit self, edits: Int) {

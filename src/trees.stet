@@ -1,8 +1,9 @@
 // Prints what one pause saw. It doesn't recurse, since a log can nest tables to any depth.
 import ./hiding { Hidden }
 import ./labels { PathId, Paths }
-import ./pauses { Frame, Pause, Stack, evaluated_globally }
+import ./pauses { Pause, evaluated_globally }
 import ./protocol { Stop }
+import ./stacks { Frame, Stack }
 import ./tables { Entry, Key, TableId, Unfetched, Value }
 
 // The one entry under which a table's contents are printed.
