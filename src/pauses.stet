@@ -1,5 +1,6 @@
 // Everything that was inspected at one pause. Handles are private to it, so no other code can look
 // one up in the wrong pause.
+import ./edits { Edits }
 import ./globals
 import ./protocol { Count, Handle, Query, Reading, Reply, StackFrame, Stop, Variable, Window }
 import ./stacks { Added, Frame, Stack }
@@ -21,10 +22,7 @@ pub type Pause {
   handles: Map<Handle, Issued<TableId?>>,  // none while it stands for an unknown frame's scope
   frame_ids: Map<Int, Issued<Frame>>,
   scopes: Map<Handle, Map<Owner, TableId>>,  // all the scopes that have had each handle
-  edits: Int,  // how many times the game's tables may have changed
-  first_since_edit: TableId,  // the tables before this one were seen before the latest edit
-  editing_until: Int,  // the line of the last reply to an edit
-  was_editing: Bool,  // whether the previous request was sent before that
+  edits: Edits,
 }
 
 // The table of the expressions that were evaluated in no frame.
@@ -47,10 +45,7 @@ pub fn Pause.new(line: Int, take stop: Stop) -> Pause {
     handles: Map(),
     frame_ids: Map(),
     scopes: Map(),
-    edits: 0,
-    first_since_edit: 0,
-    editing_until: 0,
-    was_editing: false,
+    edits: Edits.new(),
   }
 }
 
@@ -74,19 +69,10 @@ pub fn Pause.has_inspected(self, frame: Frame) -> Bool {
   @has_opened(frame.scopes) or @has_opened(frame.evaluated)
 }
 
-// Records that any of the game's tables may have changed.
-pub fn Pause.note_edit(edit self) {
-  @edits += 1
-  @first_since_edit = @tables.size
-}
+pub fn Pause.note_edit(edit self) { @edits.note_edit(@tables.size) }
 
-// An edit may take effect at any time until its reply, so on either side of a request that's sent
-// meanwhile. It may have done part of its work even if it failed, or its reply was lost.
 pub fn Pause.note_request(edit self, query: Query, asked_at: Int, answered_at: Int?) {
-  is_editing = asked_at < @editing_until
-  if query.may_edit() or is_editing or @was_editing { @note_edit() }
-  @was_editing = is_editing
-  if query.may_edit() and answered_at is some(line) { @editing_until = max(@editing_until, line) }
+  @edits.note_request(query, asked_at, answered_at, @tables.size)
 }
 
 // Whether this pause had issued the query's handle or frame id, before the line `asked_at`.
@@ -393,7 +379,7 @@ fn Pause.add_page(
   claim keeps_entries(old @tables, @tables, id)
   claim every sent in variables { shows(@tables, id, sent.name, sent.reading) }
 
-  @tables[id].catch_up(@edits)
+  @tables[id].catch_up(@edits.count)
   page = Page { filter, window, names: variables.map(variable => variable.name), asked_at }
   var values = variables.map(variable => bare_value(variable.reading))
   if variables.any(variable => variable.reading.handle is not none) {
@@ -459,7 +445,7 @@ fn Pause.issue(
   edit issued = @handles[handle]
   issued.line = min(issued.line, line)
   id = try issued.target
-  @tables[id].catch_up(@edits)
+  @tables[id].catch_up(@edits.count)
   @tables[id].announce(reading.sizes)
   id
 }
@@ -485,7 +471,7 @@ fn Pause.table_for(edit self, previous: Value?, reading: Reading, is_scope: Bool
   if previous is some(was)
       and was.contents is some(id)
       and was.looks_like(bare_value(reading))
-      and (is_scope or id >= @first_since_edit) {
+      and (is_scope or not @edits.came_after(id)) {
     return id
   }
 
