@@ -68,6 +68,10 @@ pub fn Stack.add_page(
   @coverage.add(Window { ..window, start }, frames.size)
   @note_total(total)
   for offset, sent in frames {
+    invariant every i, each in frames {
+      if @frames.get(start + i) is some(frame) { frame.matches(each) } else { i >= offset }
+    }
+
     if @frames.has(start + offset) { continue }
     @frames[start + offset] = Frame {
       function: sent.function,
