@@ -1,7 +1,7 @@
 // Everything that was inspected at one pause. Handles are private to it, so no other code can look
 // one up in the wrong pause.
 import ./edits { Edits }
-import ./globals
+import ./owners { Owner, Owners, PageKind, Role, owner_in }
 import ./protocol { Count, Handle, Query, Reading, Reply, StackFrame, Stop, Variable, Window }
 import ./stacks { Added, Frame, Stack }
 import ./tables { Key, Page, Table, TableId, Value, keeps_entries }
@@ -9,9 +9,6 @@ import ./timeline { Answer }
 
 // What a handle or a frame's id stands for, and the line of the log at which that was first known.
 type Issued<T> { target: T, line: Int }
-
-// Whose scope a handle stands for. A frame is known by the table that lists its scopes.
-type Owner = frame(TableId) | unknown_frame | every_frame
 
 pub type Pause {
   pub readonly line: Int,
@@ -145,19 +142,11 @@ spec fn Pause.keeps_scopes(self, before: Pause) -> Bool {
   }
 }
 
-spec fn Pause.gives_handle(self, before: Pause, handle: Handle, owner: Owner?, line: Int) -> Bool {
-  match owner {
-    some(whose) => @gives_scope(before, handle, whose, line)
-    none => is_issued_at(line, before.handles.get(handle), @handles.get(handle))
+spec fn Pause.gives_handle(self, before: Pause, handle: Handle, role: Role, line: Int) -> Bool {
+  match role {
+    :scope(owner) => @gives_scope(before, handle, owner, line)
+    :entry => is_issued_at(line, before.handles.get(handle), @handles.get(handle))
   }
-}
-
-spec fn owner_in(scopes: [Variable], handle: Handle, frame: Owner) -> Owner {
-  is_shared = any scope in scopes {
-    scope.reading.handle == handle and globals.is_globals(scope.name)
-  }
-
-  if is_shared { :every_frame } else { frame }
 }
 
 // A frame's id may also be given to another frame, and then it's good only from that line on.
@@ -248,19 +237,12 @@ pub fn Pause.record(edit self, query: Query, asked_at: Int, answer: Answer) {
       @add_frames(thread, window, frames, total, answer.line)
     (:scopes(frame_id), :variables(scopes)) => {
       id = resolve(@frame_ids.get(frame_id), asked_at).scopes
-      @add_page(
-        id,
-        :unfiltered,
-        Window {},
-        scopes,
-        asked_at,
-        answer.line,
-        owners_of(scopes, :frame(id)),
-      )
+      kind = PageKind.scopes(Owners.new(scopes, :frame(id)))
+      @add_page(id, kind, :unfiltered, Window {}, scopes, asked_at, answer.line)
     }
     (:variables(handle, filter, window), :variables(variables)) => {
       id = resolve(@handles.get(handle), asked_at) else fail NotIssued {}
-      @add_page(id, filter, window, variables, asked_at, answer.line, Map())
+      @add_page(id, :entries, filter, window, variables, asked_at, answer.line)
     }
     (:set_variable(handle, name), :value(reading)) => {
       id = resolve(@handles.get(handle), asked_at) else fail NotIssued {}
@@ -278,31 +260,13 @@ pub fn Pause.record(edit self, query: Query, asked_at: Int, answer: Answer) {
   }
 }
 
-fn owners_of(scopes: [Variable], frame: Owner) -> Map<Handle, Owner> {
-  claim every handle: Handle {
-    if any scope in scopes { scope.reading.handle == handle } {
-      result.get(handle) == owner_in(scopes, handle, frame)
-    } else {
-      not result.has(handle)
-    }
-  }
-
-  var owners = Map<Handle, Owner>()
-  for scope in scopes {
-    handle = scope.reading.handle else continue
-    if globals.is_globals(scope.name) { owners[handle] = :every_frame }
-    if not owners.has(handle) { owners[handle] = frame }
-  }
-
-  owners
-}
-
 // The debugger listed these scopes for a frame id that this pause hadn't issued. It now answers for
 // that frame, so what's fetched by their handles mustn't go to the frame that last had them.
 pub fn Pause.note_unknown_frame(edit self, scopes: [Variable]) {
-  for handle, owner in owners_of(scopes, :unknown_frame) {
+  listed = Owners.new(scopes, :unknown_frame)
+  for handle in scopes.filter_map(scope => scope.reading.handle) {
     owned = @scopes.get(handle) else continue
-    @handles[handle].target = owned.get(owner)
+    @handles[handle].target = owned.get(listed.of(handle))
   }
 }
 
@@ -360,16 +324,16 @@ fn Pause.add_frames(
 fn Pause.add_page(
   edit self,
   id: TableId,
+  kind: PageKind,
   filter: protocol.Filter,
   window: Window,
   variables: [Variable],
   asked_at: Int,
   line: Int,
-  owners: Map<Handle, Owner>,  // empty, unless the page lists scopes
 ) {
   claim every handle: Handle {
     if any variable in variables { variable.reading.handle == handle } {
-      @gives_handle(old self, handle, owners.get(handle), line)
+      @gives_handle(old self, handle, kind.role_of(handle), line)
     } else {
       @handles.get(handle) == (old @handles).get(handle)
     }
@@ -388,14 +352,16 @@ fn Pause.add_page(
         and every i, value in values { value.text == variables[i].reading.text }
       invariant every handle: Handle {
         if any i in 0..offset { variables[i].reading.handle == handle } {
-          @gives_handle(old self, handle, owners.get(handle), line)
+          @gives_handle(old self, handle, kind.role_of(handle), line)
         } else {
           @handles.get(handle) == (old @handles).get(handle)
             and @scopes.has(handle) == (old @scopes).has(handle)
         }
       }
 
-      values[offset].contents = @issue(previous, variables[offset].reading, line, owners)
+      reading = variables[offset].reading
+      sent = reading.handle else continue
+      values[offset].contents = @issue(sent, kind.role_of(sent), previous, reading, line)
     }
   }
 
@@ -405,7 +371,12 @@ fn Pause.add_page(
 fn Pause.put(edit self, id: TableId, name: Str, reading: Reading, asked_at: Int, line: Int) {
   key = @tables[id].innermost(name)
   previous = @tables[id].entries.get(key)?.value
-  contents = @issue(previous, reading, line, Map())
+  contents = if reading.handle is some(handle) {
+    @issue(handle, :entry, previous, reading, line)
+  } else {
+    none
+  }
+
   @tables[id].assign(key, Value { ..bare_value(reading), contents }, asked_at)
 }
 
@@ -413,35 +384,32 @@ fn bare_value(reading: Reading) -> Value {
   Value { text: reading.text, type_name: reading.type_name, marks_cut: reading.marks_cut }
 }
 
-// Issues the reading's handle, if it has one, for an entry that was last seen as `previous`.
-// Returns the table that it leads to.
+// Issues the reading's handle, for an entry or a scope that was last seen as `previous`. Returns
+// the table that it leads to.
 fn Pause.issue(
   edit self,
+  handle: Handle,
+  role: Role,
   previous: Value?,
   reading: Reading,
   line: Int,
-  owners: Map<Handle, Owner>,
 ) -> TableId? {
-  claim every handle: Handle {
-    if reading.handle == handle {
-      @gives_handle(old self, handle, owners.get(handle), line)
-    } else {
-      @handles.get(handle) == (old @handles).get(handle)
-        and @scopes.has(handle) == (old @scopes).has(handle)
-    }
+  claim @gives_handle(old self, handle, role, line)
+  claim every other: Handle {
+    other == handle
+      or (@handles.get(other) == (old @handles).get(other)
+        and @scopes.has(other) == (old @scopes).has(other))
   }
 
   claim @keeps_scopes(old self)
   claim keeps_entries(old @tables, @tables, none)
 
-  handle = try reading.handle
-  owner = owners.get(handle)
   if not @handles.has(handle) {
-    target = @table_for(previous, reading, is_scope: owner is not none)
+    target = @table_for(previous, reading, is_scope: role is :scope(_))
     @handles[handle] = Issued { target, line }
   }
 
-  if owner is some(whose) { @hand_over(handle, whose, previous, reading) }
+  if role is :scope(owner) { @hand_over(handle, owner, previous, reading) }
   edit issued = @handles[handle]
   issued.line = min(issued.line, line)
   id = try issued.target
