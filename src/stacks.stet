@@ -97,6 +97,12 @@ fn Stack.note_total(edit self, total: Count?) {
 
 // Returns true unless the stack has another frame at one of the levels from `start` on.
 fn Stack.agrees_with(self, start: Count, frames: [StackFrame]) -> Bool {
+  claim if result {
+    every level, frame in @frames {
+      if frames.get(level - start) is some(sent) { frame.matches(sent) }
+    }
+  }
+
   every offset, sent in frames {
     if @frames.get(start + offset) is some(frame) { frame.matches(sent) } else { true }
   }
