@@ -1,14 +1,12 @@
 // Everything that was inspected at one pause. Handles are private to it, so no other code can look
 // one up in the wrong pause.
 import ./edits { Edits }
-import ./owners { Owner, Owners, PageKind, Role, owner_in }
+import ./handles { Handles, Issued, NotIssued, is_frame_issued_at, is_issued_at, resolve }
+import ./owners { Owners, PageKind, Role, owner_in }
 import ./protocol { Count, Handle, Query, Reading, Reply, StackFrame, Stop, Variable, Window }
 import ./stacks { Added, Frame, Stack }
 import ./tables { Key, Page, Table, TableId, Value, keeps_entries }
 import ./timeline { Answer }
-
-// What a handle or a frame's id stands for, and the line of the log at which that was first known.
-type Issued<T> { target: T, line: Int }
 
 pub type Pause {
   pub readonly line: Int,
@@ -16,16 +14,13 @@ pub type Pause {
   pub readonly stacks: Map<Int, Stack>,             // by thread
   pub readonly earlier_stacks: List<(Int, Stack)>,  // those that were replaced, with their threads
   pub readonly tables: List<Table>,
-  handles: Map<Handle, Issued<TableId?>>,  // none while it stands for an unknown frame's scope
+  handles: Handles,
   frame_ids: Map<Int, Issued<Frame>>,
-  scopes: Map<Handle, Map<Owner, TableId>>,  // all the scopes that have had each handle
   edits: Edits,
 }
 
 // The table of the expressions that were evaluated in no frame.
 pub const evaluated_globally: TableId = 0
-
-pub data NotIssued {}
 
 pub fn Pause.new(line: Int, take stop: Stop) -> Pause {
   // A pause starts with no handles.
@@ -39,9 +34,8 @@ pub fn Pause.new(line: Int, take stop: Stop) -> Pause {
     stacks: Map(),
     earlier_stacks: [],
     tables: [Table.new()],
-    handles: Map(),
+    handles: Handles.new(),
     frame_ids: Map(),
-    scopes: Map(),
     edits: Edits.new(),
   }
 }
@@ -76,7 +70,7 @@ pub fn Pause.note_request(edit self, query: Query, asked_at: Int, answered_at: I
 pub spec fn Pause.has_issued(self, query: Query, asked_at: Int) -> Bool {
   match query {
     :variables(handle, _, _) | :set_variable(handle, _) =>
-      @handles.has(handle) and @handles[handle].line < asked_at
+      @handles.issued.has(handle) and @handles.issued[handle].line < asked_at
     :scopes(id) | :evaluate(_, some(id), _) => @frame_ids.has(id) and @frame_ids[id].line < asked_at
     :stack(_, _) | :evaluate(_, none, _) => false
   }
@@ -109,51 +103,6 @@ pub spec fn issues(reply: Reply, query: Query) -> Bool {
   }
 }
 
-// A number that's sent at `line` keeps any meaning that it had, and is good from the earliest line
-// that had it. Replies are recorded in their requests' order, so that may not be the first one
-// seen.
-spec fn is_issued_at<T: Equal + Copy>(line: Int, before: Issued<T>?, after: Issued<T>?) -> Bool {
-  now = after else return false
-  was = before else return now.line == line
-  now.target == was.target and now.line == min(was.line, line)
-}
-
-// A scope's handle leads to its owner's table. The first scope to have it keeps any meaning that it
-// had as an entry's handle.
-spec fn Pause.gives_scope(self, before: Pause, handle: Handle, owner: Owner, line: Int) -> Bool {
-  now = @handles.get(handle) else return false
-  id = now.target else return false
-  @scope(handle, owner) == id and match before.handles.get(handle) {
-    some(was) => now.line == min(was.line, line)
-      and (before.scopes.has(handle) or was.target is none or was.target == id)
-    none => now.line == line
-  }
-}
-
-spec fn Pause.scope(self, handle: Handle, owner: Owner) -> TableId? {
-  (try @scopes.get(handle)).get(owner)
-}
-
-spec fn Pause.keeps_scopes(self, before: Pause) -> Bool {
-  every handle: Handle {
-    every owner: Owner {
-      before.scope(handle, owner) is none or @scope(handle, owner) == before.scope(handle, owner)
-    }
-  }
-}
-
-spec fn Pause.gives_handle(self, before: Pause, handle: Handle, role: Role, line: Int) -> Bool {
-  match role {
-    :scope(owner) => @gives_scope(before, handle, owner, line)
-    :entry => is_issued_at(line, before.handles.get(handle), @handles.get(handle))
-  }
-}
-
-// A frame's id may also be given to another frame, and then it's good only from that line on.
-spec fn is_frame_issued_at(line: Int, before: Issued<Frame>?, after: Issued<Frame>?) -> Bool {
-  is_issued_at(line, before, after) or after?.line == line
-}
-
 // Each id leads to a frame with the function and the line that were sent with it.
 spec fn Pause.ids_stand_for(self, frames: [StackFrame]) -> Bool {
   not frames.all_distinct(frame => frame.id) or every sent in frames {
@@ -166,7 +115,7 @@ spec fn Pause.ids_stand_for(self, frames: [StackFrame]) -> Bool {
 // The table in which the query's reply belongs.
 spec fn Pause.table_of(self, query: Query) -> TableId? {
   match query {
-    :variables(handle, _, _) | :set_variable(handle, _) => (try @handles.get(handle)).target
+    :variables(handle, _, _) | :set_variable(handle, _) => (try @handles.issued.get(handle)).target
     :scopes(id) => @frame_ids.get(id)?.target.scopes
     :evaluate(_, some(id), _) => @frame_ids.get(id)?.target.evaluated
     :evaluate(_, none, _) => evaluated_globally
@@ -191,22 +140,22 @@ pub fn Pause.record(edit self, query: Query, asked_at: Int, answer: Answer) {
   // asked about.
   claim every handle: Handle {
     if fails or not has_handle(answer.reply, handle) {
-      @handles.get(handle) == (old @handles).get(handle)
+      @handles.issued.get(handle) == (old @handles).issued.get(handle)
     } else if query is :scopes(id) and answer.reply is :variables(scopes) {
       @frame_ids.get(id) is some(frame)
-        and @gives_scope(
-          old self,
+        and @handles.gives_scope(
+          old @handles,
           handle,
           owner_in(scopes, handle, :frame(frame.target.scopes)),
           answer.line,
         )
     } else {
-      is_issued_at(answer.line, (old @handles).get(handle), @handles.get(handle))
+      is_issued_at(answer.line, (old @handles).issued.get(handle), @handles.issued.get(handle))
     }
   }
 
   // Going back to a frame finds the tables that its scopes had.
-  claim @keeps_scopes(old self)
+  claim @handles.keeps_scopes(old @handles)
 
   claim every id: Int {
     if succeeds and has_frame(answer.reply, id) {
@@ -241,11 +190,11 @@ pub fn Pause.record(edit self, query: Query, asked_at: Int, answer: Answer) {
       @add_page(id, kind, :unfiltered, Window {}, scopes, asked_at, answer.line)
     }
     (:variables(handle, filter, window), :variables(variables)) => {
-      id = resolve(@handles.get(handle), asked_at) else fail NotIssued {}
+      id = resolve(@handles.issued.get(handle), asked_at) else fail NotIssued {}
       @add_page(id, :entries, filter, window, variables, asked_at, answer.line)
     }
     (:set_variable(handle, name), :value(reading)) => {
-      id = resolve(@handles.get(handle), asked_at) else fail NotIssued {}
+      id = resolve(@handles.issued.get(handle), asked_at) else fail NotIssued {}
       @put(id, name, reading, asked_at, answer.line)
     }
     (:evaluate(expression, frame_id, _), :value(reading)) => {
@@ -265,16 +214,8 @@ pub fn Pause.record(edit self, query: Query, asked_at: Int, answer: Answer) {
 pub fn Pause.note_unknown_frame(edit self, scopes: [Variable]) {
   listed = Owners.new(scopes, :unknown_frame)
   for handle in scopes.filter_map(scope => scope.reading.handle) {
-    owned = @scopes.get(handle) else continue
-    @handles[handle].target = owned.get(listed.of(handle))
+    @handles.hand_back(handle, listed.of(handle))
   }
-}
-
-// A request that was sent before the number was issued here can only have had it from another
-// pause.
-fn resolve<T: Copy>(issued: read Issued<T>?, asked_at: Int) -> T {
-  if issued is some(found) and found.line < asked_at { return found.target }
-  fail NotIssued {}
 }
 
 fn Pause.add_frames(
@@ -314,10 +255,7 @@ fn Pause.add_frames(
       }
     }
 
-    frame = stack.frames[start + offset]
-    is_known =
-      @frame_ids.get(sent.id) is some(known) and known.target == frame and known.line < line
-    if not is_known { @frame_ids[sent.id] = Issued { target: frame, line } }
+    handles.issue_frame(edit @frame_ids, sent.id, stack.frames[start + offset], line)
   }
 }
 
@@ -333,13 +271,13 @@ fn Pause.add_page(
 ) {
   claim every handle: Handle {
     if any variable in variables { variable.reading.handle == handle } {
-      @gives_handle(old self, handle, kind.role_of(handle), line)
+      @handles.gives_handle(old @handles, handle, kind.role_of(handle), line)
     } else {
-      @handles.get(handle) == (old @handles).get(handle)
+      @handles.issued.get(handle) == (old @handles).issued.get(handle)
     }
   }
 
-  claim @keeps_scopes(old self)
+  claim @handles.keeps_scopes(old @handles)
   claim keeps_entries(old @tables, @tables, id)
   claim every sent in variables { shows(@tables, id, sent.name, sent.reading) }
 
@@ -352,10 +290,10 @@ fn Pause.add_page(
         and every i, value in values { value.text == variables[i].reading.text }
       invariant every handle: Handle {
         if any i in 0..offset { variables[i].reading.handle == handle } {
-          @gives_handle(old self, handle, kind.role_of(handle), line)
+          @handles.gives_handle(old @handles, handle, kind.role_of(handle), line)
         } else {
-          @handles.get(handle) == (old @handles).get(handle)
-            and @scopes.has(handle) == (old @scopes).has(handle)
+          @handles.issued.get(handle) == (old @handles).issued.get(handle)
+            and @handles.scopes.has(handle) == (old @handles).scopes.has(handle)
         }
       }
 
@@ -394,54 +332,26 @@ fn Pause.issue(
   reading: Reading,
   line: Int,
 ) -> TableId? {
-  claim @gives_handle(old self, handle, role, line)
-  claim every other: Handle {
-    other == handle
-      or (@handles.get(other) == (old @handles).get(other)
-        and @scopes.has(other) == (old @scopes).has(other))
-  }
-
-  claim @keeps_scopes(old self)
+  claim @handles.gives_handle(old @handles, handle, role, line)
+  claim @handles.keeps_others(old @handles, handle)
+  claim @handles.keeps_scopes(old @handles)
   claim keeps_entries(old @tables, @tables, none)
 
-  if not @handles.has(handle) {
-    target = @table_for(previous, reading, is_scope: role is :scope(_))
-    @handles[handle] = Issued { target, line }
-  }
+  id = try @handles.issue(handle, role, line, () => {
+    same_table(previous, reading, role, @edits) else tables.add_new(edit @tables)
+  })
 
-  if role is :scope(owner) { @hand_over(handle, owner, previous, reading) }
-  edit issued = @handles[handle]
-  issued.line = min(issued.line, line)
-  id = try issued.target
   @tables[id].catch_up(@edits.count)
   @tables[id].announce(reading.sizes)
   id
 }
 
-// Some debuggers give one handle to a scope of every frame, and answer for the frame that they were
-// last asked about. Replies are recorded in their requests' order, so that's the latest owner.
-fn Pause.hand_over(edit self, handle: Handle, owner: Owner, previous: Value?, reading: Reading) {
-  known = if @scopes.get(handle) is some(owned) {
-    owned.get(owner)
-  } else {
-    @handles[handle].target
-  }
-
-  id = known else @table_for(previous, reading, is_scope: true)
-  @scopes.get_or_insert(handle, Map())[owner] = id
-  @handles[handle].target = id
-}
-
 // Many debuggers issue a new handle each time they list an entry, as in overlapping pages. It's
 // still the same table, unless it looks different or an edit may have put another in its place.
 // No edit can replace a scope.
-fn Pause.table_for(edit self, previous: Value?, reading: Reading, is_scope: Bool) -> TableId {
-  if previous is some(was)
-      and was.contents is some(id)
-      and was.looks_like(bare_value(reading))
-      and (is_scope or not @edits.came_after(id)) {
-    return id
-  }
-
-  tables.add_new(edit @tables)
+fn same_table(previous: Value?, reading: Reading, role: Role, edits: Edits) -> TableId? {
+  was = try previous
+  id = try was.contents
+  may_be_replaced = role is :entry and edits.came_after(id)
+  if was.looks_like(bare_value(reading)) and not may_be_replaced { id } else { none }
 }

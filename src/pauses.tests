@@ -27,7 +27,7 @@ test "a handle is good only after this pause has issued it" {
   expect pause.record(opens(1), 4, arrives(7, lists("a", 3))) fails NotIssued {}
   expect pause.record(:scopes(1), 6, arrives(7, lists("a", 3))) fails NotIssued {}
   pause.record(opens(1), 6, arrives(7, lists("a", 3)))
-  expect pause.handles.keys() == [1, 3]
+  expect pause.handles.issued.keys() == [1, 3]
 }
 
 test "a handle or a frame id is good from the first reply that had it, whichever was asked for first" {
@@ -50,7 +50,7 @@ test "a second handle for an entry is the same table, unless there was an edit" 
   if may_edit { pause.note_edit() }
   pause.record(:evaluate("f()", none, may_edit), 8, arrives(9, :value(table_at(9))))
   pause.record(opens(1), 10, arrives(11, lists("a", 3)))
-  expect (pause.handles[2].target != pause.handles[3].target) == may_edit
+  expect (pause.handles.issued[2].target != pause.handles.issued[3].target) == may_edit
 }
 
 test "a second id for a frame is the same frame" {

@@ -1,4 +1,5 @@
 // Follows a log from start to end, and gives each reply to the pause in which it was asked for.
+import ./handles { NotIssued }
 import ./pauses { Pause }
 import ./protocol { CallId, Query }
 import ./timeline { Step, Timeline }
@@ -116,7 +117,7 @@ fn Session.inspect(edit self, id: CallId, query: Query, step: Step) {
   answer = step.answer else return @omit(step, :no_reply(id))
   if answer.reply is :refused(reason) { return @omit(step, :refused(id, reason)) }
   if not @is_paused { return @omit(step, :not_paused(id)) }
-  @pauses[@pauses.size - 1].record(query, step.line, answer) catch pauses.NotIssued(_) {
+  @pauses[@pauses.size - 1].record(query, step.line, answer) catch NotIssued(_) {
     @omit(step, :not_issued(id))
     if query is :scopes(_) and answer.reply is :variables(scopes) {
       @pauses[@pauses.size - 1].note_unknown_frame(scopes)
