@@ -12,7 +12,6 @@ import ./recorder { Recorder }
 import ./report
 import ./session
 import ./tables { Key, TableId }
-import ./trees
 import ./verdicts
 
 fn pick(edit rng: random.Rng, choices: [Str]) -> Text { choices[rng.below(choices.size)] }
@@ -217,7 +216,7 @@ fn rows(all: [Pause], roots: [Root], keys: [Key]) -> List<Text> {
 
     lines.push(line)
     (known, run) = (cell, none)
-    for value in trees.earlier_values(pause, pause.tables[cell.holder else continue].entries[key]) {
+    for value in pause.tables[cell.holder else continue].entries[key].earlier_values(pause.tables) {
       lines.push("    earlier: {labels.of_value(value)}")
     }
   }

@@ -4,7 +4,6 @@ import ./origins { Origin }
 import ./pauses { Pause }
 import ./sightings { Sighting }
 import ./tables { Key, TableId, Value }
-import ./trees
 import ./verdicts
 
 pub table Difference | words: Str {
@@ -204,7 +203,7 @@ fn Row.text(self) -> Text {
 
 fn Row.earlier_values(self, all: [Pause], key: Key) -> List<Value> {
   :value(_, holder) = @sighting else return []
-  trees.earlier_values(all[@first], all[@first].tables[holder].entries[key])
+  all[@first].tables[holder].entries[key].earlier_values(all[@first].tables)
 }
 
 pub fn is_eventful(all: [Pause], key: Key, rows: [Row]) -> Bool {

@@ -9,7 +9,6 @@ import ./origins { Origin, Start }
 import ./patterns { Pattern }
 import ./pauses { Pause }
 import ./tables { Key, Table, TableId, Value }
-import ./trees
 
 // An opened table that a path leads to. `slot` says from which of the pause's starts.
 data Reach { pause: Size, slot: Size, contents: TableId }
@@ -205,7 +204,7 @@ fn Branch.has_other_values(self, all: [Pause]) -> Bool {
   var model: read Value? = none  // It has a type, once any value has had one.
   for holder in @holders {
     entry = holder.reach.seen(all).entries[@key]
-    if not trees.earlier_values(all[holder.reach.pause], entry).is_empty() { return true }
+    if not entry.earlier_values(all[holder.reach.pause].tables).is_empty() { return true }
     if model is some(value) and not value.looks_like(entry.value) { return true }
     if model?.type_name is none { model = entry.value }
   }

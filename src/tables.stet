@@ -65,6 +65,22 @@ pub fn Value.looks_like(self, other: Value) -> Bool {
     and (@type_name is none or other.type_name is none or @type_name == other.type_name)
 }
 
+// Returns the replaced values that are worth showing, latest first. `all` has the pause's tables.
+pub fn Entry.earlier_values(self, all: [Table]) -> List<Value> {
+  var found = List<Value>()
+  for at, value in reverse @earlier {
+    if value.tells_more_than(@earlier.get(at + 1) else @value, all) { found.push(value) }
+  }
+
+  found
+}
+
+// An earlier value tells nothing more if only its handle was different, and nobody opened it.
+fn Value.tells_more_than(self, next: Value, all: [Table]) -> Bool {
+  not @looks_like(next)
+    or (@contents is some(id) and id != next.contents and not all[id].is_unopened())
+}
+
 pub fn Table.new(lists_scopes: Bool = false) -> Table {
   claim result.is_unopened()
   claim every truth: Truth { result.fits_in(truth) }

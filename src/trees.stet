@@ -4,7 +4,7 @@ import ./labels { PathId, Paths }
 import ./pauses { Pause, evaluated_globally }
 import ./protocol { Stop }
 import ./stacks { Frame, Stack }
-import ./tables { Entry, Key, TableId, Unfetched, Value }
+import ./tables { Key, TableId, Unfetched, Value }
 
 // The one entry under which a table's contents are printed.
 data Home { parent: TableId, key: Key, path: PathId, depth: Int }
@@ -122,30 +122,12 @@ fn rows(pause: Pause, hidden: Hidden, parent: TableId) -> List<Row> {
   for key in hidden.shown_keys(pause.tables[parent]) {
     entry = pause.tables[parent].entries[key]
     found.push(Row { parent, key, value: entry.value, is_earlier: false })
-    for value in earlier_values(pause, entry) {
+    for value in entry.earlier_values(pause.tables) {
       found.push(Row { parent, key, value, is_earlier: true })
     }
   }
 
   found
-}
-
-// Returns the values that are shown as `(earlier)`, latest first.
-pub fn earlier_values(pause: Pause, entry: Entry) -> List<Value> {
-  var found = List<Value>()
-  for at, value in reverse entry.earlier {
-    if tells_more(pause, entry, at) { found.push(value) }
-  }
-
-  found
-}
-
-// An earlier value is left out if only its handle was different, and nobody opened it.
-fn tells_more(pause: Pause, entry: Entry, at: Int) -> Bool {
-  value = entry.earlier[at]
-  next = entry.earlier.get(at + 1) else entry.value
-  not value.looks_like(next)
-    or (value.contents is some(id) and id != next.contents and not pause.tables[id].is_unopened())
 }
 
 fn Row.name(self) -> Text {
