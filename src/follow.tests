@@ -1,15 +1,5 @@
 // The first six tests are the owner's cases. Two more are in main.tests.
-import ./hiding { Hidden }
 import ./recorder { Recorder }
-import ./report
-import ./session
-
-fn followed(log: Recorder, paths: [Str]) -> Text {
-  var output = List<u8>()
-  wanted = paths.map(path => patterns.parse(path))
-  report.write(session.rebuild(log.text()), wanted, Hidden.nothing(), piece => output.extend(piece))
-  output.utf8_lossy().trim_end()
-}
 
 // Stops in the functions, and fetches the innermost one's locals if there are any.
 fn Recorder.visit(
@@ -38,7 +28,7 @@ test "a change is marked across pauses that didn't fetch the value" {
     log.open(2, "hp=7")
   }
 
-  expect followed(log, ["hero > hp", "amount", "hero > mp"]) == """
+  expect log.report(["hero > hp", "amount", "hero > mp"]) == """
     History of on_hit > Locals > hero > hp (hero.lua, thread 1)
       pause 1, line 42: 10
       pauses 2-3: <unknown>
@@ -51,6 +41,7 @@ test "a change is marked across pauses that didn't fetch the value" {
       pauses 3-5: <unknown>
 
     hero > mp: never seen
+
     """
 }
 
@@ -67,7 +58,7 @@ test "a value is absent only where a complete table lacks a name" {
   log.visit("on_hit@hero.lua:46", "hero=table@2")
   log.open(2, "shield=5", count: 1)
   for edit line in log.lines { line = line.replace(`"shield"`, `"shield","type":"number"`) }
-  expect followed(log, ["hero > shield"]) == """
+  expect log.report(["hero > shield"]) == """
     History of on_hit > Locals > hero > shield (hero.lua, thread 1)
       pause 1, line 40: <absent>
       pause 2, line 41: 2 (number) [added since pause 1]
@@ -76,6 +67,7 @@ test "a value is absent only where a complete table lacks a name" {
       pauses 5-6: <unknown: hero = nil>
       pause 7: <unknown>
       pause 8, line 46: 5 (number) [added since pause 4]
+
     """
 }
 
@@ -92,7 +84,7 @@ test "a star prints only what changed, and a path passes through shared tables" 
   }
 
   around = "foes > [1] > target > target > hp"
-  expect followed(log, ["foes > * > hp", "foes > * > team", around, "* > * > * > gold"]) == """
+  expect log.report(["foes > * > hp", "foes > * > team", around, "* > * > * > gold"]) == """
     History of on_hit > Locals > foes > [2] > hp (hero.lua, thread 1)
       pause 1, line 42: 8
       pause 2: <unknown>
@@ -106,6 +98,7 @@ test "a star prints only what changed, and a path passes through shared tables" 
       pause 3, line 42: 0 [changed since pause 1]
 
     * > * > * > gold: never seen
+
     """
 }
 
@@ -120,7 +113,7 @@ test "recursive and anonymous frames continue the histories that they match" {
   log.visit("walk@path.lua:9", "n=3")
   log.visit("?@hero.lua:90", "n=99")
   log.visit("?@hero.lua:12", "n=32", "breakpoint")
-  expect followed(log, ["n"]) == """
+  expect log.report(["n"]) == """
     History of walk > Locals > n (path.lua, thread 1)
       pause 1, line 5: 1
       pauses 2-7: <unknown>
@@ -143,6 +136,7 @@ test "recursive and anonymous frames continue the histories that they match" {
       pauses 1-5: <unknown>
       pause 6, line 90: 99
       pause 7: <unknown>
+
     """
 }
 
@@ -163,7 +157,7 @@ test "globals and expressions have histories of their own" {
     }
   }
 
-  expect followed(log, ["score"]) == """
+  expect log.report(["score"]) == """
     History of globals > score (hero.lua, thread 1)
       pause 1, line 42: 0
       pause 2: <unknown>
@@ -182,6 +176,7 @@ test "globals and expressions have histories of their own" {
       pause 1: <unknown>
       pause 2, line 3: 77
       pause 3: <unknown>
+
     """
 }
 
@@ -193,7 +188,7 @@ test "a repeated name is followed in each thread" {
   log.visit("on_hit@hero.lua:44")
   log.scopes(100, "Locals@1")
   log.open(1, "x=4 x=5", start: 1, count: 2)
-  expect followed(log, ["x (#2)"]) == """
+  expect log.report(["x (#2)"]) == """
     History of on_hit > Locals > x (#2) (hero.lua, thread 1)
       pause 1, line 42: 2
       pause 2: <unknown>
@@ -204,6 +199,7 @@ test "a repeated name is followed in each thread" {
       pause 1: <unknown>
       pause 2, line 42: 9
       pauses 3-4: <unknown>
+
     """
 }
 
@@ -214,7 +210,7 @@ test "a name is given as it's printed, and only a star reaches one with the sepa
     log.exchange("evaluate", `"expression":"a > b"`, "\"result\":\"{value}\"")
   }
 
-  expect followed(log, [`a\tb`, "a > b", "*"]) == """
+  expect log.report([`a\tb`, "a > b", "*"]) == """
     History of f > Locals > a\\tb (a.lua, thread 1)
       pause 1: \\u001b
       pause 2: \\u001b
@@ -224,6 +220,7 @@ test "a name is given as it's printed, and only a star reaches one with the sepa
     History of Evaluated > a > b
       pause 1: 1
       pause 2: 2 [changed since pause 1]
+
     """
 }
 
@@ -232,7 +229,7 @@ test "what only an earlier stack or an earlier value held is never seen" {
   log.visit("f", "t=table@2")
   log.open(2, "hp=1")
   if each("stack", "value") == "stack" { log.stack("g") } else { log.assign(1, "t=nil") }
-  expect followed(log, ["t > hp", "t (earlier)"]) == "t > hp: never seen\n\nt (earlier): never seen"
+  expect log.report(["t > hp", "t (earlier)"]) == "t > hp: never seen\n\nt (earlier): never seen\n"
 }
 
 test "a scope that's no longer listed is unknown" {
@@ -241,7 +238,7 @@ test "a scope that's no longer listed is unknown" {
   log.visit("f")
   log.scopes(100, "Globals@1")
   log.open(1, "a=0")
-  expect followed(log, ["i"]).ends_with("pause 1, line 7: 1\n  pause 2: <unknown>")
+  expect log.report(["i"]).ends_with("pause 1, line 7: 1\n  pause 2: <unknown>\n")
 }
 
 test "a history shows the mark of a cut, and what lies past it is unknown" {
@@ -251,7 +248,7 @@ test "a history shows the mark of a cut, and what lies past it is unknown" {
     log.open(2, entries)
   }
 
-  expect followed(log, ["t > b", "t > more"]) == """
+  expect log.report(["t > b", "t > more"]) == """
     History of f > Locals > t > b (a.lua, thread 1)
       pause 1, line 1: 2
       pause 2: <unknown>
@@ -259,5 +256,6 @@ test "a history shows the mark of a cut, and what lies past it is unknown" {
     History of f > Locals > t > more (a.lua, thread 1)
       pause 1, line 1: <absent>
       pause 2, line 1: ... [added since pause 1]
+
     """
 }

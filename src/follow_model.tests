@@ -4,12 +4,9 @@
 import random
 import ./calls
 import ./globals
-import ./hiding
 import ./labels
-import ./patterns
 import ./pauses { Pause }
 import ./recorder { Recorder }
-import ./report
 import ./session
 import ./tables { Key, TableId }
 import ./verdicts
@@ -248,7 +245,7 @@ fn model(all: [Pause], path: Str, hidden: [Text]) -> Text {
 }
 
 fn check(seed: Int, hidden: [Text] = []) -> Text {
-  var rng = random.new(seed), paths = List<Text>(), output = List<u8>()
+  var rng = random.new(seed), paths = List<Text>()
   rebuilt = session.rebuild(random_log(edit rng))
   expect not rebuilt.is_damaged()
   for depth in 1..=3 {
@@ -260,13 +257,8 @@ fn check(seed: Int, hidden: [Text] = []) -> Text {
     paths.push(names.join(" > "))
   }
 
-  report.write(
-    rebuilt,
-    paths.map(path => patterns.parse(path)),
-    hiding.parse(hidden),
-    piece => output.extend(piece),
-  )
-  printed = output.utf8_lossy().cut_text("\nLeft out").0
+  whole = recorder.report_of(rebuilt, paths.map(path => path[..]), hidden)
+  printed = whole.cut_text("\nLeft out").0
   heading = if hidden.is_empty() { "" } else { "Hidden: {hidden.join(", ")}\n\n" }
   expect printed
     == heading + paths.map(path => model(rebuilt.pauses, path, hidden) + "\n").join("\n")

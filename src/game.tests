@@ -1,12 +1,8 @@
 // A made-up game with threads, frames and linked tables, under a careless editor. It writes a log,
 // and keeps its own account of what each pause saw, without any of the program's code.
 import random
-import ./hiding
-import ./patterns { Pattern }
 import ./protocol { Filter }
 import ./recorder { Call, Recorder }
-import ./report
-import ./session
 
 // A link is to a table in the game, and to a View in what was seen.
 pub data Slot { text: Text, link: Int? = none }
@@ -55,21 +51,13 @@ pub fn Seen.label(self, frame: Frame) -> Text {
 
 pub data Played { pauses: List<Seen>, left_out: List<Int>, report: Text }
 
-pub fn play(seed: Int, followed: [Pattern] = [], hidden: [Text] = []) -> Played {
+pub fn play(seed: Int, followed: [Str] = [], hidden: [Text] = []) -> Played {
   var game = Game { rng: random.new(seed) }, pauses = List<Seen>()
   game.has_fresh_handles = game.rng.chance(0.4)
   game.has_one_locals_handle = game.rng.chance(0.4)
   for _ in 0..3 { pauses.push(game.pause()) }
   while not game.late.is_empty() { game.deliver() }
-
-  var output = List<u8>()
-  report.write(
-    session.rebuild(game.log.text()),
-    followed,
-    hiding.parse(hidden),
-    piece => output.extend(piece),
-  )
-  Played { pauses, left_out: game.left_out, report: output.utf8_lossy() }
+  Played { pauses, left_out: game.left_out, report: game.log.report(followed, hidden) }
 }
 
 // A reply that's on its way, with the handles in it. With no body, it's a refusal.

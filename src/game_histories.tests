@@ -1,6 +1,5 @@
 // Checks the histories of a random game against what its editor really fetched.
 import ./game { Seen }
-import ./patterns
 
 data Fact { pause: Int, place: Text, text: Text }
 
@@ -57,7 +56,7 @@ fn printed_facts(report: Str) -> List<Fact> {
 
 test "a history has every value that was fetched, and nothing that wasn't seen" (seed: u32) {
   for path in ["a", "p > [1]", "p > q > a"] {
-    played = game.play(seed, [patterns.parse(path)])
+    played = game.play(seed, [path])
     var real = List<Fact>()
     for at, seen in played.pauses { real.append(real_facts(at + 1, seen, path)) }
     printed = printed_facts(played.report)

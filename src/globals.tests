@@ -1,9 +1,7 @@
 import random
 import ./changes
 import ./hiding { Hidden }
-import ./patterns
 import ./recorder { Recorder }
-import ./report
 import ./session
 
 // Stops in `function`, which `update` called.
@@ -27,11 +25,9 @@ fn changes_in(log: Recorder) -> List<Text> {
     .map(change => "{change.verdict.name} {change.path}: {change.detail}")
 }
 
-fn followed(log: Recorder, path: Str) -> List<Text> {
-  var output = List<u8>()
-  wanted = [patterns.parse(path)]
-  report.write(session.rebuild(log.text()), wanted, Hidden.nothing(), piece => output.extend(piece))
-  output.utf8_lossy().lines().map(line => copy line.trim())
+// Returns the rows of the path's one history.
+fn rows(log: Recorder, path: Str) -> List<Text> {
+  log.report([path]).lines()[1..].map(line => copy line.trim())
 }
 
 test "opening the globals in a second frame loses no change" {
@@ -58,7 +54,7 @@ test "what an outer frame saw counts, and so does the value that was last asked 
   log.globals(0, "hero=table@2 score=9")
   log.open(2, "hp=7")
   expect changes_in(log) == ["changed #0 on_heal > Globals > hero > hp: 10 -> 7"]
-  expect followed(log, "score")[1..] == ["pause 1, line 9: 9", "earlier: 5", "pause 2, line 1: 9"]
+  expect rows(log, "score") == ["pause 1, line 9: 9", "earlier: 5", "pause 2, line 1: 9"]
 }
 
 test "a change is under the innermost frame that saw it, at the earlier pause if it must be" {
@@ -109,7 +105,7 @@ test "a table that was replaced through another frame isn't compared or followed
   log.globals(0, "hero=table@2")
   log.open(2, "hp=7")
   expect changes_in(log) == [line]
-  expect followed(log, "hero > hp")[1..] == ["pause 1: {row}", "pause 2, line 1: 7"]
+  expect rows(log, "hero > hp") == ["pause 1: {row}", "pause 2, line 1: 7"]
 }
 
 const hero: Str = "#0 on_hit > Globals > hero"
@@ -265,7 +261,7 @@ test "the changes and the histories go by what any frame was last asked" (seed: 
     }
 
     mark = if was == now { "" } else { " [{verdict} since pause 1]" }
-    expect followed(log, path).filter(line => line.starts_with("pause")) == [
+    expect rows(log, path).filter(line => line.starts_with("pause")) == [
       "pause 1, line {before.witness(id, name) + 1}: {was}",
       "pause 2, line {after.witness(id, name) + 1}: {now}{mark}",
     ]

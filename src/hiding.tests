@@ -1,6 +1,4 @@
-import ./patterns
 import ./recorder { Recorder }
-import ./report
 import ./session
 
 expect parse(["x", "b", "x", "a\tb", `a\tb`, " "]).names.keys() == ["x", "b", `a\tb`, " "]
@@ -31,13 +29,6 @@ test "a name is given as it's printed" {
   expect shown(log, [each(`a\tb`, "a\tb"), `\udc80`, "hp > 0", "hp (#2)", "*"]) == ["Locals", "hp"]
 }
 
-fn report_without(log: Recorder, names: [Text], paths: [Str] = []) -> Text {
-  var output = List<u8>()
-  followed = paths.map(path => patterns.parse(path))
-  report.write(session.rebuild(log.text()), followed, parse(names), piece => output.extend(piece))
-  output.utf8_lossy().trim_end()
-}
-
 // Stops in `f`, and fetches its locals.
 fn Recorder.visit(edit self, locals: Str) {
   if not @lines.is_empty() { @exchange("continue") }
@@ -59,7 +50,7 @@ fn cluttered() -> Recorder {
 }
 
 test "a hidden name is left out of the trees and the changes, at any depth" {
-  expect report_without(cluttered(), ["dt", "__index"]) == """
+  expect cluttered().report(hidden: ["dt", "__index"]) == """
     Hidden: dt, __index
 
     Pause 1 (log line 1): breakpoint in thread 1
@@ -78,12 +69,13 @@ test "a hidden name is left out of the trees and the changes, at any depth" {
 
     Changes from pause 1 to pause 2
       changed  #0 f > Locals > hero > hp: 10 -> 7
+
     """
 }
 
 test "a star skips hidden names, but a path may spell one out" {
   paths = ["hero > *", "dt", "hero > * > count", "hero > __index > *"]
-  expect report_without(cluttered(), ["dt", "__index"], paths) == """
+  expect cluttered().report(paths, hidden: ["dt", "__index"]) == """
     Hidden: dt, __index
 
     History of f > Locals > hero > hp (a.lua, thread 1)
@@ -99,13 +91,14 @@ test "a star skips hidden names, but a path may spell one out" {
     History of f > Locals > hero > __index > count (a.lua, thread 1)
       pause 1, line 1: 1
       pause 2, line 1: 2 [changed since pause 1]
+
     """
 }
 
 test "only whole names are hidden, and each is listed once" {
   var log = Recorder {}
   log.visit("x=1 X=2 x=3 xp=4 f=function Locals=5 axis=x")
-  expect report_without(log, ["x", "Locals", "f", "x", "*", "zz"]) == """
+  expect log.report(hidden: ["x", "Locals", "f", "x", "*", "zz"]) == """
     Hidden: x, Locals, f, *, zz
 
     Pause 1 (log line 1): breakpoint in thread 1
@@ -115,6 +108,7 @@ test "only whole names are hidden, and each is listed once" {
             X = 2
             xp = 4
             axis = x
+
     """
 }
 
@@ -126,7 +120,7 @@ test "a table of hidden entries isn't empty, and hidden changes are none seen" {
     log.open(3, "")
   }
 
-  expect report_without(log, ["dt", "(*temporary)"]) == """
+  expect log.report(hidden: ["dt", "(*temporary)"]) == """
     Hidden: dt, (*temporary)
 
     Pause 1 (log line 1): breakpoint in thread 1
@@ -145,6 +139,7 @@ test "a table of hidden entries isn't empty, and hidden changes are none seen" {
 
     Changes from pause 1 to pause 2
       none seen
+
     """
 }
 
@@ -165,7 +160,7 @@ test "earlier values and expressions are hidden too" {
   log.assign(1, "hp=99")
   log.watch("dt", "2")
   log.watch("dt * 2", "4")
-  expect report_without(log, ["dt"]) == """
+  expect log.report(hidden: ["dt"]) == """
     Hidden: dt
 
     Pause 1 (log line 1): breakpoint in thread 1
@@ -176,6 +171,7 @@ test "earlier values and expressions are hidden too" {
             hp (earlier) = 10
           Evaluated
             dt * 2 = 4
+
     """
 }
 
@@ -184,7 +180,7 @@ test "a failed request for a hidden table is still listed as left out" {
   log.visit("__index=table@2 bag=table@3")
   call = log.ask_page(2)
   log.refuse(call)
-  expect report_without(log, ["__index"]) == """
+  expect log.report(hidden: ["__index"]) == """
     Hidden: __index
 
     Pause 1 (log line 1): breakpoint in thread 1
@@ -195,6 +191,7 @@ test "a failed request for a hidden table is still listed as left out" {
 
     Left out
       log line 8: variables request 8 failed: busy
+
     """
 }
 
@@ -206,7 +203,7 @@ test "a table that a hidden entry shares is printed and compared under its other
     log.open(3, "class=table@2")
   }
 
-  expect report_without(log, ["__index"]).ends_with("""
+  expect log.report(hidden: ["__index"]).ends_with("""
             hero = table
               class = table
                 count = 2
@@ -214,6 +211,7 @@ test "a table that a hidden entry shares is printed and compared under its other
 
     Changes from pause 1 to pause 2
       changed  #0 f > Locals > hero > class > count: 1 -> 2
+
     """)
 }
 
@@ -225,8 +223,8 @@ test "a link that leaves a hidden table has its values compared" {
     log.open(3, "hp=9")
   }
 
-  expect report_without(log, [each("bat", "orc")])
-    .ends_with("to pause 2\n  changed  #0 f > Locals > target > hp: 1 -> 9")
+  expect log.report(hidden: [each("bat", "orc")])
+    .ends_with("to pause 2\n  changed  #0 f > Locals > target > hp: 1 -> 9\n")
 }
 
 test "a scope is compared, and may be removed, though its name is hidden" {
@@ -234,8 +232,7 @@ test "a scope is compared, and may be removed, though its name is hidden" {
   log.visit("hp=1")
   log.scopes(100, "Locals@1 Block@2")
   log.visit("hp=2")
-  expect report_without(log, ["Locals", "Block"])
-    == "Hidden: Locals, Block\n\n" + report_without(log, [])
+  expect log.report(hidden: ["Locals", "Block"]) == "Hidden: Locals, Block\n\n" + log.report()
 }
 
 test "headings and remarks stay when every entry under them is hidden" {
@@ -243,6 +240,6 @@ test "headings and remarks stay when every entry under them is hidden" {
   log.visit("clock=table@2:3+0")
   log.open(2, "dt=1", count: 1)
   log.watch("dt", "1")
-  expect report_without(log, ["dt"]).lines().last_items(3).map(line => line.trim())
+  expect log.report(hidden: ["dt"]).lines().last_items(3).map(line => line.trim())
     == ["clock = table", "<unknown: at least 2 more not fetched>", "Evaluated"]
 }

@@ -92,13 +92,8 @@ test "damaged input doesn't hang or crash the program" (position: u16, new_byte:
   if new_byte is some(byte) { input[index] = byte } else { input.truncate(index) }
   tasks.isolated(limits: tasks.Limits { cpu: :total(1s), memory: 1 << 28 }, () => {
     rebuilt = session.rebuild(input)
-    report.write(rebuilt, [], hiding.Hidden.nothing(), _ => {})
-    report.write(
-      rebuilt,
-      [patterns.parse("*"), patterns.parse("me > *")],
-      hiding.Hidden.nothing(),
-      _ => {},
-    )
+    _ = recorder.report_of(rebuilt)
+    _ = recorder.report_of(rebuilt, ["*", "me > *"])
   })
 }
 

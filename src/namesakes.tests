@@ -1,10 +1,6 @@
 // Pages through a table that's keyed by objects, whose names repeat. Nothing in it ever changes.
 import random
-import ./hiding { Hidden }
-import ./patterns
 import ./recorder { Recorder }
-import ./report
-import ./session
 
 const size = 5
 
@@ -41,17 +37,9 @@ fn quiet_log(seed: Int) -> Recorder {
 }
 
 test "nothing below a repeated name is said to have changed, if it didn't" (seed: u32) {
-  var output = List<u8>()
-  rebuilt = session.rebuild(quiet_log(seed).text())
-  followed: List<List<patterns.Pattern>> = [
-    [],
-    [patterns.parse("t > * > *"), patterns.parse("t > * > bag > gold")],
-  ]
-  for paths in followed {
-    report.write(rebuilt, paths, Hidden.nothing(), piece => output.extend(piece))
-  }
-
-  for line in output.utf8_lossy().lines() {
+  log = quiet_log(seed)
+  printed = log.report() + log.report(["t > * > *", "t > * > bag > gold"])
+  for line in printed.lines() {
     for word in ["changed", "added", "removed", "relinked"] {
       expect not line.starts_with("  {word} ") and not line.contains("[{word} ")
     }

@@ -1,10 +1,26 @@
-// Writes logs for tests, as an editor and a debugger would.
+// Writes logs for tests, as an editor and a debugger would, and turns them into reports.
 import json
+import ./hiding
+import ./patterns
+import ./report
+import ./session { Session }
 
 pub data Recorder { lines: List<Text> = [], session_start: Int = 0 }
 pub data Call { seq: Int, command: Text }
 
 pub fn Recorder.text(self) -> Text { @lines.join("\n") }
+
+// Returns what the program prints for the log, given those paths to follow and names to hide.
+pub fn Recorder.report(self, followed: [Str] = [], hidden: [Text] = []) -> Text {
+  report_of(session.rebuild(@text()), followed, hidden)
+}
+
+pub fn report_of(rebuilt: Session, followed: [Str] = [], hidden: [Text] = []) -> Text {
+  var output = List<u8>()
+  paths = followed.map(path => patterns.parse(path))
+  report.write(rebuilt, paths, hiding.parse(hidden), piece => output.extend(piece))
+  output.utf8_lossy()
+}
 
 pub fn Recorder.event(edit self, name: Str, body: Str = "") {
   @lines.push(`{"type":"event","event":"` + name + `","body":{` + body + "}}")

@@ -168,20 +168,14 @@ test "the report has each fetched value once, and exactly the differences that w
   }
 
   for (call, page) in game.late { game.log.send_page(call, page) }
-  expect printed_facts(report_of(game.log)).sorted() == expected.sorted()
-}
-
-fn report_of(log: Recorder) -> Text {
-  var output = List<u8>()
-  write(session.rebuild(log.text()), [], Hidden.nothing(), piece => output.extend(piece))
-  output.utf8_lossy()
+  expect printed_facts(game.log.report()).sorted() == expected.sorted()
 }
 
 test "pauses in which nothing was fetched say so" {
   var log = Recorder {}
   log.stop()
   log.event("stopped", `"reason":"exception","text":"nil index"`)
-  expect report_of(log) == """
+  expect log.report() == """
     Pause 1 (log line 1): step in thread 1
       <unknown: no stack was fetched>
 
@@ -207,7 +201,7 @@ test "two anonymous functions in one file aren't compared" {
   stop_in(edit log, "breakpoint", "?@hero.lua:10", "dt=0.016 hp=10")
   log.exchange("continue")
   stop_in(edit log, "breakpoint", "?@hero.lua:90", `item=\"key\" hp=3`)
-  expect report_of(log) == """
+  expect log.report() == """
     Pause 1 (log line 1): breakpoint in thread 1
       Thread 1
         #0 ? at hero.lua:10
@@ -238,7 +232,7 @@ test "an anonymous function is compared at the same line, or after a step at the
   stop_in(edit log, "step", "<lambda>@hero.lua:11", "hp=8")
   log.exchange("next")
   stop_in(edit log, "step", "<lambda>@hero.lua:90 each@hero.lua:5", "hp=1")
-  expect report_of(log) == """
+  expect log.report() == """
     Pause 1 (log line 1): breakpoint in thread 1
       Thread 1
         #0 <lambda> at hero.lua:10
@@ -290,7 +284,7 @@ test "the globals and the caller of two anonymous functions are still compared" 
     log.exchange("continue")
   }
 
-  expect report_of(log) == """
+  expect log.report() == """
     Pause 1 (log line 1): breakpoint in thread 1
       Thread 1
         #0 (Anonymous Function) at hero.lua:10
@@ -332,7 +326,7 @@ test "two frames whose locals have one handle keep their own" {
   log.exchange("continue")
   stop_in(edit log, "breakpoint", hit_stack, "damage=3 i=1")
   log.exchange("continue")
-  expect report_of(log) == """
+  expect log.report() == """
     Pause 1 (log line 1): breakpoint in thread 1
       Thread 1
         #0 on_hit at hero.lua:4
@@ -373,7 +367,7 @@ test "a late page and a second visit add to their frame's scope, and globals sta
   log.scopes(100, scopes)
   log.open(1, "i=1", start: 2, count: 2)
   log.open(10, "hp=10")
-  expect report_of(log) == """
+  expect log.report() == """
     Pause 1 (log line 1): breakpoint in thread 1
       Thread 1
         #0 on_hit at hero.lua:4
@@ -403,7 +397,7 @@ test "an assignment stays in its frame when another frame's scopes are refused" 
   refused = log.ask_scopes(100)
   log.refuse(refused)
   log.assign(1, "i=8")
-  expect report_of(log) == """
+  expect log.report() == """
     Pause 1 (log line 1): breakpoint in thread 1
       Thread 1
         #0 on_hit at hero.lua:4
@@ -425,7 +419,7 @@ test "the locals of a frame whose stack was lost aren't shown under another fram
   stop_in(edit log, "breakpoint", hit_stack, "i=1")
   log.scopes(200, "Locals@1")
   log.open(1, "i=7")
-  expect report_of(log) == """
+  expect log.report() == """
     Pause 1 (log line 1): breakpoint in thread 1
       Thread 1
         #0 on_hit at hero.lua:4
@@ -451,7 +445,7 @@ test "a reply whose request was lost doesn't answer one from an earlier session"
   }
 
   log.send_page(Call { seq: 8, command: "variables" }, "y=2")
-  expect report_of(log) == """
+  expect log.report() == """
     Pause 1 (log line 3): breakpoint in thread 1
       Thread 1
         #0 f at a.lua:1
@@ -488,7 +482,7 @@ test "an empty path or type counts as missing" {
     line = line.replace(`"path":`, `"path":"","name":`).replace("~", `","type":"`)
   }
 
-  expect report_of(log) == """
+  expect log.report() == """
     Pause 1 (log line 1): breakpoint in thread 1
       Thread 1
         #0 update at hero.lua:4
@@ -527,7 +521,7 @@ test "the entries past a cut are unknown, and its mark is only in the tree" {
   log.open(2, "c=3", start: 2, count: 2)
   log.pause("t=table@2")
   log.open(2, "a=1 b=2 more=...@5")
-  expect report_of(log).ends_with("""
+  expect log.report().ends_with("""
             t = table
               a = 1
               b = 2
@@ -553,7 +547,7 @@ test "filtered pages add up to a whole table once they reach its announced sizes
     log.exchange("continue")
   }
 
-  expect report_of(log) == """
+  expect log.report() == """
     Pause 1 (log line 1): breakpoint in thread 1
       Thread 1
         #0 f at a.lua:1
@@ -589,7 +583,7 @@ test "a link that moves is shown in both trees, and listed in place of its value
     log.exchange("continue")
   }
 
-  expect report_of(log) == """
+  expect log.report() == """
     Pause 1 (log line 1): breakpoint in thread 1
       Thread 1
         #0 f at a.lua:1
@@ -625,7 +619,7 @@ test "a console command between two pages leaves the rest of their table unknown
   log.open(2, "a=1 b=2", count: 2)
   log.exchange("evaluate", `"expression":"t.a=nil","context":"repl"`, `"result":"nil"`)
   log.open(2, "d=4", start: 2, count: 2)
-  expect report_of(log) == """
+  expect log.report() == """
     Pause 1 (log line 1): breakpoint in thread 1
       Thread 1
         #0 f at a.lua:1
@@ -671,7 +665,7 @@ test "a global's change is under the frame whose value counts, and a removal und
   }
 
   log.assign(3, "score=9")
-  expect report_of(log) == """
+  expect log.report() == """
     Pause 1 (log line 1): breakpoint in thread 1
       Thread 1
         #0 on_hit at a.lua:1 <unknown: not fetched>
@@ -706,7 +700,7 @@ test "a late reply is shown at its own pause, and a request after the resume is 
   log.open(2, "gold=99")
   stop_in(edit log, "breakpoint", "f@a.lua:1", "say= bag=table@2")
   log.send_page(late, "gold=5")
-  expect report_of(log) == """
+  expect log.report() == """
     Pause 1 (log line 1): breakpoint in thread 1
       Thread 1
         #0 f at a.lua:1
@@ -741,7 +735,7 @@ test "a thread that moved on before it stopped has its latest stack printed firs
     log.open(thread, "n={thread}")
   }
 
-  expect report_of(log) == """
+  expect log.report() == """
     Pause 1 (log line 1): breakpoint in thread 1; pause in thread 2
       Thread 2
         #0 think at ai.lua:8

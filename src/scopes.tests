@@ -1,9 +1,7 @@
 // Plays a debugger that numbers each frame's scopes from 1, and answers for the frame that it was
 // last asked about. Each value is named after the scope that it's really in.
 import random
-import ./hiding { Hidden }
 import ./recorder { Call, Recorder }
-import ./report
 import ./session
 
 // The log has no stack for the last of these. One handle is a scope of globals in some frames only.
@@ -71,7 +69,7 @@ fn Debugger.deliver(edit self) {
 }
 
 test "each value is printed once, in the scope that it was fetched from" (seed: u32) {
-  var debugger = Debugger { rng: random.new(seed) }, output = List<u8>()
+  var debugger = Debugger { rng: random.new(seed) }
   debugger.log.stop()
   debugger.log.stack("hit update pcall")
   debugger.log.stack("think", thread: 2)
@@ -88,10 +86,9 @@ test "each value is printed once, in the scope that it was fetched from" (seed: 
   debugger.log.exchange("continue")
   while not debugger.late.is_empty() { debugger.deliver() }
   rebuilt = session.rebuild(debugger.log.text())
-  report.write(rebuilt, [], Hidden.nothing(), piece => output.extend(piece))
 
   var function = "", scope = "", shown = List<Text>()
-  for line in output.utf8_lossy().lines() {
+  for line in recorder.report_of(rebuilt).lines() {
     words = line.words().list()
     match line.size - line.trim_start().size {
       4 => function = words[1]
