@@ -101,10 +101,7 @@ test "globals are compared across the functions of one file" {
   var log = Recorder {}
   source = each("a.lua", "b.lua")
   for (stack, score) in [("update", 1), ("hit@{source} update", 2)] {
-    log.stop()
-    log.stack(stack)
-    log.scopes(100, "Globals@1")
-    log.open(1, "score={score}")
+    log.stop_in(stack, "score={score}", scopes: "Globals@1")
   }
 
   log.scopes(101, "Globals@2")
@@ -196,12 +193,8 @@ test "a table that's fetched whole on either side of an edit is complete" {
 
 test "globals that a matching frame has at both pauses are listed once" {
   var log = Recorder {}
-  log.stop()
-  log.stack("update")
-  log.scopes(100, "Globals@1")
-  log.open(1, "score=1")
-  log.stop()
-  log.stack("hit update")
+  log.stop_in("update", "score=1", scopes: "Globals@1")
+  log.stop_in("hit update")
   for level in 0..2 {
     log.scopes(100 + level, "Globals@{1 + level}")
     log.open(1 + level, "score=2")

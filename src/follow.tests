@@ -1,30 +1,14 @@
 // The first six tests are the owner's cases. Two more are in main.tests.
 import ./recorder { Recorder }
 
-// Stops in the functions, and fetches the innermost one's locals if there are any.
-fn Recorder.visit(
-  edit self,
-  functions: Str,
-  locals: Str = "",
-  reason: Str = "step",
-  thread: Int = 1,
-) {
-  @exchange("continue")
-  @stop(thread, reason)
-  @stack(functions, thread)
-  if locals.is_empty() { return }
-  @scopes(100 * thread, "Locals@1")
-  @open(1, locals)
-}
-
 test "a change is marked across pauses that didn't fetch the value" {
   var log = Recorder {}
-  log.visit("on_hit@hero.lua:42", "hero=table@2")
+  log.pause("hero=table@2", stack: "on_hit@hero.lua:42")
   log.open(2, "hp=10")
-  log.visit("apply_armor@armor.lua:7 on_hit@hero.lua:42", "amount=3")
-  log.visit("on_hit@hero.lua:43", "hero=table@2")
+  log.pause("amount=3", stack: "apply_armor@armor.lua:7 on_hit@hero.lua:42")
+  log.pause("hero=table@2", stack: "on_hit@hero.lua:43")
   for line in [44, 45] {
-    log.visit("on_hit@hero.lua:{line}", "hero=table@2")
+    log.pause("hero=table@2", stack: "on_hit@hero.lua:{line}")
     log.open(2, "hp=7")
   }
 
@@ -47,15 +31,15 @@ test "a change is marked across pauses that didn't fetch the value" {
 
 test "a value is absent only where a complete table lacks a name" {
   var log = Recorder {}
-  log.visit("on_hit@hero.lua:40", "dt=1")
+  log.pause("dt=1", stack: "on_hit@hero.lua:40")
   for (line, entries, count) in [(41, "hp=10 shield=2", 0), (42, "hp=10", 1), (43, "hp=10", 0)] {
-    log.visit("on_hit@hero.lua:{line}", "hero=table@2")
+    log.pause("hero=table@2", stack: "on_hit@hero.lua:{line}")
     log.open(2, entries, count: count)
   }
 
-  for line in [44, 45] { log.visit("on_hit@hero.lua:{line}", "hero=nil") }
+  for line in [44, 45] { log.pause("hero=nil", stack: "on_hit@hero.lua:{line}") }
   log.stop()
-  log.visit("on_hit@hero.lua:46", "hero=table@2")
+  log.pause("hero=table@2", stack: "on_hit@hero.lua:46")
   log.open(2, "shield=5", count: 1)
   for edit line in log.lines { line = line.replace(`"shield"`, `"shield","type":"number"`) }
   expect log.report(["hero > shield"]) == """
@@ -74,7 +58,7 @@ test "a value is absent only where a complete table lacks a name" {
 test "a star prints only what changed, and a path passes through shared tables" {
   var log = Recorder {}
   for foes in ["[1]=table@3 [2]=table@4 [3]=table@5", "", "[1]=table@3 [2]=table@4"] {
-    log.visit("on_hit@hero.lua:42", "foes=table@2")
+    log.pause("foes=table@2", stack: "on_hit@hero.lua:42")
     count = foes.words().count()
     if count == 0 { continue }
     log.open(2, foes, count: count)
@@ -104,15 +88,15 @@ test "a star prints only what changed, and a path passes through shared tables" 
 
 test "recursive and anonymous frames continue the histories that they match" {
   var log = Recorder {}
-  log.visit("walk@path.lua:5 walk@path.lua:8", "n=1", "breakpoint")
+  log.pause("n=1", stack: "walk@path.lua:5 walk@path.lua:8", reason: "breakpoint")
   log.scopes(101, "Locals@2")
   log.open(2, "n=2")
-  log.visit("?@hero.lua:10", "n=30", "breakpoint")
-  log.visit("?@hero.lua:11")
-  log.visit("?@hero.lua:12", "n=31")
-  log.visit("walk@path.lua:9", "n=3")
-  log.visit("?@hero.lua:90", "n=99")
-  log.visit("?@hero.lua:12", "n=32", "breakpoint")
+  log.pause("n=30", stack: "?@hero.lua:10", reason: "breakpoint")
+  log.pause(stack: "?@hero.lua:11")
+  log.pause("n=31", stack: "?@hero.lua:12")
+  log.pause("n=3", stack: "walk@path.lua:9")
+  log.pause("n=99", stack: "?@hero.lua:90")
+  log.pause("n=32", stack: "?@hero.lua:12", reason: "breakpoint")
   expect log.report(["n"]) == """
     History of walk > Locals > n (path.lua, thread 1)
       pause 1, line 5: 1
@@ -147,7 +131,7 @@ test "globals and expressions have histories of their own" {
     ("draw@hud.lua:3", 77),
     ("on_coin@hero.lua:60 update@hero.lua:12", 5),
   ] {
-    log.visit(functions)
+    log.pause(stack: functions)
     for level in 0..functions.words().count() { log.scopes(100 + level, "globals@1") }
     log.open(1, "score={score}")
     result = "\"result\":\"{score}\""
@@ -182,10 +166,10 @@ test "globals and expressions have histories of their own" {
 
 test "a repeated name is followed in each thread" {
   var log = Recorder {}
-  log.visit("on_hit@hero.lua:42", "x=1 x=2")
-  log.visit("on_hit@hero.lua:42", "x=8 x=9", thread: 2)
-  log.visit("on_hit@hero.lua:43", "x=1 x=3")
-  log.visit("on_hit@hero.lua:44")
+  log.pause("x=1 x=2", stack: "on_hit@hero.lua:42")
+  log.pause("x=8 x=9", stack: "on_hit@hero.lua:42", thread: 2)
+  log.pause("x=1 x=3", stack: "on_hit@hero.lua:43")
+  log.pause(stack: "on_hit@hero.lua:44")
   log.scopes(100, "Locals@1")
   log.open(1, "x=4 x=5", start: 1, count: 2)
   expect log.report(["x (#2)"]) == """
@@ -206,7 +190,7 @@ test "a repeated name is followed in each thread" {
 test "a name is given as it's printed, and only a star reaches one with the separator" {
   var log = Recorder {}
   for value in 1..=2 {
-    log.visit("f@a.lua:0", `a\tb=\u001b`)
+    log.pause(`a\tb=\u001b`, stack: "f@a.lua:0")
     log.exchange("evaluate", `"expression":"a > b"`, "\"result\":\"{value}\"")
   }
 
@@ -226,7 +210,7 @@ test "a name is given as it's printed, and only a star reaches one with the sepa
 
 test "what only an earlier stack or an earlier value held is never seen" {
   var log = Recorder {}
-  log.visit("f", "t=table@2")
+  log.pause("t=table@2", stack: "f")
   log.open(2, "hp=1")
   if each("stack", "value") == "stack" { log.stack("g") } else { log.assign(1, "t=nil") }
   expect log.report(["t > hp", "t (earlier)"]) == "t > hp: never seen\n\nt (earlier): never seen\n"
@@ -234,8 +218,8 @@ test "what only an earlier stack or an earlier value held is never seen" {
 
 test "a scope that's no longer listed is unknown" {
   var log = Recorder {}
-  log.visit("f", "i=1")
-  log.visit("f")
+  log.pause("i=1", stack: "f")
+  log.pause(stack: "f")
   log.scopes(100, "Globals@1")
   log.open(1, "a=0")
   expect log.report(["i"]).ends_with("pause 1, line 7: 1\n  pause 2: <unknown>\n")
@@ -244,7 +228,7 @@ test "a scope that's no longer listed is unknown" {
 test "a history shows the mark of a cut, and what lies past it is unknown" {
   var log = Recorder {}
   for entries in ["a=1 b=2", "a=1 more=..."] {
-    log.visit("f@a.lua:1", "t=table@2")
+    log.pause("t=table@2", stack: "f@a.lua:1")
     log.open(2, entries)
   }
 

@@ -4,12 +4,8 @@ import ./hiding { Hidden }
 import ./recorder { Recorder }
 import ./session
 
-// Stops in `function`, which `update` called.
-fn Recorder.stop_in(edit self, function: Str) {
-  @exchange("next")
-  @stop()
-  @stack("{function}@a.lua:1 update@a.lua:9")
-}
+// Returns a stack in which `update` called the function.
+fn calling(function: Str) -> Text { "{function}@a.lua:1 update@a.lua:9" }
 
 // Opens a frame's globals, whose handle is 1 at level 0, and 3 at level 1.
 fn Recorder.globals(edit self, level: Int, entries: Str, start: Int = 0, count: Int = 0) {
@@ -33,7 +29,7 @@ fn rows(log: Recorder, path: Str) -> List<Text> {
 test "opening the globals in a second frame loses no change" {
   var log = Recorder {}
   for (function, hp) in [("on_hit", 10), ("on_heal", 7)] {
-    log.stop_in(function)
+    log.pause(stack: calling(function))
     log.globals(0, "hero=table@2")
     log.open(2, "hp={hp}")
     log.globals(1, "hero=table@4")
@@ -44,13 +40,13 @@ test "opening the globals in a second frame loses no change" {
 
 test "what an outer frame saw counts, and so does the value that was last asked for" {
   var log = Recorder {}
-  log.stop_in("on_hit")
+  log.pause(stack: calling("on_hit"))
   log.globals(0, "hero=table@2 score=1")
   log.assign(1, "score=5")
   log.globals(1, "hero=table@4 score=5")
   log.assign(3, "score=9")
   log.open(4, "hp=10")
-  log.stop_in("on_heal")
+  log.pause(stack: calling("on_heal"))
   log.globals(0, "hero=table@2 score=9")
   log.open(2, "hp=7")
   expect changes_in(log) == ["changed #0 on_heal > Globals > hero > hp: 10 -> 7"]
@@ -59,11 +55,10 @@ test "what an outer frame saw counts, and so does the value that was last asked 
 
 test "a change is under the innermost frame that saw it, at the earlier pause if it must be" {
   var log = Recorder {}
-  log.stop_in("on_hit")
+  log.pause(stack: calling("on_hit"))
   log.globals(0, "a=1 gone=1", count: 2)
   log.globals(1, "a=1 gone=1 b=1 c=1 lost=1")
-  log.stop()
-  log.stack("heal on_heal update")
+  log.stop_in("heal on_heal update")
   log.globals(1, "a=2 c=1", count: 2)
   log.globals(2, "a=2 c=1 b=2")
   log.assign(5, "c=2")
@@ -78,20 +73,20 @@ test "a change is under the innermost frame that saw it, at the earlier pause if
 
 test "a global that a console command removed or made counts as it was last seen" {
   var log = Recorder {}
-  log.stop_in("on_hit")
+  log.pause(stack: calling("on_hit"))
   (first, last) = each((0, 1), (1, 0))
   log.globals(first, "gone=1")
   log.exchange("evaluate", `"expression":"f()","context":"repl"`, `"result":"nil"`)
   log.globals(last, "made=1")
   log.open(1 + 2 * first, "", start: 1, count: 1)
-  log.stop_in("on_hit")
+  log.pause(stack: calling("on_hit"))
   log.globals(0, "made=1")
   expect changes_in(log) == []
 }
 
 test "a table that was replaced through another frame isn't compared or followed" {
   var log = Recorder {}
-  log.stop_in("on_hit")
+  log.pause(stack: calling("on_hit"))
   log.globals(0, "hero=table@2")
   log.open(2, "hp=10")
   log.globals(1, "hero=table@4")
@@ -101,7 +96,7 @@ test "a table that was replaced through another frame isn't compared or followed
   )
 
   log.assign(3, "hero={assigned}")
-  log.stop_in("on_hit")
+  log.pause(stack: calling("on_hit"))
   log.globals(0, "hero=table@2")
   log.open(2, "hp=7")
   expect changes_in(log) == [line]
@@ -114,7 +109,7 @@ test "a change is listed once, though a cycle and a local lead to one frame's co
   var log = Recorder {}
   function = each("on_hit", "on_heal")
   for (innermost, hp) in [("on_hit", 10), (function, 7)] {
-    log.stop_in(innermost)
+    log.pause(stack: calling(innermost))
     log.scopes(100, "Locals@9 Globals@1")
     log.open(9, "me=table@2")
     log.open(1, "_G=table@1 hero=table@2")
@@ -130,7 +125,7 @@ test "a change is listed once, though a cycle and a local lead to one frame's co
 test "a link that moves is relinked once, though each frame has its own copies" {
   var log = Recorder {}
   for target in [0, 1] {
-    log.stop_in("f")
+    log.pause(stack: calling("f"))
     for level, bat in [10, 20] {
       log.globals(level, "bat=table@{bat} orc=table@{bat + 1} target=table@{bat + target}")
       log.open(bat, "hp=1")
@@ -145,7 +140,7 @@ test "a link that moves is relinked once, though each frame has its own copies" 
 test "another frame's page that begins at a namesake doesn't stand in for the first entry" {
   var log = Recorder {}
   for x in [1, 5] {
-    log.stop_in("on_hit")
+    log.pause(stack: calling("on_hit"))
     log.globals(0, "x={x} x=2")
     log.globals(1, "x=2", start: 1)
   }
@@ -156,8 +151,7 @@ test "another frame's page that begins at a namesake doesn't stand in for the fi
 test "another file's globals overrule nothing" {
   var log = Recorder {}
   for score in [1, 2] {
-    log.stop()
-    log.stack("on_hit@a.lua update@b.lua")
+    log.stop_in("on_hit@a.lua update@b.lua")
     log.globals(0, "score={score}")
     log.globals(1, "score=9")
   }
@@ -198,9 +192,7 @@ fn play_pause(edit rng: random.Rng, edit log: Recorder, innermost: Str) -> Accou
     }
   }
 
-  log.exchange("next")
-  log.stop()
-  log.stack("{innermost}@a.lua:1 update@a.lua:2 main@a.lua:3")
+  log.pause(stack: "{innermost}@a.lua:1 update@a.lua:2 main@a.lua:3")
   for _ in 0..rng.below(25) {
     if issued.is_empty() or rng.chance(0.2) {
       level = rng.below(3)

@@ -29,21 +29,13 @@ test "a name is given as it's printed" {
   expect shown(log, [each(`a\tb`, "a\tb"), `\udc80`, "hp > 0", "hp (#2)", "*"]) == ["Locals", "hp"]
 }
 
-// Stops in `f`, and fetches its locals.
-fn Recorder.visit(edit self, locals: Str) {
-  if not @lines.is_empty() { @exchange("continue") }
-  @stop(reason: "breakpoint")
-  @stack("f@a.lua:1")
-  @scopes(100, "Locals@1")
-  @open(1, locals)
-}
-
 fn cluttered() -> Recorder {
   var log = Recorder {}
   for (dt, hp, count) in [("0.016", 10, 1), ("0.017", 7, 2)] {
-    log.visit("dt={dt} hero=table@2")
+    log.stop_in("f@a.lua:1", "dt={dt} hero=table@2", reason: "breakpoint")
     log.open(2, "__index=table@3 hp={hp} dt={dt}")
     log.open(3, "new=function count={count}")
+    log.exchange("continue")
   }
 
   log
@@ -97,7 +89,7 @@ test "a star skips hidden names, but a path may spell one out" {
 
 test "only whole names are hidden, and each is listed once" {
   var log = Recorder {}
-  log.visit("x=1 X=2 x=3 xp=4 f=function Locals=5 axis=x")
+  log.stop_in("f@a.lua:1", "x=1 X=2 x=3 xp=4 f=function Locals=5 axis=x", reason: "breakpoint")
   expect log.report(hidden: ["x", "Locals", "f", "x", "*", "zz"]) == """
     Hidden: x, Locals, f, *, zz
 
@@ -115,9 +107,10 @@ test "only whole names are hidden, and each is listed once" {
 test "a table of hidden entries isn't empty, and hidden changes are none seen" {
   var log = Recorder {}
   for dt, last in ["(*temporary)=1", "dt=5"] {
-    log.visit("clock=table@2 bag=table@3 {last}")
+    log.stop_in("f@a.lua:1", "clock=table@2 bag=table@3 {last}", reason: "breakpoint")
     log.open(2, "dt={dt + 1}")
     log.open(3, "")
+    log.exchange("continue")
   }
 
   expect log.report(hidden: ["dt", "(*temporary)"]) == """
@@ -155,7 +148,7 @@ fn Recorder.watch(edit self, expression: Str, value: Str) {
 
 test "earlier values and expressions are hidden too" {
   var log = Recorder {}
-  log.visit("dt=1 hp=10")
+  log.stop_in("f@a.lua:1", "dt=1 hp=10", reason: "breakpoint")
   log.assign(1, "dt=2")
   log.assign(1, "hp=99")
   log.watch("dt", "2")
@@ -177,7 +170,7 @@ test "earlier values and expressions are hidden too" {
 
 test "a failed request for a hidden table is still listed as left out" {
   var log = Recorder {}
-  log.visit("__index=table@2 bag=table@3")
+  log.stop_in("f@a.lua:1", "__index=table@2 bag=table@3", reason: "breakpoint")
   call = log.ask_page(2)
   log.refuse(call)
   expect log.report(hidden: ["__index"]) == """
@@ -198,9 +191,10 @@ test "a failed request for a hidden table is still listed as left out" {
 test "a table that a hidden entry shares is printed and compared under its other name" {
   var log = Recorder {}
   for count in [1, 2] {
-    log.visit("__index=table@2 hero=table@3")
+    log.stop_in("f@a.lua:1", "__index=table@2 hero=table@3", reason: "breakpoint")
     log.open(2, "count={count} me=table@2")
     log.open(3, "class=table@2")
+    log.exchange("continue")
   }
 
   expect log.report(hidden: ["__index"]).ends_with("""
@@ -218,9 +212,10 @@ test "a table that a hidden entry shares is printed and compared under its other
 test "a link that leaves a hidden table has its values compared" {
   var log = Recorder {}
   for target in [2, 3] {
-    log.visit("bat=table@2 orc=table@3 target=table@{target}")
+    log.stop_in("f@a.lua:1", "bat=table@2 orc=table@3 target=table@{target}", reason: "breakpoint")
     log.open(2, "hp=1")
     log.open(3, "hp=9")
+    log.exchange("continue")
   }
 
   expect log.report(hidden: [each("bat", "orc")])
@@ -229,15 +224,16 @@ test "a link that leaves a hidden table has its values compared" {
 
 test "a scope is compared, and may be removed, though its name is hidden" {
   var log = Recorder {}
-  log.visit("hp=1")
+  log.stop_in("f@a.lua:1", "hp=1", reason: "breakpoint")
   log.scopes(100, "Locals@1 Block@2")
-  log.visit("hp=2")
+  log.exchange("continue")
+  log.stop_in("f@a.lua:1", "hp=2", reason: "breakpoint")
   expect log.report(hidden: ["Locals", "Block"]) == "Hidden: Locals, Block\n\n" + log.report()
 }
 
 test "headings and remarks stay when every entry under them is hidden" {
   var log = Recorder {}
-  log.visit("clock=table@2:3+0")
+  log.stop_in("f@a.lua:1", "clock=table@2:3+0", reason: "breakpoint")
   log.open(2, "dt=1", count: 1)
   log.watch("dt", "1")
   expect log.report(hidden: ["dt"]).lines().last_items(3).map(line => line.trim())

@@ -11,21 +11,13 @@ fn gathered(log: Str) -> List<Text> {
   })
 }
 
-fn stop_in(edit log: Recorder, function: Str, scopes: Str, thread: Int = 1) {
-  log.exchange("continue")
-  log.stop(thread)
-  log.stack(function, thread)
-  log.scopes(100 * thread, scopes)
-  for handle in 1..=scopes.words().count() { log.open(handle, "x=1") }
-}
-
 test "locals stay with their call, and globals with their file and thread" {
   var log = Recorder {}
-  stop_in(edit log, "hit", "Locals@1 Globals@2")
-  stop_in(edit log, "draw", "Locals@1 global@2")
-  stop_in(edit log, "hit@b.lua", "Globals@1")
-  stop_in(edit log, "hit", "Globals@1", thread: 2)
-  stop_in(edit log, "hit", "Locals@1")
+  log.pause("x=1", stack: "hit", scopes: "Locals@1 Globals@2")
+  log.pause("x=1", stack: "draw", scopes: "Locals@1 global@2")
+  log.pause("x=1", stack: "hit@b.lua", scopes: "Globals@1")
+  log.pause("x=1", stack: "hit", thread: 2, scopes: "Globals@1")
+  log.pause("x=1", stack: "hit", scopes: "Locals@1")
   expect gathered(log.text()) == [
     "hit > Locals > x (a.lua, thread 1) [0, 4]",
     "Globals > x (a.lua, thread 1) [0, 1]",
@@ -37,14 +29,14 @@ test "locals stay with their call, and globals with their file and thread" {
 
 test "globals with no source file stay with their function" {
   var log = Recorder {}
-  for function in ["hit", "draw", "hit"] { stop_in(edit log, function, "Globals@1") }
+  for function in ["hit", "draw", "hit"] { log.pause("x=1", stack: function, scopes: "Globals@1") }
   expect gathered(log.text().replace(`"path"`, `"origin"`))
     == ["hit > Globals > x (thread 1) [0, 2]", "draw > Globals > x (thread 1) [1]"]
 }
 
 test "a second scope of globals, or a scope named Evaluated, hides nothing" {
   var log = Recorder {}
-  stop_in(edit log, "hit", "Globals@1 Globals@2 Evaluated@3")
+  log.pause("x=1", stack: "hit", scopes: "Globals@1 Globals@2 Evaluated@3")
   log.exchange("evaluate", `"expression":"x"`, `"result":"1"`)
   log.exchange("evaluate", `"expression":"x","frameId":100`, `"result":"1"`)
   expect gathered(log.text()) == [
@@ -58,8 +50,7 @@ test "a second scope of globals, or a scope named Evaluated, hides nothing" {
 
 test "a global comes from the innermost frame that saw what was last asked for" {
   var log = Recorder {}
-  log.stop()
-  log.stack("hit@a.lua:1 update@a.lua:2")
+  log.stop_in("hit@a.lua:1 update@a.lua:2")
   log.scopes(101, "Globals@2")
   log.open(2, "x=outer")
   log.scopes(100, "Globals@1")

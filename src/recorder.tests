@@ -148,11 +148,34 @@ pub fn Recorder.assign(edit self, handle: Int, written: Str) {
   @exchange("setVariable", arguments, fields(written))
 }
 
-// Resumes, stops in `update`, and fetches its locals, whose handle is 1.
-pub fn Recorder.pause(edit self, locals: Str) {
+// Stops, and fetches the stack. Given `entries`, it also fetches the innermost frame's scopes, and
+// opens each to find those entries.
+pub fn Recorder.stop_in(
+  edit self,
+  stack: Str,
+  entries: Str? = none,
+  reason: Str = "step",
+  thread: Int = 1,
+  scopes: Str = "Locals@1",
+) {
+  @stop(thread, reason)
+  @stack(stack, thread)
+  written = entries else return
+  @scopes(100 * thread, scopes)
+  for scope in scopes.words() {
+    @open(scope.cut('@').1?.to_int() else panic("a scope has a handle"), written)
+  }
+}
+
+// Resumes, and then does as `stop_in`.
+pub fn Recorder.pause(
+  edit self,
+  entries: Str? = none,
+  stack: Str = "update",
+  reason: Str = "step",
+  thread: Int = 1,
+  scopes: Str = "Locals@1",
+) {
   @exchange("continue")
-  @stop()
-  @stack("update")
-  @scopes(100, "Locals@1")
-  @open(1, locals)
+  @stop_in(stack, entries, reason, thread, scopes)
 }

@@ -48,9 +48,7 @@ fn Game.pause(edit self) -> Truth {
   var truth = Truth.new(edit @rng), known: List<Int> = [0]
   var handles = List.filled_by(table_count, id => id + 1)
   @rng.shuffle(edit handles)
-  @log.exchange("continue")
-  @log.stop()
-  @log.stack("update")
+  @log.pause()
   @log.scopes(100, "Locals@{handles[0]}")
 
   var overdue = replace(edit @late, [])
@@ -188,19 +186,11 @@ test "pauses in which nothing was fetched say so" {
     """
 }
 
-// Stops, and fetches the innermost frame's locals.
-fn stop_in(edit log: Recorder, reason: Str, functions: Str, locals: Str) {
-  log.stop(reason: reason)
-  log.stack(functions)
-  log.scopes(100, "Locals@1")
-  log.open(1, locals)
-}
-
 test "two anonymous functions in one file aren't compared" {
   var log = Recorder {}
-  stop_in(edit log, "breakpoint", "?@hero.lua:10", "dt=0.016 hp=10")
+  log.stop_in("?@hero.lua:10", "dt=0.016 hp=10", reason: "breakpoint")
   log.exchange("continue")
-  stop_in(edit log, "breakpoint", "?@hero.lua:90", `item=\"key\" hp=3`)
+  log.stop_in("?@hero.lua:90", `item=\"key\" hp=3`, reason: "breakpoint")
   expect log.report() == """
     Pause 1 (log line 1): breakpoint in thread 1
       Thread 1
@@ -225,13 +215,13 @@ test "two anonymous functions in one file aren't compared" {
 
 test "an anonymous function is compared at the same line, or after a step at the same depth" {
   var log = Recorder {}
-  stop_in(edit log, "breakpoint", "<lambda>@hero.lua:10", "hp=10")
+  log.stop_in("<lambda>@hero.lua:10", "hp=10", reason: "breakpoint")
   log.exchange("continue")
-  stop_in(edit log, "breakpoint", "<lambda>@hero.lua:10", "hp=9")
+  log.stop_in("<lambda>@hero.lua:10", "hp=9", reason: "breakpoint")
   log.exchange("next")
-  stop_in(edit log, "step", "<lambda>@hero.lua:11", "hp=8")
+  log.stop_in("<lambda>@hero.lua:11", "hp=8")
   log.exchange("next")
-  stop_in(edit log, "step", "<lambda>@hero.lua:90 each@hero.lua:5", "hp=1")
+  log.stop_in("<lambda>@hero.lua:90 each@hero.lua:5", "hp=1")
   expect log.report() == """
     Pause 1 (log line 1): breakpoint in thread 1
       Thread 1
@@ -274,8 +264,10 @@ test "an anonymous function is compared at the same line, or after a step at the
 test "the globals and the caller of two anonymous functions are still compared" {
   var log = Recorder {}
   for (line, tick) in [(10, 1), (90, 2)] {
-    log.stop(reason: "breakpoint")
-    log.stack("(Anonymous+Function)@hero.lua:{line} lambda_loop@hero.lua:{tick}")
+    log.stop_in(
+      "(Anonymous+Function)@hero.lua:{line} lambda_loop@hero.lua:{tick}",
+      reason: "breakpoint",
+    )
     log.scopes(100, "Locals@1 Globals@2")
     log.open(1, "x={tick}")
     log.open(2, "score={100 * tick}")
@@ -320,11 +312,11 @@ const hit_stack: Str = "on_hit@hero.lua:4 update@hero.lua:20"
 
 test "two frames whose locals have one handle keep their own" {
   var log = Recorder {}
-  stop_in(edit log, "breakpoint", hit_stack, "damage=3 i=1")
+  log.stop_in(hit_stack, "damage=3 i=1", reason: "breakpoint")
   log.scopes(101, "Locals@1")
   log.open(1, "dt=0.016 i=7")
   log.exchange("continue")
-  stop_in(edit log, "breakpoint", hit_stack, "damage=3 i=1")
+  log.stop_in(hit_stack, "damage=3 i=1", reason: "breakpoint")
   log.exchange("continue")
   expect log.report() == """
     Pause 1 (log line 1): breakpoint in thread 1
@@ -355,8 +347,7 @@ test "two frames whose locals have one handle keep their own" {
 test "a late page and a second visit add to their frame's scope, and globals stay shared" {
   var log = Recorder {}
   scopes = "Locals@1 Upvalues@2 Globals@3"
-  log.stop(reason: "breakpoint")
-  log.stack(hit_stack)
+  log.stop_in(hit_stack, reason: "breakpoint")
   log.scopes(100, scopes)
   late = log.ask_page(1, count: 2)
   log.scopes(101, scopes)
@@ -391,7 +382,7 @@ test "a late page and a second visit add to their frame's scope, and globals sta
 
 test "an assignment stays in its frame when another frame's scopes are refused" {
   var log = Recorder {}
-  stop_in(edit log, "breakpoint", hit_stack, "i=1")
+  log.stop_in(hit_stack, "i=1", reason: "breakpoint")
   log.scopes(101, "Locals@1")
   log.open(1, "i=7")
   refused = log.ask_scopes(100)
@@ -416,7 +407,7 @@ test "an assignment stays in its frame when another frame's scopes are refused" 
 
 test "the locals of a frame whose stack was lost aren't shown under another frame" {
   var log = Recorder {}
-  stop_in(edit log, "breakpoint", hit_stack, "i=1")
+  log.stop_in(hit_stack, "i=1", reason: "breakpoint")
   log.scopes(200, "Locals@1")
   log.open(1, "i=7")
   expect log.report() == """
@@ -438,8 +429,7 @@ test "a reply whose request was lost doesn't answer one from an earlier session"
   var log = Recorder {}
   for function in ["f@a.lua:1", "g@b.lua:1"] {
     log.initialize()
-    log.stop(reason: "breakpoint")
-    log.stack(function)
+    log.stop_in(function, reason: "breakpoint")
     log.scopes(100, "Locals@1")
     if function.starts_with("f") { _ = log.ask_page(1) }
   }
@@ -474,7 +464,7 @@ test "an empty path or type counts as missing" {
     ("door.lua:9", "hp=99~ open=true"),
     ("door.lua:10", "hp=99~number open=false"),
   ] {
-    stop_in(edit log, "breakpoint", "update@{place}", locals)
+    log.stop_in("update@{place}", locals, reason: "breakpoint")
     log.exchange("next")
   }
 
@@ -537,7 +527,7 @@ test "the entries past a cut are unknown, and its mark is only in the tree" {
 test "filtered pages add up to a whole table once they reach its announced sizes" {
   var log = Recorder {}
   for size in [5, 3] {
-    stop_in(edit log, "breakpoint", "f@a.lua:1", "path=table@2:1+{size}")
+    log.stop_in("f@a.lua:1", "path=table@2:1+{size}", reason: "breakpoint")
     log.open_filtered(2, "named", "owner=table@2")
     log.open_filtered(2, "indexed", "[1]=1 [2]=2", count: 2)
     if size == 3 {
@@ -577,7 +567,7 @@ test "filtered pages add up to a whole table once they reach its announced sizes
 test "a link that moves is shown in both trees, and listed in place of its values" {
   var log = Recorder {}
   for target in [2, 3] {
-    stop_in(edit log, "breakpoint", "f@a.lua:1", "orc=table@2 wolf=table@3 target=table@{target}")
+    log.stop_in("f@a.lua:1", "orc=table@2 wolf=table@3 target=table@{target}", reason: "breakpoint")
     log.open(2, "hp=9")
     log.open(3, "hp=4")
     log.exchange("continue")
@@ -612,10 +602,10 @@ test "a link that moves is shown in both trees, and listed in place of its value
 
 test "a console command between two pages leaves the rest of their table unknown" {
   var log = Recorder {}
-  stop_in(edit log, "breakpoint", "f@a.lua:1", "t=table@2")
+  log.stop_in("f@a.lua:1", "t=table@2", reason: "breakpoint")
   log.open(2, "a=1 b=2 c=3 d=4")
   log.exchange("continue")
-  stop_in(edit log, "breakpoint", "f@a.lua:1", "t=table@2")
+  log.stop_in("f@a.lua:1", "t=table@2", reason: "breakpoint")
   log.open(2, "a=1 b=2", count: 2)
   log.exchange("evaluate", `"expression":"t.a=nil","context":"repl"`, `"result":"nil"`)
   log.open(2, "d=4", start: 2, count: 2)
@@ -652,13 +642,11 @@ test "a console command between two pages leaves the rest of their table unknown
 test "a global's change is under the frame whose value counts, and a removal under the earlier" {
   var log = Recorder {}
   stack = "on_hit@a.lua:1 update@a.lua:9"
-  log.stop(reason: "breakpoint")
-  log.stack(stack)
+  log.stop_in(stack, reason: "breakpoint")
   log.scopes(101, "Globals@3")
   log.open(3, `score=1 boss=\"orc\"`)
   log.exchange("continue")
-  log.stop(reason: "breakpoint")
-  log.stack(stack)
+  log.stop_in(stack, reason: "breakpoint")
   for (frame_id, handle) in [(100, 1), (101, 3)] {
     log.scopes(frame_id, "Globals@{handle}")
     log.open(handle, "score=2")
@@ -694,11 +682,11 @@ test "a global's change is under the frame whose value counts, and a removal und
 
 test "a late reply is shown at its own pause, and a request after the resume is left out" {
   var log = Recorder {}
-  stop_in(edit log, "breakpoint", "f@a.lua:1", `say=a\nb\u001b[2J bag=table@2`)
+  log.stop_in("f@a.lua:1", `say=a\nb\u001b[2J bag=table@2`, reason: "breakpoint")
   late = log.ask_page(2)
   log.exchange("continue")
   log.open(2, "gold=99")
-  stop_in(edit log, "breakpoint", "f@a.lua:1", "say= bag=table@2")
+  log.stop_in("f@a.lua:1", "say= bag=table@2", reason: "breakpoint")
   log.send_page(late, "gold=5")
   expect log.report() == """
     Pause 1 (log line 1): breakpoint in thread 1

@@ -246,8 +246,7 @@ test "once a table is whole, no true page of it changes how it's printed" (seed:
 
 test "a handle that only one frame's scopes have is one table, whatever else has it" {
   var log = Recorder {}
-  log.stop()
-  log.stack("hit main")
+  log.stop_in("hit main")
   log.scopes(100, "Locals@1 Arguments@1")
   log.open(1, "env=table@1 world=table@2")
   log.open(2, "tick=5")
@@ -264,8 +263,7 @@ test "a handle that only one frame's scopes have is one table, whatever else has
 
 test "a frame's locals may be the globals that other frames share" {
   var log = Recorder {}
-  log.stop()
-  log.stack("hit main")
+  log.stop_in("hit main")
   log.scopes(100, "Globals@1")
   log.scopes(101, each("Locals@1 Globals@1", "Globals@1 Locals@1"))
   log.open(1, "score=1")
