@@ -2,56 +2,54 @@ import ./recorder { Recorder }
 import ./session
 
 // Lists each pair as the later level and then the earlier one.
-fn pairs_in(log: Str) -> Text {
-  found = session.rebuild(log).pauses
+fn pairs_in(log: Recorder) -> Text {
+  found = session.rebuild(log.text()).pauses
   pairs = pair(found[0].stacks[1], found[1].stacks[1], found[1].stepped_threads().has(1))
   pairs.map((level, earlier) => "{level}={earlier}").sorted().join(" ")
 }
 
-fn two_stacks(before: Str, after: Str, levels: Int = 0) -> Recorder {
+fn two_stacks(
+  before: Str,
+  after: Str,
+  levels: Int = 0,
+  totals: (Int?, Int?) = (none, none),
+) -> Recorder {
   var log = Recorder {}
-  for functions in [before, after] {
+  for (functions, total) in [(before, totals.0), (after, totals.1)] {
     log.stop()
-    log.stack(functions, levels: levels)
+    log.stack_page(functions, 100, levels: levels, total: total)
   }
 
   log
 }
 
 test "a function matches wherever it is on the stack" {
-  expect pairs_in(two_stacks("update main", "hit update main").text()) == "1=0 2=1"
-  expect pairs_in(two_stacks("hit trap main", "hit main").text()) == "0=0 1=2"
+  expect pairs_in(two_stacks("update main", "hit update main")) == "1=0 2=1"
+  expect pairs_in(two_stacks("hit trap main", "hit main")) == "0=0 1=2"
 }
 
 test "functions with one name in two files don't match" {
-  expect pairs_in(two_stacks("update@orc.lua", "update@hero.lua").text()) == ""
+  expect pairs_in(two_stacks("update@orc.lua", "update@hero.lua")) == ""
 }
 
 test "recursive calls match by their depth" {
-  expect pairs_in(two_stacks("walk walk main", "walk walk walk main").text()) == "1=0 2=1 3=2"
+  expect pairs_in(two_stacks("walk walk main", "walk walk walk main")) == "1=0 2=1 3=2"
 }
 
 test "the top of a recursive stack matches only if its depth is known" {
-  var log = two_stacks("walk walk", "walk walk", levels: 2)
-  expect pairs_in(log.text()) == ""
-  log.lines[2] = log.lines[2].replace(`"stackFrames"`, `"totalFrames":5,"stackFrames"`)
-  log.lines[5] = log.lines[5].replace(`"stackFrames"`, `"totalFrames":6,"stackFrames"`)
-  expect pairs_in(log.text()) == "1=0"
+  stack = "walk walk"
+  expect pairs_in(two_stacks(stack, stack, levels: 2)) == ""
+  expect pairs_in(two_stacks(stack, stack, levels: 2, totals: (5, 6))) == "1=0"
 }
 
 test "a total that's less than the frames that were sent gives no depth" {
-  var log = two_stacks("walk walk", "walk walk", levels: 2)
   total = each(0, 1)
-  for edit line in log.lines {
-    line = line.replace(`"stackFrames"`, "\"totalFrames\":{total},\"stackFrames\"")
-  }
-
-  expect pairs_in(log.text()) == ""
+  expect pairs_in(two_stacks("walk walk", "walk walk", levels: 2, totals: (total, total))) == ""
 }
 
 test "a step ties anonymous frames only if their depths are known" {
   (levels, pairs) = each((0, "0=0 1=1"), (2, "1=1"))
-  expect pairs_in(two_stacks("?@a.lua:1 main", "?@a.lua:2 main", levels).text()) == pairs
+  expect pairs_in(two_stacks("?@a.lua:1 main", "?@a.lua:2 main", levels)) == pairs
 }
 
 test "only the thread's own step at the later pause ties anonymous frames" {
@@ -68,7 +66,7 @@ test "only the thread's own step at the later pause ties anonymous frames" {
   }
 
   log.stack("?@a.lua:2")
-  expect pairs_in(log.text()) == ""
+  expect pairs_in(log) == ""
 }
 
 // Fetches pages from the top of a stack, until it ends. With a `lead`, the debugger gives the true

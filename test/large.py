@@ -17,11 +17,18 @@ class Log:
     def add(self, **message):
         self.lines.append(json.dumps(message))
 
-    def pause(self, frames=({"id": 1, "name": "f"},), reason="step"):
-        self.exchange("continue", {}, {})
+    def stop(self, frames, reason, resume="continue"):
+        """Resumes, stops again, and fetches the stack."""
+        self.exchange(resume, {}, {})
         self.add(type="event", event="stopped", body={"reason": reason, "threadId": 1})
         self.exchange("stackTrace", {"threadId": 1}, {"stackFrames": frames})
-        self.exchange("scopes", {"frameId": 1}, {"scopes": [variable("Locals", "", 1)]})
+
+    def scope(self, frame_id, name, handle):
+        self.exchange("scopes", {"frameId": frame_id}, {"scopes": [variable(name, "", handle)]})
+
+    def pause(self, frames=({"id": 1, "name": "f"},), reason="step"):
+        self.stop(frames, reason)
+        self.scope(1, "Locals", 1)
 
     def page(self, handle, variables, **window):
         self.exchange("variables", {"variablesReference": handle, **window}, {"variables": variables})
@@ -118,7 +125,7 @@ def rings(links):
             log.page(10 + here, [variable("next", f"0x{after}", 10 + after)])
         for id in (1, 2):
             first, size = 2 * id * links, links + 2 * at + id
-            log.exchange("scopes", {"frameId": id}, {"scopes": [variable("Globals", "", first)]})
+            log.scope(id, "Globals", first)
             for link in range(size):
                 log.page(first + link, [variable("next", "table", first + (link + 1) % size)])
     report = log.report("rings")
@@ -130,11 +137,9 @@ def framed(depth):
     log = Log()
     frames = [{"id": level, "name": f"f{level}", "source": {"path": "a.lua"}} for level in range(depth)]
     for changed in (None, 77):
-        log.exchange("continue", {}, {})
-        log.add(type="event", event="stopped", body={"reason": "breakpoint", "threadId": 1})
-        log.exchange("stackTrace", {"threadId": 1}, {"stackFrames": frames})
+        log.stop(frames, "breakpoint")
         for level in range(depth):
-            log.exchange("scopes", {"frameId": level}, {"scopes": [variable("Globals", "", level + 1)]})
+            log.scope(level, "Globals", level + 1)
             page = [variable("tick", changed), variable(f"g{level}", level == changed)]
             log.page(level + 1, page, count=2)
     assert log.report("framed").endswith(
@@ -147,13 +152,11 @@ def framed(depth):
 def tall(depth):
     """A stack of anonymous frames whose locals all have one handle. Only one frame's change."""
     log = Log()
+    frames = [{"id": level, "name": "?", "line": 4} for level in range(depth)]
     for changed in (None, 77):
-        log.exchange("initialize", {}, {})
-        log.add(type="event", event="stopped", body={"reason": "breakpoint", "threadId": 1})
-        frames = [{"id": level, "name": "?", "line": 4} for level in range(depth)]
-        log.exchange("stackTrace", {"threadId": 1}, {"stackFrames": frames})
+        log.stop(frames, "breakpoint", resume="initialize")
         for level in range(depth):
-            log.exchange("scopes", {"frameId": level}, {"scopes": [variable("Locals", "", 1)]})
+            log.scope(level, "Locals", 1)
             log.page(1, [variable("hit", level == changed)])
     report = log.report("tall")
     assert report.count(" = ") == 2 * depth and "unknown" not in report
