@@ -1,4 +1,5 @@
-// The first six tests are the owner's cases. Two more are in main.tests.
+// Fixed examples of what --follow prints. main.tests tries the option itself, and
+// follow_model.tests checks the histories of random logs.
 import ./recorder { Recorder }
 
 test "a change is marked across pauses that didn't fetch the value" {
