@@ -3,7 +3,7 @@
 import ./labels { PathId }
 import ./pauses { Pause }
 import ./stacks { Frame }
-import ./tables { Key, Table, TableId, is_ambiguous }
+import ./tables { Entry, Key, Table, TableId, is_ambiguous }
 
 // Only its name marks a scope as the globals.
 pub fn is_globals(scope: Str) -> Bool { scope.lower_ascii() is "global" | "globals" }
@@ -52,6 +52,7 @@ pub fn Copies.counted<T: Copy>(
   var witnesses = candidates.map(each => contents(each))
   if @last_to_lack(key) is some(at) { witnesses.push(@ids[at]) }
   losers = overruled(@all, witnesses, key)
+  if losers.is_empty() { return copy candidates }
   candidates.filter(each => not losers.has(contents(each)))
 }
 
@@ -88,24 +89,28 @@ pub fn overruled(all: [Table], copies: [TableId], key: Key) -> Set<TableId> {
   witnesses = copies.filter(id => all[id].asked_at(key) is not none)
 
   // A page from the top shows which entry of a repeated name is which. Another may have a namesake.
-  anchor = witnesses.first_where(id => all[id].entries.get(key)?.place?.is_from_top == true)
+  is_repeated = witnesses.any(id => all[id].repeats(key.name))
+  anchor = witnesses.first_where(
+    id => is_repeated and all[id].entries.get(key)?.place?.is_from_top == true
+  )
   rivals = witnesses.filter(id => {
     not (anchor is some(top) and all[id].entries.has(key) and is_ambiguous(all[top], all[id], key))
   })
 
   last = rivals.max_by(id => all[id].asked_at(key) else 0) else return Set.of(witnesses)
   assigned_at = rivals.filter_map(id => all[id].entries.get(key)?.assigned_at).max() else 0
-  counted = Set.of(rivals.filter(id => agrees(all[id], all[last], key, assigned_at)))
+  last_entry = all[last].entries.get(key)
+  counted = Set.of(rivals.filter(id => agrees(all[id].entries.get(key), last_entry, assigned_at)))
   prove every id in counted { text_in(all[id], key) == text_in(all[last], key) }
   Set.of(witnesses.filter(id => not counted.has(id)))
 }
 
 // A table that was listed before the entry was assigned has been replaced, however alike they look.
-fn agrees(seen: Table, last: Table, key: Key, assigned_at: Int) -> Bool {
-  claim if result { text_in(seen, key) == text_in(last, key) }
+fn agrees(seen: read Entry?, last: read Entry?, assigned_at: Int) -> Bool {
+  claim if result { seen?.value.text == last?.value.text }
 
-  was = seen.entries.get(key) else return not last.entries.has(key)
-  now = last.entries.get(key) else return false
+  was = seen else return last is none
+  now = last else return false
   was.value.looks_like(now.value)
     and (was.asked_at >= assigned_at or was.value.contents == now.value.contents)
 }

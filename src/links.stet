@@ -20,7 +20,7 @@ pub fn Links.decide(edit self, pair: TablePair) -> Decision {
   here = Home { path: pair.path(), footing: pair.footing, is_merged: pair.is_merged() }
   if @before.paths_of(pair.before, here) is some(was)
       and @after.paths_of(pair.after, here) is some(now) {
-    if Set.of(was).has_any(Set.of(now)) { return :already_compared }
+    if was == now or Set.of(was).has_any(Set.of(now)) { return :already_compared }
     return :relinked(was[0], now[0])
   }
 
