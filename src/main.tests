@@ -121,6 +121,25 @@ test "the README's sample gives its report, as lines or as it was on the wire" w
   })
 }
 
+const readme: [u8] = embed "../README.md"
+
+test "the README's other examples run as shown" with scenarios {
+  text = readme.utf8_lossy()
+  commands = text.lines().filter_map(line => line.strip_prefix("    tmp/main "))
+  [_, follow, hide] = commands else panic("the README has three examples")
+  scenarios.run(
+    main,
+    autostart: false,
+    files: [("samples/hit.jsonl", hit_log.utf8_lossy())],
+    () => {
+      expect commands.all(command => run_command(command).exit_code == 0)
+      histories = run_command(follow).stdout.lines().map(line => copy "    {line}".trim_end())
+      expect text.contains(":\n\n{histories.join("\n")}\n\n")
+      expect text.contains("begins with `{run_command(hide).stdout.lines()[0]}`")
+    },
+  )
+}
+
 test "a file from the wire may have two stops and a refused step in one pause" with scenarios {
   var log = Recorder {}
   log.event("stopped", `"reason":"exception","threadId":1,"text":"nil index"`)
