@@ -5,7 +5,7 @@ import ./handles { Handles, Issued, NotIssued, is_frame_issued_at, is_issued_at,
 import ./owners { Owners, PageKind, Role, owner_in }
 import ./protocol { Count, Handle, Query, Reading, Reply, StackFrame, Stop, Variable, Window }
 import ./stacks { Added, Frame, Stack }
-import ./tables { Key, Page, Table, TableId, Value, keeps_entries }
+import ./tables { Page, Table, TableId, Value, keeps_entries }
 import ./timeline { Answer }
 
 pub type Pause {
